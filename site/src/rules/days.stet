@@ -1,0 +1,36 @@
+// Days and stays. A day is a number, so that the rules need only add and compare.
+import time { Date }
+
+// The calendar runs from January 1, 1970, which is day 0, to December 31, 2099.
+pub const last_day = 47_481
+
+pub type Day = Int where 0 <= it <= last_day
+
+pub fn day_of(date: Date) -> Day? { Day.of(date.day_number()) }
+
+pub fn date_of(day: Day) -> Date { Date.from_day_number(day) }
+
+// The day of the calendar that's closest to `day`.
+pub fn nearest_day(day: Int) -> Day { day.clamp(0, last_day) }
+
+// The dates of a trip. Both are days of the stay, and for a day trip they're the same.
+pub data Stay { arrive: Day, depart: Day } where arrive <= depart
+
+pub fn Stay.length(self) -> Int { @depart - @arrive + 1 }
+
+pub fn Stay.has(self, day: Int) -> Bool { @arrive <= day <= @depart }
+
+// Nobody can be on two trips at once, though one may begin on the day that another ends.
+pub fn Stay.clashes_with(self, other: Stay) -> Bool {
+  @arrive < other.depart and other.arrive < @depart
+}
+
+// The same length of stay from another day, or from as near to it as the calendar has room.
+pub fn Stay.moved_to(self, day: Int) -> Stay {
+  claim result.length() == @length()
+  claim if 0 <= day and day + @length() - 1 <= last_day { result.arrive == day }
+
+  nights = @depart - @arrive
+  arrive = day.clamp(0, last_day - nights)
+  Stay { arrive, depart: arrive + nights }
+}

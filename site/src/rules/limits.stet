@@ -1,0 +1,66 @@
+// What a limit is: where it applies, how many days it allows, and over what period.
+import time { Date }
+import ./days { Day, date_of }
+import ./trips { Country }
+
+// Ten years, which keeps the search for an earliest return quick.
+pub const longest_period = 3653
+
+pub type Allowance = Int where 0 <= it <= longest_period
+pub type PeriodLength = Int where 1 <= it <= longest_period
+
+// A date that every year has, so February 29 isn't one.
+pub data YearStart { month: time.Month, day: Int }
+  where 1 <= day <= 28
+    or day <= 30 and day >= 1 and month != 2
+    or day == 31 and month is 1 | 3 | 5 | 7 | 8 | 10 | 12
+
+pub type Period = rolling(PeriodLength) | yearly(YearStart)
+pub type Region = anywhere | countries(List<Country>)
+
+pub data Limit {
+  key id: Int,
+  name: Text,
+  region: Region,
+  allowance: Allowance,
+  period: Period,
+  counts_arrival: Bool,
+  counts_departure: Bool,
+}
+
+pub fn Limit.covers(self, country: Str) -> Bool {
+  match @region {
+    :anywhere => true
+    :countries(countries) => countries.any(member => member == country)
+  }
+}
+
+// The first day of the period that `day` is judged in. It may be before the calendar begins.
+pub fn Period.start(self, day: Day) -> Int {
+  claim day - longest_period < result <= day
+  claim if self is :rolling(length) { day - result + 1 == length }
+
+  match self {
+    :rolling(length) => day - length + 1
+    :yearly(start) => start.latest(day)
+  }
+}
+
+// The most days that one period can have.
+pub fn Period.length(self) -> PeriodLength {
+  match self {
+    :rolling(length) => length
+    :yearly(_) => 366
+  }
+}
+
+// The last time that the year began, which may be `day` itself.
+fn YearStart.latest(self, day: Day) -> Int {
+  year = date_of(day).year
+  this_year = @in_year(year)
+  if this_year <= day { this_year } else { @in_year(year - 1) }
+}
+
+fn YearStart.in_year(self, year: time.Year) -> Int {
+  Date { year, month: @month, day: @day }.day_number()
+}

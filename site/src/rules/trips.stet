@@ -1,0 +1,9 @@
+import ./days { Stay }
+
+// A country's ISO code, such as FR. Limits go by the code, so a spelling can't hide a trip.
+pub type Country = Text where it.size == 2 and it.bytes.all(letter => letter is 'A'..='Z')
+
+// Every trip counts toward the limits. Only a confirmed one is protected when a stay is offered.
+pub data Trip { key id: Int, country: Country, stay: Stay, is_confirmed: Bool, purpose: Text = "" }
+
+pub fn Trip.on(self, stay: Stay) -> Trip { Trip { ..self, stay } }
