@@ -1,0 +1,77 @@
+// One limit's account of some trips: which days count, and how much is used on any date.
+import ./days { Day }
+import ./limits { Limit }
+import ./meaning { counts_add_up, days_counted, days_used, excess, is_counted }
+import ./totals { Totals }
+import ./trips { Trip }
+
+pub type Ledger { pub readonly limit: Limit, pub readonly trips: List<Trip>, totals: Totals }
+  claim every day: Int { @totals.before(day) == days_counted(@limit, @trips, 0, day) }
+
+pub fn Ledger.new(limit: Limit, trips: [Trip]) -> Ledger {
+  claim result.limit == limit and result.trips == trips
+
+  first = trips.map(trip => trip.stay.arrive).min() else 0
+  last = trips.map(trip => trip.stay.depart).max() else 0
+  prove first <= last
+  var totals = Totals(first)
+  prove every until: Int {
+    if until <= first { days_counted(limit, trips, 0, until) == 0 }
+  }
+
+  for day in first..last + 1 { totals.add_day(counts(limit, trips, day)) }
+
+  prove every until: Int {
+    if until > last {
+      days_counted(limit, trips, 0, until) == days_counted(limit, trips, 0, last + 1)
+    }
+  } by {
+    counts_add_up(limit, trips, 0, last + 1, until)
+  }
+
+  prove every until: Int { totals.before(until) == days_counted(limit, trips, 0, min(until, last + 1)) }
+  prove every until: Int { totals.before(until) == days_counted(limit, trips, 0, until) }
+  Ledger { limit, trips, totals }
+}
+
+pub fn counts(limit: Limit, trips: [Trip], day: Int) -> Bool {
+  claim result == is_counted(limit, trips, day)
+
+  var is_there = false, woke_there = false, sleeps_there = false
+  for trip in trips {
+    if trip.stay.has(day) and limit.covers(trip.country) {
+      is_there = true
+      if trip.stay.arrive < day { woke_there = true }
+      if day < trip.stay.depart { sleeps_there = true }
+    }
+  }
+
+  is_there and (woke_there or limit.counts_arrival) and (sleeps_there or limit.counts_departure)
+}
+
+// How many days count from `from` up to `until`, which is left out.
+pub fn Ledger.between(self, from: Int, until: Int) -> Int {
+  require from <= until
+  claim result == days_counted(@limit, @trips, from, until)
+
+  @totals.before(until) - @totals.before(from)
+}
+
+pub fn Ledger.counts(self, day: Day) -> Bool {
+  claim result == is_counted(@limit, @trips, day)
+
+  @between(day, day + 1) == 1
+}
+
+// The allowance that's left at the end of `day`, which is negative if it has been overspent.
+pub fn Ledger.left(self, day: Day) -> Int {
+  claim result == @limit.allowance - days_used(@limit, @trips, day)
+
+  @limit.allowance - @between(@limit.period.start(day), day + 1)
+}
+
+pub fn Ledger.excess(self, day: Day) -> Int {
+  claim result == excess(@limit, @trips, day)
+
+  if @counts(day) { max(0, -@left(day)) } else { 0 }
+}

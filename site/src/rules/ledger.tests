@@ -1,0 +1,68 @@
+import ./helpers { confirmed, day, schengen, tentative, uk_tax }
+import ./model { SmallLimit, SmallTrip }
+
+fn used(limit: Limit, trips: [Trip], date: Str) -> Int {
+  limit.allowance - Ledger(limit, trips).left(day(date))
+}
+
+test "arrival and departure count as the limit says" {
+  (counts_arrival, counts_departure, week, day_trip) =
+    each((true, true, 7, 1), (true, false, 6, 0), (false, true, 6, 0), (false, false, 5, 0))
+  limit = Limit { ..schengen, counts_arrival, counts_departure }
+  expect used(limit, [confirmed(1, "FR", "2027-03-01", "2027-03-07")], "2027-04-01") == week
+  expect used(limit, [confirmed(1, "FR", "2027-03-01", "2027-03-01")], "2027-04-01") == day_trip
+}
+
+test "a crossing inside the group counts once, even if the ends of a visit don't count" {
+  trips = [
+    confirmed(1, "FR", "2027-03-01", "2027-03-05"),
+    confirmed(2, "DE", "2027-03-05", "2027-03-10"),
+  ]
+  expect used(schengen, trips, "2027-04-01") == 10
+  whole_days = Limit { ..schengen, counts_arrival: false, counts_departure: false }
+  expect used(whole_days, trips, "2027-04-01") == 8
+}
+
+test "trips that overlap count each day once, in whatever order they're listed" {
+  trips = [
+    tentative(1, "DE", "2027-03-08", "2027-03-12"),
+    confirmed(2, "FR", "2027-03-01", "2027-03-10"),
+    confirmed(3, "FR", "2027-03-01", "2027-03-10"),
+    confirmed(4, "GB", "2027-03-12", "2027-03-20"),
+  ]
+  expect used(schengen, trips, "2027-04-01") == 12
+}
+
+test "a day comes back 180 days after it was spent" {
+  trips = [confirmed(1, "FR", "2027-01-01", "2027-03-31")]
+  expect used(schengen, trips, "2027-06-29") == 90
+  expect used(schengen, trips, "2027-06-30") == 89
+}
+
+test "a stay across the start of the year is split between the two years" {
+  trips = [confirmed(1, "GB", "2027-04-01", "2027-04-10")]
+  expect used(uk_tax, trips, "2027-04-05") == 5
+  expect used(uk_tax, trips, "2027-04-06") == 1
+  expect used(uk_tax, trips, "2028-04-05") == 4
+  expect used(uk_tax, trips, "2028-04-06") == 0
+}
+
+test "with no trips, and at the ends of the calendar" {
+  expect used(schengen, [], "2027-01-01") == 0
+  trips = [
+    confirmed(1, "GB", "1970-01-01", "1970-01-03"),
+    confirmed(2, "GB", "2099-12-28", "2099-12-31"),
+  ]
+  expect used(uk_tax, trips, "1970-01-05") == 2
+  expect used(uk_tax, trips, "2099-12-31") == 3
+}
+
+test "a ledger agrees with the model" (small_limit: SmallLimit, small_trips: List<SmallTrip>) {
+  (limit, trips) = (small_limit.limit(0), model.trips_of(small_trips))
+  ledger = Ledger(limit, trips)
+  counted = model.counted_days(limit, trips)
+  for today in model.first_day - 1..model.first_day + 60 {
+    expect ledger.counts(today) == counted.has(today)
+    expect ledger.left(today) == model.left(limit, counted, today)
+  }
+}

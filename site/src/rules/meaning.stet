@@ -1,0 +1,54 @@
+// What the rules mean, written as plainly as possible. None of this runs. The claims in the other
+// files say that their code gives these answers.
+import ./days { Day }
+import ./limits { Limit }
+import ./trips { Trip }
+
+pub spec fn is_there(limit: Limit, trips: [Trip], day: Int) -> Bool {
+  any trip in trips {
+    limit.covers(trip.country) and trip.stay.arrive <= day <= trip.stay.depart
+  }
+}
+
+// Whether the traveler is in the limit's countries on the night that follows `day`.
+pub spec fn sleeps_there(limit: Limit, trips: [Trip], day: Int) -> Bool {
+  any trip in trips {
+    limit.covers(trip.country) and trip.stay.arrive <= day < trip.stay.depart
+  }
+}
+
+// Arriving and departing are about the whole group of countries. So the day of a crossing from one
+// of them to another is neither, and it always counts.
+pub spec fn is_counted(limit: Limit, trips: [Trip], day: Int) -> Bool {
+  is_arrival = not sleeps_there(limit, trips, day - 1)
+  is_departure = not sleeps_there(limit, trips, day)
+  is_there(limit, trips, day)
+    and (limit.counts_arrival or not is_arrival)
+    and (limit.counts_departure or not is_departure)
+}
+
+// This goes through the days and not the trips, which is why no day can count twice.
+pub spec fn days_counted(limit: Limit, trips: [Trip], from: Int, until: Int) -> Int {
+  range_list(from, until).count(day => is_counted(limit, trips, day))
+}
+
+pub spec fn days_used(limit: Limit, trips: [Trip], day: Day) -> Int {
+  days_counted(limit, trips, limit.period.start(day), day + 1)
+}
+
+// How far over its allowance the limit is on a day that counts toward it.
+pub spec fn excess(limit: Limit, trips: [Trip], day: Day) -> Int {
+  if is_counted(limit, trips, day) {
+    max(0, days_used(limit, trips, day) - limit.allowance)
+  } else {
+    0
+  }
+}
+
+pub proof fn counts_add_up(limit: Limit, trips: [Trip], from: Int, middle: Int, until: Int) {
+  require from <= middle <= until
+  claim days_counted(limit, trips, from, until)
+    == days_counted(limit, trips, from, middle) + days_counted(limit, trips, middle, until)
+
+  range_list_join(from, middle, until)
+}

@@ -1,0 +1,108 @@
+// A slow, plain version of the rules to test the real ones against. It shares no code with them,
+// and it works in small worlds, where trips and limits are bound to run into each other.
+import time { Date }
+import ./days { Day, Stay }
+import ./limits { Limit, YearStart }
+import ./trips { Trip }
+
+// December 20, 2027, so that a small world has a new year in it.
+pub const first_day = 21_172
+
+type Offset = Int where 0 <= it <= 30
+type Small = Int where 0 <= it <= 8
+type Place = france | germany | britain
+
+pub data SmallTrip { place: Place, start: Offset, nights: Small, is_confirmed: Bool }
+
+pub data SmallLimit {
+  places: List<Place>,
+  allowance: Small,
+  is_yearly: Bool,
+  size: Small,
+  counts_arrival: Bool,
+  counts_departure: Bool,
+}
+
+table code(place: Place) -> Text {
+  :france  => "FR"
+  :germany => "DE"
+  :britain => "GB"
+}
+
+pub fn SmallTrip.trip(self, id: Int) -> Trip {
+  arrive = first_day + @start
+  stay = Stay { arrive, depart: arrive + @nights }
+  Trip { id, country: code(@place), stay, is_confirmed: @is_confirmed }
+}
+
+pub fn SmallLimit.limit(self, id: Int) -> Limit {
+  Limit {
+    id,
+    name: "Limit {id}",
+    region: if @places.is_empty() {
+      :anywhere
+    } else {
+      :countries(@places.map(place => code(place)))
+    },
+    allowance: @allowance,
+    period: if @is_yearly {
+      :yearly(YearStart { month: 1, day: @size + 1 })
+    } else {
+      :rolling(2 * @size + 1)
+    },
+    counts_arrival: @counts_arrival,
+    counts_departure: @counts_departure,
+  }
+}
+
+// Only the first few are used, since a crowded world is over every limit.
+pub fn trips_of(small: [SmallTrip]) -> List<Trip> {
+  List.filled_by(min(small.size, 5), i => small[i].trip(i))
+}
+
+pub fn limits_of(small: [SmallLimit]) -> List<Limit> {
+  List.filled_by(min(small.size, 3), i => small[i].limit(i))
+}
+
+pub fn applies(limit: Limit, trip: Trip) -> Bool {
+  :countries(countries) = limit.region else return true
+  countries.has(trip.country)
+}
+
+// Joins trips that touch into visits, and then trims the ends that the limit leaves out.
+pub fn counted_days(limit: Limit, trips: [Trip]) -> Set<Int> {
+  var visits = List<(Int, Int)>()
+  for trip in trips.filter(trip => applies(limit, trip)).sorted_by(trip => trip.stay.arrive) {
+    if visits.last() is some((from, to)) and trip.stay.arrive <= to {
+      visits[visits.size - 1] = (from, max(to, trip.stay.depart))
+    } else {
+      visits.push((trip.stay.arrive, trip.stay.depart))
+    }
+  }
+
+  var days = Set<Int>()
+  for (from, to) in visits {
+    for day in from + Int(not limit.counts_arrival)..=to - Int(not limit.counts_departure) {
+      days.add(day)
+    }
+  }
+
+  days
+}
+
+// Walks back from the day until the period's start.
+pub fn left(limit: Limit, counted: Set<Int>, today: Day) -> Int {
+  var used = 0
+  for back in 0..400 {
+    if counted.has(today - back) { used += 1 }
+    date = Date.from_day_number(today - back)
+    is_start = match limit.period {
+      :rolling(length) => back + 1 == length
+      :yearly(start) => date.month == start.month and date.day == start.day
+    }
+
+    if is_start or today - back < first_day { break }
+  }
+
+  limit.allowance - used
+}
