@@ -29,7 +29,10 @@ pub fn Ledger.new(limit: Limit, trips: [Trip]) -> Ledger {
     counts_add_up(limit, trips, 0, last + 1, until)
   }
 
-  prove every until: Int { totals.before(until) == days_counted(limit, trips, 0, min(until, last + 1)) }
+  prove every until: Int {
+    totals.before(until) == days_counted(limit, trips, 0, min(until, last + 1))
+  }
+
   prove every until: Int { totals.before(until) == days_counted(limit, trips, 0, until) }
   Ledger { limit, trips, totals }
 }

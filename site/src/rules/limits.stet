@@ -64,3 +64,8 @@ fn YearStart.latest(self, day: Day) -> Int {
 fn YearStart.in_year(self, year: time.Year) -> Int {
   Date { year, month: @month, day: @day }.day_number()
 }
+
+pub proof fn periods_move_forward(period: Period, earlier: Day, later: Day) {
+  require earlier <= later
+  claim period.start(earlier) <= period.start(later)
+}

@@ -45,6 +45,17 @@ pub spec fn excess(limit: Limit, trips: [Trip], day: Day) -> Int {
   }
 }
 
+pub spec fn is_over(limit: Limit, trips: [Trip], trip: Trip, day: Day) -> Bool {
+  limit.covers(trip.country) and trip.stay.has(day) and excess(limit, trips, day) > 0
+}
+
+// Every day of the stay is checked, and not just its last.
+pub spec fn is_within(limits: [Limit], trips: [Trip], trip: Trip) -> Bool {
+  every limit in limits {
+    every day: Day { not is_over(limit, trips, trip, day) }
+  }
+}
+
 pub proof fn counts_add_up(limit: Limit, trips: [Trip], from: Int, middle: Int, until: Int) {
   require from <= middle <= until
   claim days_counted(limit, trips, from, until)

@@ -1,0 +1,62 @@
+// A traveler's trips under all of their limits, and which trips go over.
+import ./days { Day }
+import ./ledger { Ledger }
+import ./limits { Limit }
+import ./meaning { excess, is_over, is_within }
+import ./trips { Trip }
+
+pub type Itinerary {
+  pub readonly limits: List<Limit>,
+  pub readonly trips: List<Trip>,
+  pub readonly ledgers: List<Ledger>,
+}
+  claim @ledgers.size == @limits.size
+  claim every i, ledger in @ledgers { ledger.limit == @limits[i] and ledger.trips == @trips }
+
+pub fn Itinerary.new(limits: [Limit], trips: [Trip]) -> Itinerary {
+  claim result.limits == limits and result.trips == trips
+
+  var ledgers = List<Ledger>()
+  for limit in limits { ledgers.push(Ledger(limit, trips)) }
+
+  Itinerary { limits, trips, ledgers }
+}
+
+// The days of one trip on which it's over one limit, in order.
+pub data Breach { limit: Limit, days: List<Day> } where days.size > 0
+
+pub fn Itinerary.breaches(self, trip: Trip) -> List<Breach> {
+  claim result.is_empty() == is_within(@limits, @trips, trip)
+  claim every breach in result {
+    every day: Day {
+      breach.days.has(day) == is_over(breach.limit, @trips, trip, day)
+    }
+  }
+
+  var found = List<Breach>()
+  for ledger in @ledgers {
+    days = days_over(ledger, trip)
+    if not days.is_empty() { found.push(Breach { limit: ledger.limit, days }) }
+  }
+
+  found
+}
+
+fn days_over(ledger: Ledger, trip: Trip) -> List<Day> {
+  claim every day: Day {
+    result.has(day) == is_over(ledger.limit, ledger.trips, trip, day)
+  }
+
+  var days = List<Day>()
+  if not ledger.limit.covers(trip.country) { return days }
+  for day in trip.stay.arrive..trip.stay.depart + 1 {
+    if ledger.excess(day) > 0 { days.push(day) }
+  }
+
+  days
+}
+
+// The other trips that the traveler would have to be on at the same time.
+pub fn Itinerary.clashes(self, trip: Trip) -> List<Trip> {
+  @trips.filter(other => other.id != trip.id and other.stay.clashes_with(trip.stay))
+}

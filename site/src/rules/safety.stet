@@ -1,0 +1,29 @@
+// The harms that must never happen, proved from the definitions in meaning.stet.
+import ./days { Day }
+import ./limits { Limit }
+import ./meaning { counts_add_up, days_counted, days_used, is_counted, is_over, is_within }
+import ./trips { Trip }
+
+// If no trip is marked as over, then nobody can find a period that has too many days, whichever
+// date they count back from.
+pub proof fn no_period_is_overspent(limit: Limit, trips: [Trip], day: Day) {
+  require every trip in trips { is_within([limit], trips, trip) }
+  claim days_used(limit, trips, day) <= limit.allowance
+  decreases day
+
+  start = limit.period.start(day)
+  counts_add_up(limit, trips, start, day, day + 1)
+  if is_counted(limit, trips, day) {
+    prove every trip in trips { not is_over(limit, trips, trip, day) }
+  } else if day > 0 {
+    no_period_is_overspent(limit, trips, day - 1)
+    limits.periods_move_forward(limit.period, day - 1, day)
+    counts_add_up(limit, trips, limit.period.start(day - 1), start, day)
+  }
+}
+
+// However many trips share a day, a stretch of the calendar never counts for more than its length.
+pub proof fn no_day_counts_twice(limit: Limit, trips: [Trip], from: Day, to: Day) {
+  require from <= to
+  claim days_counted(limit, trips, from, to + 1) <= to - from + 1
+}
