@@ -2,6 +2,7 @@
 import ./days { Day }
 import ./limits { Limit }
 import ./meaning { counts_add_up, days_counted, days_used, excess, is_counted }
+import ./presence { Presence }
 import ./totals { Totals }
 import ./trips { Trip }
 
@@ -19,7 +20,9 @@ pub fn Ledger.new(limit: Limit, trips: [Trip]) -> Ledger {
     if until <= first { days_counted(limit, trips, 0, until) == 0 }
   }
 
-  for day in first..last + 1 { totals.add_day(counts(limit, trips, day)) }
+  for day in first..last + 1 {
+    totals.add_day(Presence(limit, trips, day).is_counted(limit))
+  }
 
   prove every until: Int {
     if until > last {
@@ -35,21 +38,6 @@ pub fn Ledger.new(limit: Limit, trips: [Trip]) -> Ledger {
 
   prove every until: Int { totals.before(until) == days_counted(limit, trips, 0, until) }
   Ledger { limit, trips, totals }
-}
-
-pub fn counts(limit: Limit, trips: [Trip], day: Int) -> Bool {
-  claim result == is_counted(limit, trips, day)
-
-  var is_there = false, woke_there = false, sleeps_there = false
-  for trip in trips {
-    if trip.stay.has(day) and limit.covers(trip.country) {
-      is_there = true
-      if trip.stay.arrive < day { woke_there = true }
-      if day < trip.stay.depart { sleeps_there = true }
-    }
-  }
-
-  is_there and (woke_there or limit.counts_arrival) and (sleeps_there or limit.counts_departure)
 }
 
 // How many days count from `from` up to `until`, which is left out.

@@ -56,10 +56,42 @@ pub spec fn is_within(limits: [Limit], trips: [Trip], trip: Trip) -> Bool {
   }
 }
 
+// Whether adding `trip` puts `other` over the limit on this day, or further over than it was.
+pub spec fn pushes_over(limit: Limit, trips: [Trip], trip: Trip, other: Trip, day: Day) -> Bool {
+  limit.covers(other.country)
+    and other.stay.has(day)
+    and excess(limit, trips + [trip], day) > excess(limit, trips, day)
+}
+
+// Whether a trip can be added without going over this limit, or pushing a confirmed trip over it.
+pub spec fn respects(limit: Limit, trips: [Trip], trip: Trip) -> Bool {
+  every day: Day {
+    not is_over(limit, trips + [trip], trip, day) and every other in trips {
+      not (other.is_confirmed and pushes_over(limit, trips, trip, other, day))
+    }
+  }
+}
+
+// What has to be true of any stay that the page offers.
+pub spec fn fits(limits: [Limit], trips: [Trip], trip: Trip) -> Bool {
+  (every other in trips {
+    not (other.is_confirmed and other.stay.clashes_with(trip.stay))
+  }) and every limit in limits { respects(limit, trips, trip) }
+}
+
 pub proof fn counts_add_up(limit: Limit, trips: [Trip], from: Int, middle: Int, until: Int) {
   require from <= middle <= until
   claim days_counted(limit, trips, from, until)
     == days_counted(limit, trips, from, middle) + days_counted(limit, trips, middle, until)
 
   range_list_join(from, middle, until)
+}
+
+// Counting more of the days up to `day` never leaves it less far over.
+pub proof fn excess_grows(limit: Limit, fewer: [Trip], more: [Trip], day: Day) {
+  require every earlier: Int {
+    if earlier <= day and is_counted(limit, fewer, earlier) { is_counted(limit, more, earlier) }
+  }
+
+  claim excess(limit, fewer, day) <= excess(limit, more, day)
 }

@@ -106,3 +106,31 @@ pub fn left(limit: Limit, counted: Set<Int>, today: Day) -> Int {
 
   limit.allowance - used
 }
+
+// How far over the limit each day of `trip` is.
+fn overruns(limit: Limit, trips: [Trip], trip: Trip) -> List<Int> {
+  counted = counted_days(limit, trips)
+  List.filled_by(trip.stay.depart - trip.stay.arrive + 1, i => {
+    today = trip.stay.arrive + i
+    if applies(limit, trip) and counted.has(today) {
+      max(0, -left(limit, counted, today))
+    } else {
+      0
+    }
+  })
+}
+
+pub fn is_pushed(limit: Limit, trips: [Trip], added: Trip, other: Trip) -> Bool {
+  overruns(limit, trips + [added], other) != overruns(limit, trips, other)
+}
+
+pub fn fits(limits: [Limit], trips: [Trip], added: Trip) -> Bool {
+  confirmed = trips.filter(trip => trip.is_confirmed)
+  is_free = confirmed.all(
+    trip => trip.stay.depart <= added.stay.arrive or added.stay.depart <= trip.stay.arrive
+  )
+  is_free and limits.all(limit => {
+    overruns(limit, trips + [added], added).sum() == 0
+      and not confirmed.any(other => is_pushed(limit, trips, added, other))
+  })
+}

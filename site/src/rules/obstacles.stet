@@ -1,0 +1,114 @@
+// What stands in the way of a trip that might be added to an itinerary.
+import ./days { Day }
+import ./itinerary { Itinerary }
+import ./ledger { Ledger }
+import ./limits { Limit }
+import ./meaning { excess, excess_grows, fits, is_over, pushes_over, respects }
+import ./trial { Trial }
+import ./trips { Trip }
+
+pub type Obstacle = clash(other: Trip) | goes_over(limit: Limit) | pushes(other: Trip, limit: Limit)
+
+pub fn first_obstacle(itinerary: Itinerary, trip: Trip) -> Obstacle? {
+  claim (result is none) == fits(itinerary.limits, itinerary.trips, trip)
+
+  for other in itinerary.trips {
+    if other.is_confirmed and other.stay.clashes_with(trip.stay) { return :clash(other) }
+  }
+
+  for ledger in itinerary.ledgers {
+    if obstacle_under(ledger, trip) is some(obstacle) { return obstacle }
+  }
+
+  none
+}
+
+fn obstacle_under(ledger: Ledger, trip: Trip) -> Obstacle? {
+  claim (result is none) == respects(ledger.limit, ledger.trips, trip)
+
+  if not ledger.limit.covers(trip.country) {
+    prove every day: Day {
+      excess(ledger.limit, ledger.trips + [trip], day) <= excess(ledger.limit, ledger.trips, day)
+    } by {
+      excess_grows(ledger.limit, ledger.trips + [trip], ledger.trips, day)
+    }
+
+    return none
+  }
+
+  trial = Trial(ledger, trip)
+  for day in trip.stay.arrive..trip.stay.depart + 1 {
+    if trial.excess(day) > 0 {
+      prove is_over(ledger.limit, ledger.trips + [trip], trip, day)
+      return :goes_over(ledger.limit)
+    }
+  }
+
+  for other in ledger.trips {
+    if other.is_confirmed and days_pushed(trial, other).first() is some(day) {
+      prove pushes_over(ledger.limit, ledger.trips, trip, other, day)
+      return :pushes(other, ledger.limit)
+    }
+  }
+
+  none
+}
+
+fn days_pushed(trial: Trial, other: Trip) -> List<Day> {
+  claim every day: Day {
+    result.has(day) == pushes_over(trial.ledger.limit, trial.ledger.trips, trial.trip, other, day)
+  }
+
+  spec (limit, trips) = (trial.ledger.limit, trial.ledger.trips)
+
+  // A trip makes no difference to the days before it.
+  prove every day: Day {
+    if day < trial.trip.stay.arrive {
+      excess(limit, trips + [trial.trip], day) <= excess(limit, trips, day)
+    }
+  } by {
+    excess_grows(limit, trips + [trial.trip], trips, day)
+  }
+
+  var days = List<Day>()
+  from = max(other.stay.arrive, trial.trip.stay.arrive)
+  if from > other.stay.depart or not trial.ledger.limit.covers(other.country) { return days }
+  for day in from..other.stay.depart + 1 {
+    if trial.excess(day) > trial.ledger.excess(day) { days.push(day) }
+  }
+
+  days
+}
+
+// The days of another trip that are over a limit, or further over, because of the one that's added.
+pub data Push { other: Trip, limit: Limit, days: List<Day> } where days.size > 0
+
+// Every trip that `trip` would push over, whether it's confirmed or not.
+pub fn pushes(itinerary: Itinerary, trip: Trip) -> List<Push> {
+  claim every push in result {
+    every day: Day {
+      push.days.has(day) == pushes_over(push.limit, itinerary.trips, trip, push.other, day)
+    }
+  }
+
+  claim every limit in itinerary.limits {
+    every other in itinerary.trips {
+      every day: Day {
+        if pushes_over(limit, itinerary.trips, trip, other, day) {
+          any push in result { push.other == other and push.limit == limit }
+        }
+      }
+    }
+  }
+
+  var found = List<Push>()
+  for ledger in itinerary.ledgers {
+    trial = Trial(ledger, trip)
+    for other in itinerary.trips {
+      days = days_pushed(trial, other)
+      if not days.is_empty() { found.push(Push { other, limit: ledger.limit, days }) }
+    }
+  }
+
+  found
+}

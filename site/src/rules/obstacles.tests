@@ -1,0 +1,55 @@
+import ./helpers { confirmed, day, schengen, tentative, uk_tax }
+import ./model { SmallLimit, SmallTrip }
+
+// Sixty days, which leave thirty for the months before.
+const summer = confirmed(1, "IT", "2027-06-01", "2027-07-30")
+
+test "a spring trip that's within the limit itself can spoil the summer" {
+  itinerary = Itinerary([schengen, uk_tax], [summer])
+  expect first_obstacle(itinerary, tentative(2, "FR", "2027-03-01", "2027-03-30")) is none
+  spring = tentative(2, "FR", "2027-03-01", "2027-04-01")
+  expect first_obstacle(itinerary, spring) == Obstacle.pushes(summer, schengen)
+  expect pushes(itinerary, spring)
+    == [Push { other: summer, limit: schengen, days: [day("2027-07-29"), day("2027-07-30")] }]
+}
+
+test "a tentative trip isn't protected, but it's still reported" {
+  itinerary = Itinerary([schengen], [Trip { ..summer, is_confirmed: false }])
+  spring = tentative(2, "FR", "2027-03-01", "2027-04-01")
+  expect first_obstacle(itinerary, spring) is none
+  expect pushes(itinerary, spring).map(push => push.other.id) == [1]
+}
+
+test "a trip that's already over only blocks the stays that would make it worse" {
+  too_long = confirmed(1, "IT", "2027-06-01", "2027-08-31")
+  itinerary = Itinerary([schengen, uk_tax], [too_long])
+  expect first_obstacle(itinerary, tentative(2, "GB", "2027-05-01", "2027-05-10")) is none
+  expect first_obstacle(itinerary, tentative(2, "FR", "2027-01-01", "2027-01-10")) is none
+  expect first_obstacle(itinerary, tentative(2, "FR", "2027-05-01", "2027-05-01"))
+    == Obstacle.pushes(too_long, schengen)
+}
+
+test "a trip can go over itself, or run into a confirmed one" {
+  itinerary = Itinerary([schengen], [summer])
+  expect first_obstacle(itinerary, tentative(2, "FR", "2027-08-01", "2027-08-31"))
+    == Obstacle.goes_over(schengen)
+  expect first_obstacle(itinerary, tentative(2, "JP", "2027-05-20", "2027-06-02"))
+    == Obstacle.clash(summer)
+}
+
+test "obstacles agree with the model" (
+  small_limits: List<SmallLimit>,
+  small_trips: List<SmallTrip>,
+  small_trip: SmallTrip,
+) {
+  (limits, trips, trip) =
+    (model.limits_of(small_limits), model.trips_of(small_trips), small_trip.trip(9))
+  itinerary = Itinerary(limits, trips)
+  expect (first_obstacle(itinerary, trip) is none) == model.fits(limits, trips, trip)
+  expect pushes(itinerary, trip).map(push => (push.limit.id, push.other.id))
+    == limits.flat_map(limit => {
+      trips
+        .filter(other => model.is_pushed(limit, trips, trip, other))
+        .map(other => (limit.id, other.id))
+    })
+}

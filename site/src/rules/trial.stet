@@ -1,0 +1,72 @@
+// What a ledger would say if it had one more trip. A search tries hundreds of trips at each step of
+// a drag, so this works out only the days that the trip adds, and leaves the ledger as it is.
+import ./days { Day }
+import ./ledger { Ledger }
+import ./meaning { counts_add_up, days_counted, excess, is_counted }
+import ./presence { Presence }
+import ./totals { Totals }
+import ./trips { Trip }
+
+pub type Trial { pub readonly ledger: read Ledger, pub readonly trip: Trip, added: Totals }
+  claim every day: Int {
+    days_counted(@ledger.limit, @ledger.trips + [@trip], 0, day)
+      == days_counted(@ledger.limit, @ledger.trips, 0, day) + @added.before(day)
+  }
+
+pub fn Trial.new(ledger: Ledger, trip: Trip) -> Trial {
+  claim identical(result.ledger, ledger) and result.trip == trip
+
+  spec (limit, trips) = (ledger.limit, ledger.trips)
+  var added = Totals(trip.stay.arrive)
+  for day in trip.stay.arrive..trip.stay.depart + 1 {
+    invariant added.end() == day
+    invariant every until: Int {
+      days_counted(limit, trips + [trip], 0, min(until, day))
+        == days_counted(limit, trips, 0, min(until, day)) + added.before(until)
+    }
+
+    added.add_day(counts_with(ledger, trip, day) and not ledger.counts(day))
+  }
+
+  // The trip changes nothing after its last day.
+  spec end = trip.stay.depart + 1
+  prove every until: Int {
+    if until > end {
+      days_counted(limit, trips + [trip], 0, until)
+        == days_counted(limit, trips, 0, until) + added.before(end)
+    }
+  } by {
+    counts_add_up(limit, trips, 0, end, until)
+    counts_add_up(limit, trips + [trip], 0, end, until)
+    prove days_counted(limit, trips + [trip], end, until) == days_counted(limit, trips, end, until)
+  }
+
+  prove every until: Int {
+    if until > end { added.before(until) == added.before(end) }
+  }
+
+  Trial { ledger, trip, added }
+}
+
+fn counts_with(ledger: Ledger, trip: Trip, day: Day) -> Bool {
+  claim result == is_counted(ledger.limit, ledger.trips + [trip], day)
+
+  if trip.stay.arrive < day < trip.stay.depart and ledger.limit.covers(trip.country) { return true }
+  var presence = Presence(ledger.limit, ledger.trips, day)
+  presence.add(ledger.limit, trip, day)
+  presence.is_counted(ledger.limit)
+}
+
+fn Trial.between(self, from: Int, until: Int) -> Int {
+  require from <= until
+  claim result == days_counted(@ledger.limit, @ledger.trips + [@trip], from, until)
+
+  @ledger.between(from, until) + @added.before(until) - @added.before(from)
+}
+
+pub fn Trial.excess(self, day: Day) -> Int {
+  claim result == excess(@ledger.limit, @ledger.trips + [@trip], day)
+
+  if @between(day, day + 1) == 0 { return 0 }
+  max(0, @between(@ledger.limit.period.start(day), day + 1) - @ledger.limit.allowance)
+}
