@@ -1,7 +1,7 @@
 // The harms that must never happen, proved from the definitions in meaning.stet.
 import ./days { Day }
-import ./limits { Limit }
-import ./meaning { counts_add_up, days_counted, days_used, is_counted, is_over, is_within }
+import ./limits { Limit, periods_move_forward }
+import ./meaning { counts_add_up, days_counted, days_used, fits, is_counted, is_over, is_within }
 import ./trips { Trip }
 
 // If no trip is marked as over, then nobody can find a period that has too many days, whichever
@@ -17,7 +17,7 @@ pub proof fn no_period_is_overspent(limit: Limit, trips: [Trip], day: Day) {
     prove every trip in trips { not is_over(limit, trips, trip, day) }
   } else if day > 0 {
     no_period_is_overspent(limit, trips, day - 1)
-    limits.periods_move_forward(limit.period, day - 1, day)
+    periods_move_forward(limit.period, day - 1, day)
     counts_add_up(limit, trips, limit.period.start(day - 1), start, day)
   }
 }
@@ -26,4 +26,16 @@ pub proof fn no_period_is_overspent(limit: Limit, trips: [Trip], day: Day) {
 pub proof fn no_day_counts_twice(limit: Limit, trips: [Trip], from: Day, to: Day) {
   require from <= to
   claim days_counted(limit, trips, from, to + 1) <= to - from + 1
+}
+
+// Someone who takes a stay that fits is within their limits on it. So are they on every confirmed
+// trip that was within its limits before, however many months away that is.
+pub proof fn no_confirmed_trip_is_spoiled(limits: [Limit], trips: [Trip], trip: Trip) {
+  require fits(limits, trips, trip)
+  claim is_within(limits, trips + [trip], trip)
+  claim every other in trips {
+    if other.is_confirmed and is_within(limits, trips, other) {
+      is_within(limits, trips + [trip], other)
+    }
+  }
 }

@@ -1,4 +1,4 @@
-import ./days { Stay }
+import ./days { Day, Stay }
 
 // A country's ISO code, such as FR. Limits go by the code, so a spelling can't hide a trip.
 pub type Country = Text where it.size == 2 and it.bytes.all(letter => letter is 'A'..='Z')
@@ -7,3 +7,11 @@ pub type Country = Text where it.size == 2 and it.bytes.all(letter => letter is 
 pub data Trip { key id: Int, country: Country, stay: Stay, is_confirmed: Bool, purpose: Text = "" }
 
 pub fn Trip.on(self, stay: Stay) -> Trip { Trip { ..self, stay } }
+
+pub fn Trip.leaving_on(self, depart: Day) -> Trip {
+  require @stay.arrive <= depart
+
+  @on(Stay { arrive: @stay.arrive, depart })
+}
+
+pub fn Trip.moved_to(self, arrive: Day) -> Trip { @on(@stay.moved_to(arrive)) }

@@ -1,0 +1,98 @@
+// The searches for the longest stay and the earliest arrival.
+import ./days { Day, Stay, last_day }
+import ./itinerary { Itinerary }
+import ./limits { Limit }
+import ./meaning { excess, excess_grows, fits, respects }
+import ./obstacles { first_obstacle }
+import ./trips { Trip }
+
+// The last day on which `trip` could end, keeping its arrival. It's none if even a day trip doesn't
+// fit. The itinerary has the traveler's other trips.
+pub fn latest_departure(itinerary: Itinerary, trip: Trip) -> Day? {
+  claim if result is some(latest) { latest >= trip.stay.arrive }
+  claim every depart: Day {
+    if depart >= trip.stay.arrive {
+      fits(itinerary.limits, itinerary.trips, trip.leaving_on(depart))
+        == (result is some(latest) and depart <= latest)
+    }
+  }
+
+  spec (limits, trips) = (itinerary.limits, itinerary.trips)
+  arrive = trip.stay.arrive
+  var fitting: Int = arrive - 1, failing: Int = last_day + 1
+  while failing - fitting > 1 {
+    invariant arrive - 1 <= fitting < failing <= last_day + 1
+    invariant every depart: Day {
+      if arrive <= depart <= fitting { fits(limits, trips, trip.leaving_on(depart)) }
+    }
+
+    invariant every depart: Day {
+      if failing <= depart { not fits(limits, trips, trip.leaving_on(depart)) }
+    }
+
+    // Long stays are slow to try, so the guess doubles until one fails, and then the gap is halved.
+    guess: Day = min((fitting + failing) / 2, fitting + (fitting - arrive) + 2)
+    if first_obstacle(itinerary, trip.leaving_on(guess)) is none {
+      prove every depart: Day {
+        if arrive <= depart <= guess { fits(limits, trips, trip.leaving_on(depart)) }
+      } by {
+        leaving_sooner_fits(limits, trips, trip.leaving_on(depart), trip.leaving_on(guess))
+      }
+
+      fitting = guess
+    } else {
+      prove every depart: Day {
+        if guess <= depart { not fits(limits, trips, trip.leaving_on(depart)) }
+      } by {
+        leaving_sooner_fits(limits, trips, trip.leaving_on(guess), trip.leaving_on(depart))
+      }
+
+      failing = guess
+    }
+  }
+
+  if fitting < arrive { none } else { fitting }
+}
+
+// The first day from `from` to `to` on which a trip like this one could begin. Each has to be
+// tried, since a day that fits can be followed by one that doesn't.
+pub fn earliest_arrival(itinerary: Itinerary, trip: Trip, from: Day, to: Day) -> Day? {
+  spec limits = itinerary.limits
+  spec trips = itinerary.trips
+  claim if result is some(first) {
+    from <= first <= to
+      and trip.moved_to(first).stay.arrive == first
+      and fits(limits, trips, trip.moved_to(first))
+  }
+
+  claim every day: Day {
+    if from <= day <= to
+        and day + trip.stay.length() - 1 <= last_day
+        and fits(limits, trips, trip.moved_to(day)) {
+      result is some(first) and first <= day
+    }
+  }
+
+  last = min(to, last_day - trip.stay.length() + 1)
+  for day in from..last + 1 {
+    if first_obstacle(itinerary, trip.moved_to(day)) is none { return day }
+  }
+
+  none
+}
+
+proof fn leaving_sooner_fits(limits: [Limit], trips: [Trip], shorter: Trip, longer: Trip) {
+  require shorter.country == longer.country and shorter.stay.arrive == longer.stay.arrive
+  require shorter.stay.depart <= longer.stay.depart
+  claim if fits(limits, trips, longer) { fits(limits, trips, shorter) }
+
+  prove every limit in limits {
+    if respects(limit, trips, longer) { respects(limit, trips, shorter) }
+  } by {
+    prove every day: Day {
+      excess(limit, trips + [shorter], day) <= excess(limit, trips + [longer], day)
+    } by {
+      excess_grows(limit, trips + [shorter], trips + [longer], day)
+    }
+  }
+}
