@@ -1,0 +1,93 @@
+// All that the page says about the trip in hand.
+import ./days { Day, Stay, last_day, nearest_day }
+import ./itinerary { Itinerary }
+import ./meaning { fits }
+import ./obstacles { Obstacle, first_obstacle }
+import ./offers { earliest_arrival, latest_departure }
+import ./trips { Trip }
+
+// `obstacle` is what one more day would run into. It's none if the stay could go on for good.
+pub data Longest { stay: Stay?, obstacle: Obstacle? }
+
+pub fn longest_stay(others: Itinerary, trip: Trip) -> Longest {
+  claim if result.stay is some(stay) {
+    stay.arrive == trip.stay.arrive and fits(others.limits, others.trips, trip.on(stay))
+  }
+
+  claim every depart: Day {
+    if depart >= trip.stay.arrive and fits(others.limits, others.trips, trip.leaving_on(depart)) {
+      result.stay is some(stay) and depart <= stay.depart
+    }
+  }
+
+  arrive = trip.stay.arrive
+  depart = latest_departure(others, trip)
+    else return Longest { stay: none, obstacle: first_obstacle(others, trip.leaving_on(arrive)) }
+  obstacle = if depart < last_day {
+    first_obstacle(others, trip.leaving_on(depart + 1))
+  } else {
+    none
+  }
+
+  Longest { stay: Stay { arrive, depart }, obstacle }
+}
+
+// The first stay that fits, or else the last arrival that was tried.
+pub type Opening = at(Stay) | none_by(Day)
+
+// The first stay of this many days, from `from` on, that the traveler could take in this country.
+pub fn first_opening(itinerary: Itinerary, like: Trip, length: Int, from: Day) -> Opening {
+  require 1 <= length <= last_day + 1
+  spec wanted = like.on(Stay { arrive: 0, depart: length - 1 })
+  claim if result is :at(stay) {
+    stay.arrive >= from
+      and stay.length() == length
+      and fits(itinerary.limits, itinerary.trips, like.on(stay))
+  }
+
+  claim every day: Day {
+    if from <= day <= last_day + 1 - length
+        and fits(itinerary.limits, itinerary.trips, wanted.moved_to(day)) {
+      match result {
+        :at(stay) => stay.arrive <= day
+        :none_by(last) => last < day
+      }
+    }
+  }
+
+  visit = like.on(Stay { arrive: 0, depart: length - 1 })
+  last = horizon(itinerary, from)
+  arrive = earliest_arrival(itinerary, visit, from, last) else return :none_by(last)
+  :at(visit.stay.moved_to(arrive))
+}
+
+// A year after every trip has dropped out of every period. Waiting longer frees no more days.
+fn horizon(itinerary: Itinerary, from: Day) -> Day {
+  last_departure = itinerary.trips.map(trip => trip.stay.depart).max() else from
+  longest_period = itinerary.limits.map(limit => limit.period.length()).max() else 1
+  nearest_day(max(from, last_departure) + longest_period + 366)
+}
+
+// The first time that the traveler could be back in the trip's country, for this many days. The
+// itinerary has the trip in it.
+pub fn earliest_return(itinerary: Itinerary, trip: Trip, length: Int, today: Day) -> Opening {
+  require 1 <= length <= last_day + 1
+  claim if result is :at(stay) {
+    stay.arrive > trip.stay.depart
+      and stay.arrive >= today
+      and stay.length() == length
+      and fits(itinerary.limits, itinerary.trips, trip.on(stay))
+  }
+
+  if trip.stay.depart == last_day { return :none_by(last_day) }
+  first_opening(itinerary, trip, length, max(trip.stay.depart + 1, today))
+}
+
+// The fewest days of a visit that every limit on the country takes notice of. A shorter one may be
+// free at any time, so it would say nothing about when the allowance comes back.
+pub fn shortest_visit(itinerary: Itinerary, trip: Trip) -> Int {
+  free_days = itinerary.limits
+    .filter(limit => limit.covers(trip.country))
+    .map(limit => Int(not limit.counts_arrival) + Int(not limit.counts_departure))
+  1 + (free_days.max() else 0)
+}
