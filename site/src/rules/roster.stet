@@ -1,0 +1,73 @@
+// The agent's travelers, which is all that's saved.
+import json { Json }
+import ./itinerary { Itinerary }
+import ./limits { Limit }
+import ./trips { Trip }
+
+pub data Traveler {
+  key id: Int,
+  name: Text,
+  limits: List<Limit> = [],
+  trips: List<Trip> = [],
+  is_example: Bool = false,
+}
+
+pub data Roster { travelers: List<Traveler> }
+pub Roster is Json
+
+// Saved text may have been edited by hand, and two trips with one id would move as one.
+pub fn read_roster(text: Str) -> Roster? {
+  roster = try json.try_decode<Roster>(text)
+  if not are_distinct(roster.travelers.map(traveler => traveler.id)) { return none }
+  for traveler in roster.travelers {
+    if not are_distinct(traveler.limits.map(limit => limit.id)) { return none }
+    if not are_distinct(traveler.trips.map(trip => trip.id)) { return none }
+  }
+
+  roster
+}
+
+fn are_distinct(ids: [Int]) -> Bool { Set.of(ids).size == ids.size }
+
+pub fn Traveler.trip(self, id: Int) -> Trip? { @trips.first_where(trip => trip.id == id) }
+
+// Replaces the trip that has this id, or else adds it.
+pub fn Traveler.put_trip(edit self, trip: Trip) {
+  if @trips.find_where(other => other.id == trip.id) is some(at) {
+    @trips[at] = trip
+  } else {
+    @trips.push(trip)
+  }
+}
+
+pub fn Traveler.remove_trip(edit self, id: Int) { @trips.retain(trip => trip.id != id) }
+
+// Replaces the limit that has this id, or else adds it.
+pub fn Traveler.put_limit(edit self, limit: Limit) {
+  if @limits.find_where(other => other.id == limit.id) is some(at) {
+    @limits[at] = limit
+  } else {
+    @limits.push(limit)
+  }
+}
+
+pub fn Traveler.remove_limit(edit self, id: Int) { @limits.retain(limit => limit.id != id) }
+
+pub fn Traveler.itinerary(self) -> Itinerary {
+  claim result.limits == @limits and result.trips == @trips
+
+  Itinerary(@limits, @trips)
+}
+
+// What a trip is judged against while it's being moved or lengthened.
+pub fn Traveler.itinerary_without(self, id: Int) -> Itinerary {
+  claim result.limits == @limits and result.trips == @trips.filter(trip => trip.id != id)
+
+  Itinerary(@limits, @trips.filter(trip => trip.id != id))
+}
+
+// Does nothing if there's no such traveler, since another tab may have removed them.
+pub fn Roster.change_traveler(edit self, id: Int, change: fn(edit Traveler)) {
+  at = @travelers.find_where(traveler => traveler.id == id) else return
+  change(edit @travelers[at])
+}
