@@ -1,0 +1,47 @@
+// The countries and territories of ISO 3166, and Kosovo.
+import text_search
+import ./rules/trips { Country }
+
+data Entry { code: Country, name: Text, search_text: Text }
+
+// Each line has a code, a name and perhaps other names to find it by. They're in order of name.
+const listing: Str = embed "countries.txt"
+const entries: List<Entry> = listing.lines().map(line => read_entry(line))
+
+// The members since January 2025.
+pub const schengen_area: List<Country> = [
+  "AT", "BE", "BG", "HR", "CZ", "DK", "EE", "FI", "FR", "DE", "GR", "HU", "IS", "IT", "LV",
+  "LI", "LT", "LU", "MT", "NL", "NO", "PL", "PT", "RO", "SK", "SI", "ES", "SE", "CH",
+]
+
+fn read_entry(line: Str) -> Entry {
+  [code, name, ..] = line.split('|').list() else panic("a country has no name")
+  Entry {
+    code: Country.of(code) else panic("a country's code isn't two capitals"),
+    name,
+    search_text: " {text_search.fold(line.replace("|", " "))} ",
+  }
+}
+
+// A backup from a later version might have a code that isn't listed, which then stands for itself.
+pub fn name_of(country: Str) -> Text {
+  entries.first_where(entry => entry.code == country)?.name else country
+}
+
+pub fn all() -> List<Country> { entries.map(entry => entry.code) }
+
+// The countries that have a word beginning with what was typed. Whole words come first, so that
+// "uk" finds the United Kingdom ahead of Ukraine.
+pub fn search(typed: Str) -> List<Country> {
+  wanted = text_search.fold(typed.trim())
+  entries
+    .filter(entry => entry.search_text.contains(" {wanted}"))
+    .sorted_by(entry => not entry.search_text.contains(" {wanted} "))
+    .map(entry => entry.code)
+}
+
+expect search("uk") == ["GB", "UA"]
+expect search(" TURKIYE") == ["TR"]
+expect search("").size == 250
+expect name_of("AE") == "United Arab Emirates" and name_of("ZZ") == "ZZ"
+expect Set.of(schengen_area).size == 29 and schengen_area.all(code => all().has(code))

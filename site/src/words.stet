@@ -1,0 +1,47 @@
+// How the page writes dates, limits and trips.
+import time
+import ./countries
+import ./rules/days { Day, Stay, date_of }
+import ./rules/limits { Limit, Period }
+import ./rules/trips { Trip }
+
+pub fn count_days(count: Int) -> Text { count.with_noun("day", "days") }
+
+pub fn short_month(month: time.Month) -> Text { time.month_names[month - 1].first_bytes(3) }
+
+pub fn short_date(day: Day) -> Text {
+  date = date_of(day)
+  "{date.day} {short_month(date.month)}"
+}
+
+pub fn full_date(day: Day) -> Text { "{short_date(day)} {date_of(day).year}" }
+
+// What the two dates have in common is written once.
+pub fn dates(stay: Stay) -> Text {
+  (from, to) = (date_of(stay.arrive), date_of(stay.depart))
+  end = full_date(stay.depart)
+  if from == to { return end }
+  if from.year != to.year { return "{full_date(stay.arrive)} – {end}" }
+  if from.month != to.month { return "{short_date(stay.arrive)} – {end}" }
+  "{from.day}–{end}"
+}
+
+pub fn trip_name(trip: Trip) -> Text { "{countries.name_of(trip.country)}, {dates(trip.stay)}" }
+
+pub fn booking(trip: Trip) -> Text {
+  if trip.is_confirmed { "Confirmed" } else { "Tentative" }
+}
+
+pub fn rule(limit: Limit) -> Text { "{count_days(limit.allowance)} {period(limit.period)}" }
+
+fn period(kind: Period) -> Text {
+  match kind {
+    :rolling(length) => "in any {length}"
+    :yearly(start) if start.month == 1 and start.day == 1 => "a calendar year"
+    :yearly(start) => "a year from {start.day} {short_month(start.month)}"
+  }
+}
+
+pub fn balance(left: Int) -> Text {
+  if left < 0 { "{-left} over" } else { "{left} left" }
+}
