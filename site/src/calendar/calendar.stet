@@ -1,0 +1,53 @@
+// The calendar: a toolbar, and then lanes that all share one line of dates.
+import icons { Icon }
+import ../rules/roster { Traveler }
+import ./layout
+import ./rows { Row }
+import ./ruler { Gridlines, Ruler }
+import ./scroll
+import ./viewport { Zoom }
+
+pub view Calendar(traveler: Traveler) {
+  live itinerary = traveler.itinerary()
+  live countries = layout.rows(traveler, [])
+
+  // The part of a day that the wheel has turned and the view hasn't yet moved.
+  var leftover = 0.0
+
+  fn turn_wheel(event: PointerEvent) {
+    pixels = if event.shift and event.dx == 0.0 { event.dy } else { event.dx }
+    if not event.shift and event.dx.abs() <= event.dy.abs() { return }
+    event.prevent_default()
+    days = @leftover + pixels / event.width * F64(scroll.viewport.span())
+    @leftover = days - days.round()
+    scroll.pan(days.round().to_int_clamped(-1000, 1000))
+  }
+
+  <section class="calendar" aria-label="Calendar">
+    <Toolbar/>
+    <div class="lanes" on.wheel={turn_wheel(event)}>
+      <Gridlines/>
+      <Ruler/>
+      <div class="rows">
+        for country in @countries { <Row country={country} itinerary={@itinerary}/> }
+      </div>
+    </div>
+  </section>
+}
+
+view Toolbar() {
+  live step = scroll.viewport.span() / 4
+
+  <div class="toolbar">
+    <button class="ghost icon" aria-label="Earlier" on.click={scroll.pan(-@step)}>
+      <Icon name={icons.chevron_left}/>
+    </button>
+    <button class="ghost" on.click={scroll.go_to_today()}>"Today"</button>
+    <button class="ghost icon" aria-label="Later" on.click={scroll.pan(@step)}>
+      <Icon name={icons.chevron_right}/>
+    </button>
+    <select aria-label="Zoom" value={scroll.viewport.zoom} on.change={scroll.zoom_to(value)}>
+      for zoom in Zoom.all { <option value={zoom.name}>{zoom.label}</option> }
+    </select>
+  </div>
+}

@@ -1,0 +1,20 @@
+// Which dates the calendar is showing.
+import page { Window }
+import ../desk
+import ./viewport { Viewport, Zoom }
+
+pub var viewport = Viewport.around(desk.today, first_zoom())
+
+// A whole year on a phone would leave trips too small to touch.
+fn first_zoom() -> Zoom {
+  if Window.size().0 < 700 { :half_year } else { :year }
+}
+
+pub fn pan(days: Int) { @viewport = @viewport.panned(days) }
+
+pub fn go_to_today() { @viewport = Viewport.around(desk.today, @viewport.zoom) }
+
+// The day that `around` would be given stays where it is.
+pub fn zoom_to(zoom: Zoom) {
+  @viewport = Viewport.around(@viewport.first + @viewport.span() * 3 / 10, zoom)
+}

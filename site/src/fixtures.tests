@@ -1,0 +1,33 @@
+// A traveler whose figures can be worked out by hand, for the page's tests. In those, today is
+// March 1, 2027, and the calendar opens on the 366 days from November 12, 2026.
+import json
+import test_tabs { BrowserTab, open_blank_tab }
+import ./rules/helpers { confirmed, schengen, tentative, uk_tax }
+import ./rules/roster { Roster, Traveler }
+
+// Germany has 10 days, France 20 and Italy 60, so the last day in Italy uses the last of the 90.
+pub const germany = confirmed(1, "DE", "2027-02-11", "2027-02-20")
+pub const france = tentative(2, "FR", "2027-03-11", "2027-03-30")
+pub const britain = confirmed(3, "GB", "2027-05-01", "2027-05-11")
+pub const italy = confirmed(4, "IT", "2027-06-01", "2027-07-30")
+
+pub const ada = Traveler {
+  id: 1,
+  name: "Ada",
+  limits: [schengen, uk_tax],
+  trips: [italy, germany, britain, france],
+}
+
+// Two more days in France put the last two in Italy over.
+pub const ada_over = Traveler {
+  ..ada,
+  trips: [italy, germany, britain, tentative(2, "FR", "2027-03-11", "2027-04-01")],
+}
+
+pub fn open_with(travelers: List<Traveler>) -> BrowserTab {
+  tab = open_blank_tab()
+  tab.resize(1440, 1000)
+  tab.store(:local, "roster", json.encode(Roster { travelers }))
+  tab.visit("/")
+  tab
+}

@@ -1,0 +1,71 @@
+/* The calendar's frame. Every lane has a label and a track, and the tracks all line up. */
+.calendar {
+  --label-width: 11.5rem;
+  --row-height: 1.9rem;
+  font-variant-numeric: tabular-nums;
+}
+
+.toolbar {
+  display: flex;
+  flex-wrap: wrap;
+  align-items: center;
+  gap: 0.25rem;
+  padding: 0.5rem 0.75rem;
+  border-bottom: 1px solid var(--rule);
+
+  & select { width: auto }
+}
+
+.lanes { position: relative; user-select: none }
+.lane { position: relative; display: grid; grid-template-columns: var(--label-width) minmax(0, 1fr) }
+.track { position: relative; overflow: clip }
+.span { position: absolute; top: 0; bottom: 0 }
+
+.lane-label {
+  display: flex;
+  align-items: center;
+  gap: 0.5rem;
+  min-width: 0;
+  padding-inline: 0.9rem 0.5rem;
+  font-size: 0.85rem;
+}
+
+.gridlines {
+  position: absolute;
+  inset: 0 0 0 var(--label-width);
+  overflow: clip;
+  pointer-events: none;
+
+  & .month-line { border-left: 1px solid var(--rule) }
+  & .past { height: 100%; background: color-mix(in srgb, var(--paper) 60%, transparent) }
+  & .today-line { position: absolute; top: 1.6rem; bottom: 0; border-left: 1.5px solid var(--foreground) }
+}
+
+.ruler { border-bottom: 1px solid var(--rule) }
+
+.months {
+  height: 2.75rem;
+  cursor: grab;
+  touch-action: pan-y;
+
+  & .month { padding: 0.25rem 0 0 0.35rem; overflow: clip; font-size: 0.8rem; white-space: nowrap }
+  & .month b { font-weight: 600 }
+  & .month small { margin-left: 0.25rem; color: var(--muted-foreground) }
+}
+
+.monday, .today-flag { position: absolute; bottom: 0.15rem; font-size: 0.68rem; line-height: 1.1rem }
+.monday { padding-left: 0.2rem; border-left: 1px solid var(--rule); color: var(--muted-foreground) }
+
+.today-flag {
+  padding-inline: 0.45rem;
+  translate: -50%;
+  border-radius: 1rem;
+  background: var(--foreground);
+  color: var(--sheet);
+}
+
+@media (width < 700px) {
+  .calendar { --label-width: 2.9rem; --row-height: 2.25rem }
+  .lane-label { padding-inline: 0.5rem 0 }
+  .ruler .lane-label { visibility: hidden }
+}

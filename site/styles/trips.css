@@ -1,0 +1,68 @@
+/* The rows of countries, and the bars in them. */
+.rows { position: relative }
+
+.country-row {
+  height: var(--row-height);
+  border-bottom: 1px solid color-mix(in srgb, var(--rule) 55%, transparent);
+
+  & .name { overflow: hidden; text-overflow: ellipsis; white-space: nowrap }
+}
+
+.code {
+  flex: none;
+  width: 1.75rem;
+  border-radius: 0.25rem;
+  background: color-mix(in srgb, var(--hue) 14%, transparent);
+  color: var(--hue);
+  font-size: 0.68rem;
+  font-weight: 700;
+  line-height: 1.2rem;
+  text-align: center;
+}
+
+.trip { top: 0.25rem; bottom: 0.25rem; min-width: 5px; container-type: inline-size }
+
+.bar {
+  position: absolute;
+  inset: 0;
+  display: grid;
+  place-items: center;
+  width: 100%;
+  min-height: 0;
+  padding: 0;
+  overflow: clip;
+  border: 0;
+  border-radius: 0.3rem;
+  background: var(--hue);
+  color: var(--sheet);
+  font-size: 0.72rem;
+  font-weight: 600;
+  line-height: 1;
+
+  & .length { position: relative }
+}
+
+@container (width < 17px) {
+  .bar .length { opacity: 0 }
+}
+
+.tentative .bar {
+  background: repeating-linear-gradient(
+    135deg,
+    color-mix(in srgb, var(--hue) 28%, var(--sheet)) 0 3px,
+    color-mix(in srgb, var(--hue) 10%, var(--sheet)) 3px 6px
+  );
+  box-shadow: inset 0 0 0 1.5px var(--hue);
+  color: var(--foreground);
+}
+
+.over-days { position: absolute; top: 0; bottom: 0; background: var(--over) }
+
+.trip.over {
+  border-radius: 0.3rem;
+  box-shadow: 0 0 0 1.5px var(--sheet), 0 0 0 3px var(--over);
+}
+
+@media (width < 700px) {
+  .country-row .name { display: none }
+}
