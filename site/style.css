@@ -1,6 +1,7 @@
 @import "stet/look";
 @import "./styles/calendar.css";
 @import "./styles/trips.css";
+@import "./styles/strips.css";
 
 @palette { color: #17607a; gray: warm }
 
@@ -23,7 +24,7 @@
 [data-hue="5"] { --hue: light-dark(#5c7a1c, #a8c95e) }
 [data-hue="6"] { --hue: light-dark(#0d7a99, #5cc4e3) }
 
-body { background: var(--paper) }
+html, body { background: var(--paper) }
 
 .masthead {
   display: flex;

@@ -1,8 +1,8 @@
 // A traveler whose figures can be worked out by hand, for the page's tests. In those, today is
 // March 1, 2027, and the calendar opens on the 366 days from November 12, 2026.
 import json
-import test_tabs { BrowserTab, open_blank_tab }
-import ./rules/helpers { confirmed, schengen, tentative, uk_tax }
+import test_tabs { BrowserTab, css, open_blank_tab }
+import ./rules/helpers { confirmed, day, schengen, tentative, uk_tax }
 import ./rules/roster { Roster, Traveler }
 
 // Germany has 10 days, France 20 and Italy 60, so the last day in Italy uses the last of the 90.
@@ -31,3 +31,12 @@ pub fn open_with(travelers: List<Traveler>) -> BrowserTab {
   tab.visit("/")
   tab
 }
+
+// Moves the pointer to the middle of a date in one of the calendar's tracks, in the opening view.
+pub fn point_at_date(tab: BrowserTab, track: Str, date: Str) {
+  box = tab.bounding_box(track)
+  across = (F64(day(date) - day("2026-11-12")) + 0.5) / 366.0
+  tab.point_at(track, across * box.width, box.height / 2.0)
+}
+
+pub fn strip(limit: Str) -> Text { css(".strip[data-limit='{limit}'] .track") }

@@ -48,9 +48,15 @@
   cursor: grab;
   touch-action: pan-y;
 
-  & .month { padding: 0.25rem 0 0 0.35rem; overflow: clip; font-size: 0.8rem; white-space: nowrap }
+  & .month { padding: 0.25rem 0 0 0.3rem; container-type: inline-size; font-size: 0.8rem }
   & .month b { font-weight: 600 }
-  & .month small { margin-left: 0.25rem; color: var(--muted-foreground) }
+  & .month small { display: block; color: var(--muted-foreground); line-height: 1 }
+}
+
+.years { font-family: var(--font-heading); font-size: 1.05rem; font-weight: 600 }
+
+@container (width < 24px) {
+  .month b { opacity: 0 }
 }
 
 .monday, .today-flag { position: absolute; bottom: 0.15rem; font-size: 0.68rem; line-height: 1.1rem }

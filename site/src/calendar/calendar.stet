@@ -2,9 +2,11 @@
 import icons { Icon }
 import ../rules/roster { Traveler }
 import ./layout
+import ./probe
 import ./rows { Row }
 import ./ruler { Gridlines, Ruler }
 import ./scroll
+import ./strips { Strips }
 import ./viewport { Zoom }
 
 pub view Calendar(traveler: Traveler) {
@@ -31,6 +33,7 @@ pub view Calendar(traveler: Traveler) {
       <div class="rows">
         for country in @countries { <Row country={country} itinerary={@itinerary}/> }
       </div>
+      <Strips itinerary={@itinerary}/>
     </div>
   </section>
 }
@@ -42,7 +45,15 @@ view Toolbar() {
     <button class="ghost icon" aria-label="Earlier" on.click={scroll.pan(-@step)}>
       <Icon name={icons.chevron_left}/>
     </button>
-    <button class="ghost" on.click={scroll.go_to_today()}>"Today"</button>
+    <button
+      class="ghost"
+      on.click={
+        scroll.go_to_today()
+        probe.pin(none)
+      }
+    >
+      "Today"
+    </button>
     <button class="ghost icon" aria-label="Later" on.click={scroll.pan(@step)}>
       <Icon name={icons.chevron_right}/>
     </button>

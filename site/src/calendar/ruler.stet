@@ -16,7 +16,7 @@ pub view Ruler() {
   }
 
   <div class="lane ruler">
-    <div class="lane-label muted">"Trips"</div>
+    <div class="lane-label years">{years()}</div>
     <div
       class="track months"
       on.pointerdown={if event.button == 0 { @grabbed = (event.x, scroll.viewport.first) }}
@@ -24,13 +24,11 @@ pub view Ruler() {
       on.pointerup={@grabbed = none}
       on.pointercancel={@grabbed = none}
     >
-      for i, month in scroll.viewport.months() key month.depart {
+      for month in scroll.viewport.months() key month.depart {
         date = date_of(month.arrive)
         <Span days={month} class="month">
-          if scroll.viewport.width(month.length()) > 3.0 {
-            <b>{words.short_month(date.month)}</b>
-            if i == 0 or date.month == 1 { <small>"{date.year}"</small> }
-          }
+          <b>{words.short_month(date.month)}</b>
+          if date.month == 1 { <small>"{date.year}"</small> }
         </Span>
       }
       if scroll.viewport.zoom == :quarter {
@@ -45,6 +43,12 @@ pub view Ruler() {
       <span class="today-flag" style.left="{scroll.viewport.left(desk.today)}%">"Today"</span>
     </div>
   </div>
+}
+
+fn years() -> Text {
+  days = scroll.viewport.days()
+  (first, last) = (date_of(days.arrive).year, date_of(days.depart).year)
+  if first == last { "{first}" } else { "{first}–{last}" }
 }
 
 // This lies behind all the lanes.

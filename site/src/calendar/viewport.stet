@@ -34,6 +34,11 @@ pub fn Viewport.left(self, day: Int) -> F64 { @width(day - @first) }
 
 pub fn Viewport.width(self, days: Int) -> F64 { F64(days) * 100.0 / F64(@span()) }
 
+// The day that's this fraction of the way across, or the nearest one in view.
+pub fn Viewport.day_at(self, fraction: F64) -> Day {
+  @first + (fraction * F64(@span())).floor().to_int_clamped(0, @span() - 1)
+}
+
 // The days in view, split into months.
 pub fn Viewport.months(self) -> List<Stay> {
   var months = List<Stay>()

@@ -1,0 +1,105 @@
+// A strip for each limit, which shows the allowance that's left on every date.
+import time { Date }
+import ../rules/days { Stay, date_of, day_of, nearest_day }
+import ../rules/itinerary { Itinerary }
+import ../rules/ledger { Ledger }
+import ../words
+import ./layout
+import ./levels { area, levels, low_points, runs_where, steps }
+import ./probe
+import ./scroll
+import ./span { Span }
+
+pub view Strips(itinerary: Itinerary) {
+  <div class="strips-heading">
+    <h2>"Allowance left"</h2>
+    <DateField/>
+  </div>
+  for position, ledger in itinerary.ledgers key ledger.limit.id {
+    <div class="lane strip" data-limit={ledger.limit.name} data-hue={layout.limit_hue(position)}>
+      <Label ledger={ledger}/>
+      <Chart ledger={ledger}/>
+    </div>
+  }
+}
+
+view DateField() {
+  // The field has its own var, since a year is out of range until its last digit is typed.
+  var typed: Date? = date_of(probe.pinned_day)
+
+  task follow_the_pin {
+    restart on probe.pinned_day
+
+    @typed = date_of(probe.pinned_day)
+  }
+
+  fn pin_typed() {
+    day = day_of(@typed else return) else return
+    probe.pin(day)
+    scroll.bring_into_view(day)
+  }
+
+  <input type="date" aria-label="Allowance left on" value={edit @typed} on.input={pin_typed()}/>
+}
+
+view Label(ledger: Ledger) {
+  live left = ledger.left(probe.day)
+
+  <div class="lane-label">
+    <div class="limit">
+      <b>{ledger.limit.name}</b>
+      <small>{words.rule(ledger.limit)}</small>
+    </div>
+    <p class="reading" class.overspent={@left < 0}>
+      <strong>{words.balance(@left)}</strong>
+      <small>" on {words.short_date(probe.day)}"</small>
+    </p>
+  </div>
+}
+
+view Chart(ledger: Ledger) {
+  live days = scroll.viewport.days()
+  live heights = levels(ledger, @days)
+
+  // There's room above the full allowance and below zero, each a share of this.
+  live scale = F64(max(ledger.limit.allowance, 5))
+  live period = Stay {
+    arrive: nearest_day(ledger.limit.period.start(probe.day)),
+    depart: probe.day,
+  }
+
+  // How far down the strip a level is, as a percentage.
+  fn depth(left: Int) -> F64 { (10.0 + 64.0 * (1.0 - F64(left) / @scale)).clamp(0.0, 74.0) }
+
+  <div
+    class="track"
+    on.pointermove={if not event.touch { probe.hover(scroll.day_under(event)) }}
+    on.pointerleave={probe.hover(none)}
+    on.click={probe.pin(scroll.day_under(event))}
+  >
+    for run in runs_where(@days, day => ledger.excess(day) > 0) key run.arrive {
+      <Span days={run} class="over-band"/>
+    }
+    <svg
+      viewBox="0 {-@scale} {@days.length()} {@scale}"
+      preserveAspectRatio="none"
+      role="img"
+      aria-label="{ledger.limit.name}: at its lowest in view, {words.balance(@heights.min() else 0)}"
+    >
+      <path class="left" d={area(@heights.map(left => max(left, 0)))}/>
+      <path class="overdrawn" d={area(@heights.map(left => min(left, 0)))}/>
+      <path class="level" d={steps(@heights)}/>
+    </svg>
+    <Span days={@period} class="period"/>
+    for low in low_points(ledger, @days) {
+      <span
+        class="low"
+        class.overspent={low.left < 0}
+        style.left="{scroll.viewport.left(low.day + 1)}%"
+        style.top="{depth(low.left)}%"
+      >
+        if low.left < 0 { "−{-low.left}" } else { "{low.left}" }
+      </span>
+    }
+  </div>
+}

@@ -1,0 +1,72 @@
+import test_tabs { BrowserTab, css, wait }
+import ../fixtures { ada, ada_over, open_with, point_at_date, strip }
+import ../rules/helpers { day }
+
+with test_tabs
+
+fn readings(tab: BrowserTab) -> List<Text> { tab.texts(css(".reading")) }
+
+// Reads the line that's drawn back into a level for each day in view.
+fn drawn_levels(tab: BrowserTab, limit: Str) -> List<Int> {
+  path = tab.attribute(css(".strip[data-limit='{limit}'] .level"), "d") else ""
+  var drawn = List<Int>()
+  for step in path.replace("M0 ", "").split('V') {
+    (height, until) = step.cut('H')
+    level = -(height.to_int() else panic("no height"))
+    while drawn.size < (until?.to_int() else panic("no end")) { drawn.push(level) }
+  }
+
+  drawn
+}
+
+test "each strip gives its allowance for today, or for a date that's typed" {
+  tab = open_with([ada_over])
+  expect readings(tab) == ["80 left on 1 Mar", "45 left on 1 Mar"]
+  tab.type("Allowance left on", "2027-07-30")
+  expect readings(tab) == ["2 over on 30 Jul", "35 left on 30 Jul"]
+  tab.type("Allowance left on", "0002-07-30")
+  expect readings(tab) == ["2 over on 30 Jul", "35 left on 30 Jul"]
+  tab.click(css("button", text: "Today"))
+  expect readings(tab) == ["80 left on 1 Mar", "45 left on 1 Mar"]
+  expect tab.value("Allowance left on") == "2027-03-01"
+}
+
+test "the line has the allowance of every date in view" {
+  tab = open_with([ada_over])
+  spent = ["2027-02-11", "2027-03-11", "2027-06-01"].map(date => day(date))
+  lengths = [10, 22, 60]
+  expected = List.filled_by(366, i => {
+    today = day("2026-11-12") + i
+    var left = 90
+    for trip, start in spent {
+      for away in start..start + lengths[trip] {
+        if today - 180 < away <= today { left -= 1 }
+      }
+    }
+
+    left
+  })
+
+  expect drawn_levels(tab, "Schengen") == expected
+  expect tab.texts(css(".low")) == ["80", "58", "−2", "35"]
+  expect tab.count(css(".over-band")) == 1
+}
+
+test "the figures follow the pointer, and a click keeps them there" {
+  tab = open_with([ada])
+  point_at_date(tab, strip("Schengen"), "2027-03-15")
+  expect readings(tab) == ["75 left on 15 Mar", "45 left on 15 Mar"]
+  tab.hover(css("h1"))
+  expect readings(tab)[0] == "80 left on 1 Mar"
+  point_at_date(tab, strip("UK tax"), "2027-07-30")
+  tab.pointer_down()
+  tab.pointer_up()
+  tab.hover(css("h1"))
+  expect readings(tab) == ["0 left on 30 Jul", "35 left on 30 Jul"]
+}
+
+test "today moves on at midnight" {
+  tab = open_with([ada])
+  wait(15h + 2m)
+  expect readings(tab)[0] == "80 left on 2 Mar"
+}
