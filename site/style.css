@@ -2,6 +2,7 @@
 @import "./styles/calendar.css";
 @import "./styles/trips.css";
 @import "./styles/strips.css";
+@import "./styles/panel.css";
 
 @palette { color: #17607a; gray: warm }
 

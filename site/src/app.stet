@@ -3,6 +3,8 @@ import icons { Icon }
 import widgets/tabs
 import ./calendar/calendar { Calendar }
 import ./desk
+import ./hand
+import ./panel/panel { Panel }
 
 view Page() {
   <div class="desk">
@@ -13,7 +15,8 @@ view Page() {
     <main>
       if desk.traveler is some(traveler) {
         <tabs.Panel id="travelers" class="workspace" key={traveler.id}>
-          <Calendar traveler={traveler}/>
+          <Calendar/>
+          <Panel/>
         </tabs.Panel>
       }
     </main>
@@ -26,7 +29,10 @@ view TravelerTabs(open_id: Int) {
     aria-label="Travelers"
     items={desk.travelers.map(traveler => traveler.id)}
     selected={open_id}
-    on.select={desk.open(value)}
+    on.select={
+      hand.select(none)
+      desk.open(value)
+    }
   >
     view label(id) {
       if desk.travelers.first_where(traveler => traveler.id == id) is some(traveler) {

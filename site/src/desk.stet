@@ -23,6 +23,7 @@ fn local_today() -> Day {
 live saved = storage.slot("roster", example_roster(@today), from_text: read_roster)
 var open_id: Int? = none
 
+pub live is_first_visit = @saved.found is none
 pub live travelers = @saved.value.travelers
 
 pub live traveler: Traveler? =

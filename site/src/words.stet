@@ -1,8 +1,10 @@
 // How the page writes dates, limits and trips.
 import time
 import ./countries
+import ./rules/advice { Longest, Opening }
 import ./rules/days { Day, Stay, date_of }
 import ./rules/limits { Limit, Period }
+import ./rules/obstacles { Obstacle }
 import ./rules/trips { Trip }
 
 pub fn count_days(count: Int) -> Text { count.with_noun("day", "days") }
@@ -44,4 +46,31 @@ fn period(kind: Period) -> Text {
 
 pub fn balance(left: Int) -> Text {
   if left < 0 { "{-left} over" } else { "{left} left" }
+}
+
+// The days have to be in order.
+pub fn days_over(limit: Limit, days: [Day]) -> Text {
+  "Over {limit.name} on {count_days(days.size)}, from {full_date(days[0])}"
+}
+
+pub fn longest(offer: Longest) -> Text {
+  stay = offer.stay else return "No stay fits"
+  if offer.obstacle is none { return "Nothing ends it" }
+  "{count_days(stay.length())}, to {full_date(stay.depart)}"
+}
+
+// This follows "One more day would".
+pub fn obstacle(found: Obstacle) -> Text {
+  match found {
+    :clash(other) => "run into {trip_name(other)}"
+    :goes_over(limit) => "go over {limit.name}"
+    :pushes(other, limit) => "push {trip_name(other)} over {limit.name}"
+  }
+}
+
+pub fn opening(found: Opening) -> Text {
+  match found {
+    :at(stay) => full_date(stay.arrive)
+    :none_by(last) => "No room by {full_date(last)}"
+  }
 }

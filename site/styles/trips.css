@@ -63,6 +63,12 @@
   box-shadow: 0 0 0 1.5px var(--sheet), 0 0 0 3px var(--over);
 }
 
+.trip.selected {
+  z-index: 2;
+  border-radius: 0.3rem;
+  box-shadow: 0 0 0 1.5px var(--sheet), 0 0 0 3.5px var(--foreground);
+}
+
 @media (width < 700px) {
   .country-row .name { display: none }
 }

@@ -1,6 +1,6 @@
 // The calendar: a toolbar, and then lanes that all share one line of dates.
 import icons { Icon }
-import ../rules/roster { Traveler }
+import ../hand
 import ./layout
 import ./probe
 import ./rows { Row }
@@ -9,9 +9,8 @@ import ./scroll
 import ./strips { Strips }
 import ./viewport { Zoom }
 
-pub view Calendar(traveler: Traveler) {
-  live itinerary = traveler.itinerary()
-  live countries = layout.rows(traveler, [])
+pub view Calendar() {
+  live countries = layout.rows(hand.traveler, [])
 
   // The part of a day that the wheel has turned and the view hasn't yet moved.
   var leftover = 0.0
@@ -31,9 +30,9 @@ pub view Calendar(traveler: Traveler) {
       <Gridlines/>
       <Ruler/>
       <div class="rows">
-        for country in @countries { <Row country={country} itinerary={@itinerary}/> }
+        for country in @countries { <Row country={country}/> }
       </div>
-      <Strips itinerary={@itinerary}/>
+      <Strips/>
     </div>
   </section>
 }

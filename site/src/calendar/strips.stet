@@ -1,7 +1,7 @@
 // A strip for each limit, which shows the allowance that's left on every date.
 import time { Date }
+import ../hand
 import ../rules/days { Stay, date_of, day_of, nearest_day }
-import ../rules/itinerary { Itinerary }
 import ../rules/ledger { Ledger }
 import ../words
 import ./layout
@@ -10,12 +10,12 @@ import ./probe
 import ./scroll
 import ./span { Span }
 
-pub view Strips(itinerary: Itinerary) {
+pub view Strips() {
   <div class="strips-heading">
     <h2>"Allowance left"</h2>
     <DateField/>
   </div>
-  for position, ledger in itinerary.ledgers key ledger.limit.id {
+  for position, ledger in hand.itinerary.ledgers key ledger.limit.id {
     <div class="lane strip" data-limit={ledger.limit.name} data-hue={layout.limit_hue(position)}>
       <Label ledger={ledger}/>
       <Chart ledger={ledger}/>

@@ -1,0 +1,46 @@
+// The trip that's in hand, and all that follows from it.
+import ./desk
+import ./example { spoiling_trip_id }
+import ./rules/advice { Longest, Opening, earliest_return, longest_stay, shortest_visit }
+import ./rules/itinerary { Itinerary }
+import ./rules/limits { longest_period }
+import ./rules/obstacles { Push, pushes }
+import ./rules/roster { Traveler }
+import ./rules/trips { Trip }
+
+pub type VisitLength = Int where 1 <= it <= longest_period, "Enter from 1 to 3,653 days."
+
+// A first visit opens on the trip that shows what the page is for.
+var selected_id: Int? = if desk.is_first_visit { spoiling_trip_id } else { none }
+
+// How long the return is to be. With none, it's as long as the trip.
+pub var return_length: VisitLength? = none
+
+pub live traveler: Traveler = desk.traveler else Traveler { id: 0, name: "" }
+pub live itinerary: Itinerary = @traveler.itinerary()
+pub live trip: Trip? = @traveler.trips.first_where(it => it.id == @selected_id)
+
+// The itinerary as it would be without the trip.
+pub live others: Itinerary = @traveler.itinerary_without(@selected_id else -1)
+
+pub live pushed: List<Push> = if @trip is some(trip) { pushes(@others, trip) } else { [] }
+pub live longest: Longest? = @trip.map(trip => longest_stay(@others, trip))
+
+pub data Return { length: Int, opening: Opening }
+
+pub live soonest_return: Return? =
+  @trip.map(trip => return_for(trip, shortest_visit(@itinerary, trip)))
+
+pub live wanted_return: Return? =
+  @trip.map(trip => return_for(trip, @return_length else trip.stay.length()))
+
+fn return_for(from_trip: Trip, length: Int) -> Return {
+  Return { length, opening: earliest_return(@itinerary, from_trip, length, desk.today) }
+}
+
+pub fn select(id: Int?) {
+  if id != @selected_id { @return_length = none }
+  @selected_id = id
+}
+
+pub fn set_return_length(length: VisitLength?) { @return_length = length }

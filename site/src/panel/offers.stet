@@ -1,0 +1,49 @@
+// The longest stay and the earliest return, for the trip in hand.
+import ../hand { Return, VisitLength }
+import ../rules/advice { Longest }
+import ../rules/trips { Trip }
+import ../words
+
+pub view LongestStay(trip: Trip, longest: Longest) {
+  // No stay can put these right, so the offer only promises not to add to them.
+  live over_anyway = hand.others.trips.filter(other => {
+    other.is_confirmed
+      and other.stay.depart >= trip.stay.arrive
+      and not hand.others.breaches(other).is_empty()
+  })
+
+  <section class="longest">
+    <h3>"Longest stay from {words.short_date(trip.stay.arrive)}"</h3>
+    <p class="figure">{words.longest(longest)}</p>
+    if longest.obstacle is some(obstacle) {
+      <p class="why">
+        "{if longest.stay is none { "Even a day trip" } else { "One more day" }} would {words.obstacle(obstacle)}."
+      </p>
+    }
+    for other in @over_anyway {
+      <p class="why over-anyway">"{words.trip_name(other)} is over however short this stay is."</p>
+    }
+  </section>
+}
+
+pub view EarliestReturn(trip: Trip, soonest: Return, wanted: Return) {
+  var typed: VisitLength? = none
+
+  <section class="return">
+    <h3>"Earliest return"</h3>
+    <p class="figure">{words.opening(soonest.opening)}</p>
+    <p class="why">"That's for a visit of {words.count_days(soonest.length)}."</p>
+    <p class="wanted">
+      "To stay "
+      <input
+        inputmode="numeric"
+        aria-label="Days of the return"
+        placeholder="{trip.stay.length()}"
+        value={edit @typed}
+        on.input={hand.set_return_length(@typed)}
+      />
+      " days: "
+      <b>{words.opening(wanted.opening)}</b>
+    </p>
+  </section>
+}

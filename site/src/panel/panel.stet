@@ -1,0 +1,61 @@
+// The panel beside the calendar, which is about the trip in hand, or else the whole traveler.
+import icons { Icon }
+import ../calendar/layout
+import ../countries
+import ../hand
+import ../rules/trips { Trip }
+import ../words
+import ./findings { Pushed, TripCard, Verdict }
+import ./offers { EarliestReturn, LongestStay }
+
+pub view Panel() {
+  <aside class="panel" aria-label="Details">
+    if hand.trip is some(trip) { <TripDetails trip={trip} key={trip.id}/> } else { <Overview/> }
+  </aside>
+}
+
+view TripDetails(trip: Trip) {
+  <section class="summary" data-hue={layout.country_hue(hand.traveler.limits, trip.country)}>
+    <header>
+      <span class="code">{trip.country}</span>
+      <h2>{countries.name_of(trip.country)}</h2>
+      <button class="ghost icon small end" aria-label="Close the trip" on.click={hand.select(none)}>
+        <Icon name={icons.x}/>
+      </button>
+    </header>
+    <p class="dates">"{words.dates(trip.stay)} · {words.count_days(trip.stay.length())}"</p>
+    if not trip.purpose.is_empty() { <p class="why">{trip.purpose}</p> }
+    <Verdict trip={trip}/>
+  </section>
+  <Pushed/>
+  if hand.longest is some(longest) { <LongestStay trip={trip} longest={longest}/> }
+  if hand.soonest_return is some(soonest) and hand.wanted_return is some(wanted) {
+    <EarliestReturn trip={trip} soonest={soonest} wanted={wanted}/>
+  }
+}
+
+view Overview() {
+  live over = hand.itinerary.trips
+    .filter(trip => not hand.itinerary.breaches(trip).is_empty())
+    .sorted_by(trip => trip.stay.arrive)
+
+  <section class="overview">
+    <h2>{hand.traveler.name}</h2>
+    if hand.traveler.limits.is_empty() {
+      <p class="why">"There are no limits yet, so nothing is being checked."</p>
+    } else if @over.is_empty() {
+      <ul class="findings">
+        <li class="good"><Icon name={icons.circle_check}/>"No trip is over a limit"</li>
+      </ul>
+    } else {
+      <h3>"{@over.size.with_noun("trip is", "trips are")} over a limit"</h3>
+    }
+    for trip in @over {
+      <TripCard trip={trip}>
+        for breach in hand.itinerary.breaches(trip) key breach.limit.id {
+          <small>{words.days_over(breach.limit, breach.days)}</small>
+        }
+      </TripCard>
+    }
+  </section>
+}

@@ -1,0 +1,88 @@
+import test_tabs { BrowserTab, css, open_tab }
+import ../fixtures { ada, ada_over, france, germany, open_with }
+import ../rules/helpers { confirmed, tentative }
+import ../rules/roster { Traveler }
+
+with test_tabs
+
+fn said(tab: BrowserTab, selector: Str) -> List<Text> { tab.texts(css(selector)) }
+
+test "a first visit opens on a trip that spoils another" {
+  tab = open_tab("/")
+  expect said(tab, ".panel h2") == ["Spain"]
+  expect said(tab, ".pushed b") == ["Italy, 29 Jul – 10 Sep 2027"]
+  tab.click("Daniel Reyes")
+  expect said(tab, ".panel h2") == ["Daniel Reyes"]
+}
+
+test "a trip that's fine itself names the one that it pushes over, and how to avoid that" {
+  tab = open_with([ada_over])
+  tab.click("France, 11 Mar – 1 Apr 2027")
+  expect said(tab, ".dates") == ["11 Mar – 1 Apr 2027 · 22 days"]
+  expect said(tab, ".verdict li") == ["Within its own limits on every day"]
+  expect said(tab, ".pushed b") == ["Italy, 1 Jun – 30 Jul 2027"]
+  expect said(tab, ".pushed small") == ["Confirmed · Over Schengen on 2 days, from 29 Jul 2027"]
+  expect said(tab, ".longest p") == [
+    "20 days, to 30 Mar 2027",
+    "One more day would push Italy, 1 Jun – 30 Jul 2027 over Schengen.",
+  ]
+
+  tab.click(css(".pushed .trip-card"))
+  expect said(tab, ".verdict li") == ["Over Schengen on 2 days, from 29 Jul 2027"]
+  expect said(tab, ".pushed p") == ["None"]
+  expect said(tab, ".longest p")
+    == ["58 days, to 28 Jul 2027", "One more day would go over Schengen."]
+}
+
+test "the earliest return waits for days to come back, and for enough of them" {
+  tab = open_with([ada])
+  tab.click("Italy, 1 Jun – 30 Jul 2027")
+
+  // Germany's ten days come back from August 10, France's twenty from September 7, and Italy's own
+  // from November 28.
+  expect said(tab, ".return .figure") == ["10 Aug 2027"]
+  expect said(tab, ".wanted b") == ["29 Oct 2027"]
+  for (days, expected) in [
+    ("10", "10 Aug 2027"),
+    ("11", "28 Aug 2027"),
+    ("91", "No room by 1 Aug 2029"),
+  ] {
+    tab.type("Days of the return", days)
+    expect said(tab, ".wanted b") == [expected]
+  }
+
+  tab.click("France, 11–30 Mar 2027")
+  expect tab.value("Days of the return") == ""
+
+  // The day of arrival in Italy is counted already, so passing through France then costs nothing.
+  expect said(tab, ".return .figure") == ["1 Jun 2027"]
+  expect said(tab, ".wanted b") == ["28 Aug 2027"]
+}
+
+test "a later trip that's over whatever happens is pointed out, and isn't made worse" {
+  too_long = confirmed(4, "IT", "2027-06-01", "2027-08-31")
+  tab = open_with([Traveler { ..ada, trips: [france, too_long] }])
+  tab.click("France, 11–30 Mar 2027")
+  expect said(tab, ".pushed small").last() == "It's over even without this trip."
+  expect said(tab, ".longest p") == [
+    "No stay fits",
+    "Even a day trip would push Italy, 1 Jun – 31 Aug 2027 over Schengen.",
+    "Italy, 1 Jun – 31 Aug 2027 is over however short this stay is.",
+  ]
+}
+
+test "a trip that no limit covers says so, and so does one that overlaps another" {
+  japan = tentative(5, "JP", "2027-03-25", "2027-04-02")
+  tab = open_with([Traveler { ..ada, trips: [germany, france, japan] }])
+  tab.click("Japan, 25 Mar – 2 Apr 2027")
+  expect said(tab, ".verdict li") == ["No limit covers Japan", "Overlaps France, 11–30 Mar 2027"]
+  expect said(tab, ".longest p") == ["Nothing ends it"]
+}
+
+test "with no trip in hand, the panel lists those that are over" {
+  tab = open_with([ada_over, Traveler { ..ada, id: 2, name: "Bo" }])
+  expect said(tab, ".overview h3") == ["1 trip is over a limit"]
+  expect said(tab, ".overview small") == ["Over Schengen on 2 days, from 29 Jul 2027"]
+  tab.click("Bo")
+  expect said(tab, ".overview li") == ["No trip is over a limit"]
+}
