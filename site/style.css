@@ -44,6 +44,9 @@ html, body { background: var(--paper) }
     white-space: nowrap;
   }
 
+  & > button.ghost { color: inherit }
+  & > button.ghost:hover { background: #ffffff22 }
+  & .end { margin-left: auto }
   & h1 svg { color: #f0c060 }
   & [role="tablist"] { min-width: 0; border: 0; box-shadow: none; gap: 0.25rem }
 

@@ -1,9 +1,10 @@
 // The agent's desk: her saved travelers, the one that she has open, and today's date.
 import locale
 import storage
+import extra/undo { History }
 import ./example { example_roster }
 import ./rules/days { Day, day_of }
-import ./rules/roster { Traveler, read_roster }
+import ./rules/roster { Roster, Traveler, read_roster }
 
 pub var today = local_today()
 
@@ -20,13 +21,62 @@ fn local_today() -> Day {
   day_of(date) else 0
 }
 
-live saved = storage.slot("roster", example_roster(@today), from_text: read_roster)
+var history = History<Roster>.new(max_steps: 200)
+
+// Undoing past a change from another tab would erase that change.
+live saved = storage.slot(
+  "roster",
+  example_roster(@today),
+  from_text: read_roster,
+  on.outside_change: @history.clear(),
+)
+
 var open_id: Int? = none
 
 pub live is_first_visit = @saved.found is none
+pub live can_undo = @history.can_undo()
+pub live can_redo = @history.can_redo()
 pub live travelers = @saved.value.travelers
 
 pub live traveler: Traveler? =
   @travelers.first_where(it => it.id == @open_id) else @travelers.first()
 
 pub fn open(id: Int) { @open_id = id }
+
+// Every change goes through here, so that it's saved and can be undone.
+pub fn change(make_change: pure fn(edit Roster)) {
+  before = @saved.change(roster => {
+    was = copy roster
+    make_change(edit roster)
+    was
+  })
+
+  if before != @saved.value { @history.record(before) }
+}
+
+pub fn change_traveler(make_change: pure fn(edit Traveler)) {
+  id = @traveler?.id else return
+  change(roster => roster.change_traveler(id, make_change))
+}
+
+pub fn undo() {
+  var roster = copy @saved.value
+  if @history.undo(edit roster) { restore(roster) }
+}
+
+pub fn redo() {
+  var roster = copy @saved.value
+  if @history.redo(edit roster) { restore(roster) }
+}
+
+// This opens the traveler who's affected, so that nothing changes out of sight.
+fn restore(roster: Roster) {
+  if roster.travelers.first_where(it => not @travelers.has(it)) is some(changed) {
+    open(changed.id)
+  }
+
+  @saved.set(roster)
+}
+
+// Ids are random, so that two tabs don't give out the same one.
+pub fn new_id() -> Int { Random.below(1 << 48) }

@@ -40,3 +40,8 @@ pub fn point_at_date(tab: BrowserTab, track: Str, date: Str) {
 }
 
 pub fn strip(limit: Str) -> Text { css(".strip[data-limit='{limit}'] .track") }
+
+// What the panel says the trip in hand is.
+pub fn in_hand(tab: BrowserTab) -> Text {
+  tab.texts(css(".summary h2, .summary .dates")).join(": ")
+}

@@ -1,12 +1,18 @@
 // The trip that's in hand, and all that follows from it.
+import widgets/toasts
+import ./calendar/scroll
 import ./desk
 import ./example { spoiling_trip_id }
-import ./rules/advice { Longest, Opening, earliest_return, longest_stay, shortest_visit }
+import ./rules/advice {
+  Longest, Opening, earliest_return, first_opening, longest_stay, shortest_visit,
+}
+import ./rules/days { Stay, last_day }
 import ./rules/itinerary { Itinerary }
 import ./rules/limits { longest_period }
-import ./rules/obstacles { Push, pushes }
+import ./rules/obstacles { Push, first_obstacle, pushes }
 import ./rules/roster { Traveler }
 import ./rules/trips { Trip }
+import ./words
 
 pub type VisitLength = Int where 1 <= it <= longest_period, "Enter from 1 to 3,653 days."
 
@@ -26,6 +32,15 @@ pub live others: Itinerary = @traveler.itinerary_without(@selected_id else -1)
 pub live pushed: List<Push> = if @trip is some(trip) { pushes(@others, trip) } else { [] }
 pub live longest: Longest? = @trip.map(trip => longest_stay(@others, trip))
 
+// The next dates on which the whole trip would fit, if it doesn't and it hasn't yet begun.
+pub live better_dates: Opening? = if @trip is some(trip)
+    and trip.stay.arrive >= desk.today
+    and first_obstacle(@others, trip) is not none {
+  first_opening(@others, trip, trip.stay.length(), trip.stay.arrive)
+} else {
+  none
+}
+
 pub data Return { length: Int, opening: Opening }
 
 pub live soonest_return: Return? =
@@ -44,3 +59,32 @@ pub fn select(id: Int?) {
 }
 
 pub fn set_return_length(length: VisitLength?) { @return_length = length }
+
+// Saves a new or changed trip, and takes it in hand.
+pub fn put(changed: Trip) {
+  desk.change_traveler(it => it.put_trip(changed))
+  select(changed.id)
+  if not scroll.viewport.shows(changed.stay) { scroll.bring_into_view(changed.stay.arrive) }
+}
+
+pub fn shift(days: Int) {
+  held = copy (@trip else return)
+  put(held.on(held.stay.moved_to(held.stay.arrive + days)))
+}
+
+pub fn stretch(days: Int) {
+  held = copy (@trip else return)
+  put(held.leaving_on((held.stay.depart + days).clamp(held.stay.arrive, last_day)))
+}
+
+pub fn delete() {
+  held = copy (@trip else return)
+  desk.change_traveler(it => it.remove_trip(held.id))
+  toasts.show("Deleted {words.trip_name(held)}.")
+}
+
+// Adds a tentative trip to the same country.
+pub fn pencil_in(stay: Stay) {
+  country = copy (@trip?.country else return)
+  put(Trip { id: desk.new_id(), country, stay, is_confirmed: false })
+}

@@ -8,6 +8,9 @@
   & header { display: flex; align-items: center; gap: 0.5rem }
   & h2 { margin: 0; font-size: 1.35rem; overflow-wrap: anywhere }
   & p { margin: 0 }
+  & section > button.small { justify-self: start; margin-top: 0.15rem }
+  & .actions { display: flex; align-items: center; gap: 0.25rem }
+  & .end { margin-left: auto }
 
   & h3 {
     margin: 0;

@@ -1,4 +1,5 @@
 // A row for each country, with a bar for each trip there.
+import ../commands
 import ../countries
 import ../hand
 import ../rules/trips { Country, Trip }
@@ -42,6 +43,8 @@ view Bar(trip: Trip) {
       aria-label={words.trip_name(trip)}
       aria-pressed={hand.trip?.id == trip.id}
       on.click={hand.select(trip.id)}
+      on.focus={hand.select(trip.id)}
+      on.keydown={if hand.trip?.id == trip.id { commands.press(event, commands.trip_commands) }}
     >
       for breach in @breaches key breach.limit.id {
         for run in runs(breach.days) key run.arrive {

@@ -1,6 +1,6 @@
 // The longest stay and the earliest return, for the trip in hand.
 import ../hand { Return, VisitLength }
-import ../rules/advice { Longest }
+import ../rules/advice { Longest, Opening }
 import ../rules/trips { Trip }
 import ../words
 
@@ -22,6 +22,28 @@ pub view LongestStay(trip: Trip, longest: Longest) {
     }
     for other in @over_anyway {
       <p class="why over-anyway">"{words.trip_name(other)} is over however short this stay is."</p>
+    }
+    if longest.stay is some(stay) and longest.obstacle is not none and stay != trip.stay {
+      <button
+        class="small"
+        class.primary={stay.depart < trip.stay.depart}
+        on.click={hand.put(trip.on(stay))}
+      >
+        "{if stay.depart < trip.stay.depart { "Shorten" } else { "Extend" }} to {words.count_days(stay.length())}"
+      </button>
+    }
+  </section>
+}
+
+pub view BetterDates(trip: Trip, opening: Opening) {
+  <section class="better">
+    <h3>"Next room for the whole trip"</h3>
+    match opening {
+      :at(stay) => {
+        <p class="figure">{words.dates(stay)}</p>
+        <button class="small" on.click={hand.put(trip.on(stay))}>"Move it there"</button>
+      }
+      :none_by(_) => <p class="figure">{words.opening(opening)}</p>
     }
   </section>
 }
@@ -45,5 +67,8 @@ pub view EarliestReturn(trip: Trip, soonest: Return, wanted: Return) {
       " days: "
       <b>{words.opening(wanted.opening)}</b>
     </p>
+    if wanted.opening is :at(stay) {
+      <button class="small" on.click={hand.pencil_in(stay)}>"Pencil in {words.dates(stay)}"</button>
+    }
   </section>
 }

@@ -6,7 +6,7 @@ import ../hand
 import ../rules/trips { Trip }
 import ../words
 import ./findings { Pushed, TripCard, Verdict }
-import ./offers { EarliestReturn, LongestStay }
+import ./offers { BetterDates, EarliestReturn, LongestStay }
 
 pub view Panel() {
   <aside class="panel" aria-label="Details">
@@ -26,9 +26,29 @@ view TripDetails(trip: Trip) {
     <p class="dates">"{words.dates(trip.stay)} · {words.count_days(trip.stay.length())}"</p>
     if not trip.purpose.is_empty() { <p class="why">{trip.purpose}</p> }
     <Verdict trip={trip}/>
+    <div class="actions">
+      <label>
+        <input
+          type="checkbox"
+          role="switch"
+          checked={trip.is_confirmed}
+          on.change={hand.put(Trip { ..trip, is_confirmed: checked })}
+        />
+        "Confirmed"
+      </label>
+      <button
+        class="ghost icon small end"
+        aria-label="Delete the trip"
+        data-tip="Delete"
+        on.click={hand.delete()}
+      >
+        <Icon name={icons.trash_2}/>
+      </button>
+    </div>
   </section>
   <Pushed/>
   if hand.longest is some(longest) { <LongestStay trip={trip} longest={longest}/> }
+  if hand.better_dates is some(opening) { <BetterDates trip={trip} opening={opening}/> }
   if hand.soonest_return is some(soonest) and hand.wanted_return is some(wanted) {
     <EarliestReturn trip={trip} soonest={soonest} wanted={wanted}/>
   }

@@ -1,0 +1,99 @@
+import test_tabs { css, open_tab }
+import ./fixtures { ada, ada_over, in_hand, open_with }
+import ./rules/roster { Traveler }
+
+with test_tabs
+
+test "taking the longest stay saves the later trip, and lasts through a reload" {
+  tab = open_with([ada_over])
+  tab.click("France, 11 Mar – 1 Apr 2027")
+  expect tab.count(css(".trip.over")) == 1
+  tab.click("Shorten to 20 days")
+  expect in_hand(tab) == "France: 11–30 Mar 2027 · 20 days"
+  expect tab.count(css(".trip.over")) == 0 and tab.count(css(".longest button")) == 0
+  tab.reload()
+  expect tab.is_visible("France, 11–30 Mar 2027")
+}
+
+test "a later trip is only protected while it's confirmed" {
+  tab = open_with([ada])
+  tab.click("Italy, 1 Jun – 30 Jul 2027")
+  tab.click(css(".summary [role=switch]"))
+  tab.click("France, 11–30 Mar 2027")
+  tab.click("Extend to 52 days")
+  expect tab.texts(css(".longest .why"))
+    == ["One more day would run into United Kingdom, 1–11 May 2027."]
+  expect tab.texts(css(".pushed small"))
+    == ["Tentative · Over Schengen on 32 days, from 29 Jun 2027"]
+}
+
+test "a trip that doesn't fit can be moved to where it does" {
+  tab = open_with([ada_over])
+  tab.click("France, 11 Mar – 1 Apr 2027")
+  tab.click("Move it there")
+
+  // It can begin on the day that Italy ends.
+  expect in_hand(tab) == "France: 30 Jul – 20 Aug 2027 · 22 days"
+  expect tab.count(css(".trip.over")) == 0 and not tab.is_visible("Move it there")
+}
+
+test "a return that's penciled in is a tentative trip within the limits" {
+  tab = open_with([ada])
+  tab.click("Italy, 1 Jun – 30 Jul 2027")
+  tab.type("Days of the return", "11")
+  tab.click("Pencil in 28 Aug – 7 Sep 2027")
+  expect in_hand(tab) == "Italy: 28 Aug – 7 Sep 2027 · 11 days"
+  expect tab.count(css(".trip.tentative")) == 2 and tab.count(css(".trip.over")) == 0
+}
+
+test "the keys move, resize and delete a trip, and undo each step" {
+  tab = open_with([ada])
+  tab.focus("France, 11–30 Mar 2027")
+  for key in ["right", "right", "left", "shift+right", "shift+right", "shift+left"] {
+    tab.press(key)
+  }
+
+  expect in_hand(tab) == "France: 12 Mar – 1 Apr 2027 · 21 days"
+  tab.press("delete")
+  expect tab.count(css(".trip")) == 3
+  tab.press("ctrl+z")
+  tab.press("ctrl+z")
+  expect in_hand(tab) == "France: 12 Mar – 2 Apr 2027 · 22 days"
+  tab.click("Redo")
+  expect in_hand(tab) == "France: 12 Mar – 1 Apr 2027 · 21 days"
+  tab.press("escape")
+  expect in_hand(tab) == ""
+}
+
+test "a trip can't be shortened past its arrival, and trying isn't a step to undo" {
+  tab = open_with([ada])
+  tab.focus("Germany, 11–20 Feb 2027")
+  for _ in 0..12 { tab.press("shift+left") }
+  expect in_hand(tab) == "Germany: 11 Feb 2027 · 1 day"
+  tab.click("Undo")
+  expect in_hand(tab) == "Germany: 11–12 Feb 2027 · 2 days"
+}
+
+test "Undo opens the traveler that it changes" {
+  tab = open_with([ada_over, Traveler { id: 2, name: "Bo" }])
+  tab.click("France, 11 Mar – 1 Apr 2027")
+  tab.click("Delete the trip")
+  tab.click("Bo")
+  tab.click("Undo")
+  expect tab.is_visible("France, 11 Mar – 1 Apr 2027") and tab.is_disabled("Undo")
+}
+
+test "two tabs keep each other's changes, and neither can undo the other's" {
+  first = open_with([ada])
+  second = open_tab("/")
+  first.press_in("France, 11–30 Mar 2027", "left")
+  second.press_in("Italy, 1 Jun – 30 Jul 2027", "right")
+  for tab in [first, second] {
+    expect tab.is_visible("France, 10–29 Mar 2027") and tab.is_visible("Italy, 2 Jun – 31 Jul 2027")
+  }
+
+  expect first.is_disabled("Undo")
+  second.click("Undo")
+  expect first.is_visible("France, 10–29 Mar 2027")
+    and first.is_visible("Italy, 1 Jun – 30 Jul 2027")
+}
