@@ -1,5 +1,6 @@
 // What the keyboard can do.
 import widgets/shortcuts { Command }
+import ./calendar/dragging
 import ./desk
 import ./hand
 
@@ -29,7 +30,7 @@ pub fn press(key: KeyEvent, commands: [Command<Action>]) {
     :shorten => hand.stretch(-1)
     :lengthen => hand.stretch(1)
     :delete => hand.delete()
-    :let_go => hand.select(none)
+    :let_go => if not dragging.cancel() { hand.select(none) }
     :undo => desk.undo()
     :redo => desk.redo()
   }

@@ -45,3 +45,12 @@ pub fn strip(limit: Str) -> Text { css(".strip[data-limit='{limit}'] .track") }
 pub fn in_hand(tab: BrowserTab) -> Text {
   tab.texts(css(".summary h2, .summary .dates")).join(": ")
 }
+
+pub fn row(country: Str) -> Text { css(".country-row[data-country={country}] .track") }
+
+// Presses on one date in a row and moves to another, without letting go.
+pub fn drag(tab: BrowserTab, country: Str, from: Str, to: Str) {
+  point_at_date(tab, row(country), from)
+  tab.pointer_down()
+  point_at_date(tab, row(country), to)
+}

@@ -22,12 +22,16 @@ var selected_id: Int? = if desk.is_first_visit { spoiling_trip_id } else { none 
 // How long the return is to be. With none, it's as long as the trip.
 pub var return_length: VisitLength? = none
 
-pub live traveler: Traveler = desk.traveler else Traveler { id: 0, name: "" }
+// The trip as it is in the middle of a drag, which hasn't been saved.
+pub var draft: Trip? = none
+
+pub live saved: Traveler = desk.traveler else Traveler { id: 0, name: "" }
+live traveler: Traveler = with_draft(@saved, @draft)
 pub live itinerary: Itinerary = @traveler.itinerary()
 pub live trip: Trip? = @traveler.trips.first_where(it => it.id == @selected_id)
 
-// The itinerary as it would be without the trip.
-pub live others: Itinerary = @traveler.itinerary_without(@selected_id else -1)
+// The itinerary without the trip, which stays the same throughout a drag.
+pub live others: Itinerary = @saved.itinerary_without(@selected_id else -1)
 
 pub live pushed: List<Push> = if @trip is some(trip) { pushes(@others, trip) } else { [] }
 pub live longest: Longest? = @trip.map(trip => longest_stay(@others, trip))
@@ -49,6 +53,11 @@ pub live soonest_return: Return? =
 pub live wanted_return: Return? =
   @trip.map(trip => return_for(trip, @return_length else trip.stay.length()))
 
+fn with_draft(take changed: Traveler, moved: Trip?) -> Traveler {
+  if moved is some(trip) { changed.put_trip(trip) }
+  changed
+}
+
 fn return_for(from_trip: Trip, length: Int) -> Return {
   Return { length, opening: earliest_return(@itinerary, from_trip, length, desk.today) }
 }
@@ -59,6 +68,13 @@ pub fn select(id: Int?) {
 }
 
 pub fn set_return_length(length: VisitLength?) { @return_length = length }
+
+pub fn try_out(moved: Trip) {
+  select(moved.id)
+  @draft = moved
+}
+
+pub fn drop_draft() { @draft = none }
 
 // Saves a new or changed trip, and takes it in hand.
 pub fn put(changed: Trip) {

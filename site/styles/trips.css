@@ -5,6 +5,8 @@
   height: var(--row-height);
   border-bottom: 1px solid color-mix(in srgb, var(--rule) 55%, transparent);
 
+  & .track { cursor: cell; touch-action: pan-y }
+  & .track:hover { background: color-mix(in srgb, var(--hue) 5%, transparent) }
   & .name { overflow: hidden; text-overflow: ellipsis; white-space: nowrap }
 }
 
@@ -20,11 +22,58 @@
   text-align: center;
 }
 
-.trip { top: 0.25rem; bottom: 0.25rem; min-width: 5px; container-type: inline-size }
+.hint {
+  position: absolute;
+  inset: 0;
+  display: flex;
+  align-items: center;
+  justify-content: center;
+  color: var(--muted-foreground);
+  font-size: 0.78rem;
+  pointer-events: none;
+}
+
+.add-country input {
+  min-width: 10rem;
+  min-height: var(--row-height);
+  padding: 0 0.9rem;
+  border-color: transparent;
+  background: none;
+  box-shadow: none;
+  font-size: 0.85rem;
+}
+
+.trip { top: 0.25rem; bottom: 0.25rem; min-width: 5px; touch-action: none }
+
+/* The handles lie outside the bar, so that even a day trip has a middle to take hold of. */
+.handle {
+  position: absolute;
+  inset-block: -0.2rem;
+  width: 11px;
+  cursor: ew-resize;
+
+  &.arrival { right: 100% }
+  &.departure { left: 100% }
+
+  &::after {
+    position: absolute;
+    inset: 28% 5px 28% 3px;
+    border-radius: 2px;
+    content: "";
+  }
+
+  &.departure::after { inset-inline: 5px 3px }
+}
+
+.trip:hover .handle::after, .trip.selected .handle::after { background: var(--foreground) }
+.dragging .country-row .track { cursor: grabbing }
 
 .bar {
   position: absolute;
+  z-index: 1;
   inset: 0;
+  container-type: inline-size;
+  cursor: grab;
   display: grid;
   place-items: center;
   width: 100%;
@@ -66,7 +115,7 @@
 .trip.selected {
   z-index: 2;
   border-radius: 0.3rem;
-  box-shadow: 0 0 0 1.5px var(--sheet), 0 0 0 3.5px var(--foreground);
+  box-shadow: 0 0 0 1.5px var(--sheet), 0 0 0 3px var(--foreground);
 }
 
 @media (width < 700px) {

@@ -1,6 +1,8 @@
 // The calendar: a toolbar, and then lanes that all share one line of dates.
 import icons { Icon }
 import ../hand
+import ../rules/trips { Country }
+import ./add_country { AddCountry }
 import ./layout
 import ./probe
 import ./rows { Row }
@@ -10,7 +12,8 @@ import ./strips { Strips }
 import ./viewport { Zoom }
 
 pub view Calendar() {
-  live countries = layout.rows(hand.traveler, [])
+  var added: List<Country> = []
+  live countries = layout.rows(hand.saved, @added)
 
   // The part of a day that the wheel has turned and the view hasn't yet moved.
   var leftover = 0.0
@@ -24,7 +27,7 @@ pub view Calendar() {
     scroll.pan(days.round().to_int_clamped(-1000, 1000))
   }
 
-  <section class="calendar" aria-label="Calendar">
+  <section class="calendar" aria-label="Calendar" class.dragging={hand.draft is not none}>
     <Toolbar/>
     <div class="lanes" on.wheel={turn_wheel(event)}>
       <Gridlines/>
@@ -32,6 +35,7 @@ pub view Calendar() {
       <div class="rows">
         for country in @countries { <Row country={country}/> }
       </div>
+      <div class="lane add-country"><AddCountry on.pick={@added.push(value)}/></div>
       <Strips/>
     </div>
   </section>

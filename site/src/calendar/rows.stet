@@ -4,12 +4,36 @@ import ../countries
 import ../hand
 import ../rules/trips { Country, Trip }
 import ../words
+import ./dragging
+import ./grip { Grip }
 import ./layout
 import ./scroll
 import ./span { Span }
 import ./viewport { runs }
 
 pub view Row(country: Country) {
+  live is_bare = hand.itinerary.trips.all(trip => trip.country != country)
+
+  // Shorter trips come later, so that a long one can't cover them.
+  live trips = hand.itinerary.trips
+    .filter(trip => trip.country == country and scroll.viewport.shows(trip.stay))
+    .sorted_by(trip => -(hand.saved.trip(trip.id)?.stay.length() else 0))
+
+  // A bar hears a press first, and leaves this for the track, which knows what date is under it.
+  var gripped: (Trip, Grip)? = none
+
+  fn press(event: PointerEvent) {
+    match @gripped.take() {
+      some((trip, grip)) => dragging.grab(event, trip, grip)
+      none => dragging.start_drawing(event, country)
+    }
+  }
+
+  // A bar loses a finger too, when the track takes it over, and the drag goes on.
+  fn lose_capture(event: PointerEvent) {
+    if event.target_is_self { dragging.lose(event) }
+  }
+
   <div
     class="lane country-row"
     data-country={country}
@@ -19,16 +43,23 @@ pub view Row(country: Country) {
       <span class="code">{country}</span>
       <span class="name">{countries.name_of(country)}</span>
     </div>
-    <div class="track">
-      for trip in hand.itinerary.trips
-          if trip.country == country and scroll.viewport.shows(trip.stay) {
-        <Bar trip={trip}/>
+    <div
+      class="track"
+      on.pointerdown={press(event)}
+      on.pointermove={dragging.follow(event)}
+      on.pointerup={dragging.release(event)}
+      on.pointercancel={dragging.lose(event)}
+      on.lostpointercapture={lose_capture(event)}
+    >
+      for trip in @trips { <Bar trip={trip} on.grip={@gripped = (trip, value)}/> }
+      if @is_bare {
+        <span class="hint">"Drag along this row to draw a trip"</span>
       }
     </div>
   </div>
 }
 
-view Bar(trip: Trip) {
+view Bar(trip: Trip, on.grip: Grip) {
   live breaches = hand.itinerary.breaches(trip)
 
   <Span
@@ -38,11 +69,15 @@ view Bar(trip: Trip) {
     class.tentative={not trip.is_confirmed}
     class.over={not @breaches.is_empty()}
   >
+    <span class="handle arrival" on.pointerdown={on.grip(:arrival)}></span>
+    <span class="handle departure" on.pointerdown={on.grip(:departure)}></span>
     <button
+      id="trip-{trip.id}"
       class="plain bar"
       aria-label={words.trip_name(trip)}
       aria-pressed={hand.trip?.id == trip.id}
       on.click={hand.select(trip.id)}
+      on.pointerdown={on.grip(:whole)}
       on.focus={hand.select(trip.id)}
       on.keydown={if hand.trip?.id == trip.id { commands.press(event, commands.trip_commands) }}
     >

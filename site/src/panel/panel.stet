@@ -15,7 +15,7 @@ pub view Panel() {
 }
 
 view TripDetails(trip: Trip) {
-  <section class="summary" data-hue={layout.country_hue(hand.traveler.limits, trip.country)}>
+  <section class="summary" data-hue={layout.country_hue(hand.saved.limits, trip.country)}>
     <header>
       <span class="code">{trip.country}</span>
       <h2>{countries.name_of(trip.country)}</h2>
@@ -60,8 +60,8 @@ view Overview() {
     .sorted_by(trip => trip.stay.arrive)
 
   <section class="overview">
-    <h2>{hand.traveler.name}</h2>
-    if hand.traveler.limits.is_empty() {
+    <h2>{hand.saved.name}</h2>
+    if hand.saved.limits.is_empty() {
       <p class="why">"There are no limits yet, so nothing is being checked."</p>
     } else if @over.is_empty() {
       <ul class="findings">
