@@ -1,6 +1,7 @@
 @import "stet/look";
 @import "./styles/calendar.css";
 @import "./styles/trips.css";
+@import "./styles/guides.css";
 @import "./styles/strips.css";
 @import "./styles/panel.css";
 

@@ -27,6 +27,7 @@ pub var draft: Trip? = none
 
 pub live saved: Traveler = desk.traveler else Traveler { id: 0, name: "" }
 live traveler: Traveler = with_draft(@saved, @draft)
+pub live saved_itinerary: Itinerary = @saved.itinerary()
 pub live itinerary: Itinerary = @traveler.itinerary()
 pub live trip: Trip? = @traveler.trips.first_where(it => it.id == @selected_id)
 

@@ -40,6 +40,7 @@
   & .left { fill: var(--hue); opacity: 0.17 }
   & .overdrawn { fill: var(--over) }
   & .level, & .former-level { fill: none; stroke: var(--hue); vector-effect: non-scaling-stroke }
+  & .former-level { stroke-dasharray: 3 3; opacity: 0.6 }
   & .level { stroke-width: 1.5; stroke-linejoin: round }
 }
 

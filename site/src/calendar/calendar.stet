@@ -3,8 +3,10 @@ import icons { Icon }
 import ../hand
 import ../rules/trips { Country }
 import ./add_country { AddCountry }
+import ./guides { Guides }
 import ./layout
 import ./probe
+import ./ripples { Ripples }
 import ./rows { Row }
 import ./ruler { Gridlines, Ruler }
 import ./scroll
@@ -34,8 +36,10 @@ pub view Calendar() {
       <Ruler/>
       <div class="rows">
         for country in @countries { <Row country={country}/> }
+        <Ripples countries={@countries}/>
       </div>
       <div class="lane add-country"><AddCountry on.pick={@added.push(value)}/></div>
+      <Guides/>
       <Strips/>
     </div>
   </section>

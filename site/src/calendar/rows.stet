@@ -65,6 +65,7 @@ view Bar(trip: Trip, on.grip: Grip) {
   <Span
     days={trip.stay}
     class="trip"
+    class.pushed-over={hand.pushed.any(push => push.other.id == trip.id)}
     class.selected={hand.trip?.id == trip.id}
     class.tentative={not trip.is_confirmed}
     class.over={not @breaches.is_empty()}

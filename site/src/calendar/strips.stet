@@ -61,14 +61,17 @@ view Chart(ledger: Ledger) {
   live days = scroll.viewport.days()
   live heights = levels(ledger, @days)
 
-  // There's room above the full allowance and below zero, each a share of this.
+  // During a drag, a dashed line shows where the level was.
+  live former = hand.saved_itinerary.ledgers.first_where(it => it.limit.id == ledger.limit.id)
+
+  // How many days the picture is high.
   live scale = F64(max(ledger.limit.allowance, 5))
   live period = Stay {
     arrive: nearest_day(ledger.limit.period.start(probe.day)),
     depart: probe.day,
   }
 
-  // How far down the strip a level is, as a percentage.
+  // How far down the strip a level is, as a percentage. strips.css puts the picture from 10 to 74.
   fn depth(left: Int) -> F64 { (10.0 + 64.0 * (1.0 - F64(left) / @scale)).clamp(0.0, 74.0) }
 
   <div
@@ -88,6 +91,9 @@ view Chart(ledger: Ledger) {
     >
       <path class="left" d={area(@heights.map(left => max(left, 0)))}/>
       <path class="overdrawn" d={area(@heights.map(left => min(left, 0)))}/>
+      if hand.draft is not none and @former is some(before) {
+        <path class="former-level" d={steps(levels(before, @days))}/>
+      }
       <path class="level" d={steps(@heights)}/>
     </svg>
     <Span days={@period} class="period"/>
