@@ -4,6 +4,7 @@
 @import "./styles/guides.css";
 @import "./styles/strips.css";
 @import "./styles/panel.css";
+@import "./styles/forms.css";
 
 @palette { color: #17607a; gray: warm }
 

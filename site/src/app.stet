@@ -6,6 +6,7 @@ import widgets/tooltips
 import ./calendar/calendar { Calendar }
 import ./commands
 import ./desk
+import ./forms/forms { OpenForm }
 import ./hand
 import ./panel/panel { Panel }
 
@@ -24,6 +25,7 @@ view Page() {
         </tabs.Panel>
       }
     </main>
+    <OpenForm/>
     <toasts.ToastList/>
     <tooltips.Tooltips/>
   </div>

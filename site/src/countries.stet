@@ -28,7 +28,11 @@ pub fn name_of(country: Str) -> Text {
   entries.first_where(entry => entry.code == country)?.name else country
 }
 
-pub fn all() -> List<Country> { entries.map(entry => entry.code) }
+// The country that has just this name, whatever its case and accents.
+pub fn named(typed: Str) -> Country? {
+  wanted = text_search.fold(typed.trim())
+  entries.first_where(entry => text_search.fold(entry.name) == wanted)?.code
+}
 
 // The countries that have a word beginning with what was typed. Whole words come first, so that
 // "uk" finds the United Kingdom ahead of Ukraine.
@@ -42,6 +46,7 @@ pub fn search(typed: Str) -> List<Country> {
 
 expect search("uk") == ["GB", "UA"]
 expect search(" TURKIYE") == ["TR"]
+expect named("niger ") == "NE" and named("Nige") is none
 expect search("").size == 250
 expect name_of("AE") == "United Arab Emirates" and name_of("ZZ") == "ZZ"
-expect Set.of(schengen_area).size == 29 and schengen_area.all(code => all().has(code))
+expect Set.of(schengen_area).size == 29 and schengen_area.all(code => name_of(code) != code)

@@ -14,6 +14,25 @@
   border-bottom: 1px solid var(--rule);
 
   & select { width: auto }
+  & .end { margin-left: auto }
+}
+
+.legend {
+  display: flex;
+  gap: 1rem;
+  margin: 0 0 0 1.25rem;
+  padding: 0;
+  color: var(--muted-foreground);
+  font-size: 0.78rem;
+
+  & li { display: flex; align-items: center; gap: 0.35rem; margin: 0 }
+  & li::before { width: 1.2rem; height: 0.7rem; border-radius: 3px; background: currentColor; content: "" }
+  & .key-over::before { background: var(--over) }
+
+  & .key-tentative::before {
+    background: repeating-linear-gradient(135deg, currentColor 0 1px, transparent 1px 4px);
+    box-shadow: inset 0 0 0 1px;
+  }
 }
 
 .lanes { position: relative; user-select: none }
@@ -72,6 +91,7 @@
 
 @media (width < 700px) {
   .calendar { --label-width: 2.9rem; --row-height: 2.25rem }
+  .legend { display: none }
   .lane-label { padding-inline: 0.5rem 0 }
   .ruler .lane-label { visibility: hidden }
 }

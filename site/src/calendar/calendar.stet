@@ -1,8 +1,9 @@
 // The calendar: a toolbar, and then lanes that all share one line of dates.
 import icons { Icon }
+import ../forms/country_field { CountryField }
+import ../forms/editor
 import ../hand
 import ../rules/trips { Country }
-import ./add_country { AddCountry }
 import ./guides { Guides }
 import ./layout
 import ./probe
@@ -38,11 +39,28 @@ pub view Calendar() {
         for country in @countries { <Row country={country}/> }
         <Ripples countries={@countries}/>
       </div>
-      <div class="lane add-country"><AddCountry on.pick={@added.push(value)}/></div>
+      <AddCountry on.add={@added.push(value)}/>
       <Guides/>
       <Strips/>
     </div>
   </section>
+}
+
+// Gives a country a row, so that a trip can be drawn there.
+view AddCountry(on.add: Country) {
+  var typed = ""
+
+  <div class="lane add-country">
+    <CountryField
+      aria-label="Add a country"
+      placeholder="+ Add a country"
+      text={edit @typed}
+      on.choose={
+        @typed = ""
+        on.add(value)
+      }
+    />
+  </div>
 }
 
 view Toolbar() {
@@ -67,5 +85,13 @@ view Toolbar() {
     <select aria-label="Zoom" value={scroll.viewport.zoom} on.change={scroll.zoom_to(value)}>
       for zoom in Zoom.all { <option value={zoom.name}>{zoom.label}</option> }
     </select>
+    <ul class="legend">
+      <li class="key-confirmed">"Confirmed"</li>
+      <li class="key-tentative">"Tentative"</li>
+      <li class="key-over">"Over a limit"</li>
+    </ul>
+    <button class="small end" on.click={editor.open(:trip(none))}>
+      <Icon name={icons.plus}/>"Add trip"
+    </button>
   </div>
 }

@@ -2,6 +2,7 @@
 import icons { Icon }
 import ../calendar/layout
 import ../countries
+import ../forms/editor
 import ../hand
 import ../rules/trips { Trip }
 import ../words
@@ -38,6 +39,14 @@ view TripDetails(trip: Trip) {
       </label>
       <button
         class="ghost icon small end"
+        aria-label="Edit the trip"
+        data-tip="Edit"
+        on.click={editor.open(:trip(trip))}
+      >
+        <Icon name={icons.pencil}/>
+      </button>
+      <button
+        class="ghost icon small"
         aria-label="Delete the trip"
         data-tip="Delete"
         on.click={hand.delete()}

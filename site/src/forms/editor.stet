@@ -1,0 +1,18 @@
+// Which form is open. Each case holds what's being changed, or none for something new.
+import ../desk
+import ../rules/trips { Trip }
+
+pub type Form = trip(Trip?)
+
+pub var form: Form? = none
+
+pub fn open(wanted: Form) { @form = wanted }
+
+pub fn close() { @form = none }
+
+// If another tab removes the traveler, the form mustn't be saved to whoever takes their place.
+task close_with_traveler {
+  restart on desk.traveler?.id
+
+  close()
+}
