@@ -74,3 +74,20 @@ pub fn opening(found: Opening) -> Text {
     :none_by(last) => "No room by {full_date(last)}"
   }
 }
+
+pub table travel_days(counts_arrival: Bool, counts_departure: Bool) -> Str {
+  true  | true  => "Any part of a day counts, so Monday to Friday is 5 days."
+  true  | false => "Midnights count, so Monday to Friday is 4 days, and a day trip is none."
+  false | true  => "Counting starts the morning after, so Monday to Friday is 4 days, and a day trip is none."
+  false | false => "Only whole days count, so Monday to Friday is 3 days."
+}
+
+// The days of travel that a limit leaves out, if there are any.
+pub fn free_days(limit: Limit) -> Text? {
+  match (limit.counts_arrival, limit.counts_departure) {
+    (true, true) => none
+    (true, false) => "Departure day is free"
+    (false, true) => "Arrival day is free"
+    (false, false) => "Travel days are free"
+  }
+}

@@ -4,4 +4,10 @@
 
   & h2 { margin: 0; font-family: var(--font-heading); font-size: 1.4rem }
   & .pair { display: grid; grid-template-columns: repeat(auto-fit, minmax(8.5rem, 1fr)); gap: 0.75rem }
+  & footer .aside { margin-right: auto }
+  & .multi-select { max-height: 9rem; overflow-y: auto }
+  & .travel-days { color: var(--muted-foreground) }
+  & .sentence { display: flex; flex-wrap: wrap; align-items: center; gap: 0.5rem }
+  & .sentence input { width: 3.75rem; text-align: center }
+  & .sentence select { width: auto }
 }

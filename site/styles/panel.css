@@ -6,7 +6,7 @@
   & section { display: grid; gap: 0.35rem; align-content: start; padding: 0.8rem 1rem }
   & section + section { border-top: 1px solid var(--rule) }
   & header { display: flex; align-items: center; gap: 0.5rem }
-  & h2 { margin: 0; font-size: 1.35rem; overflow-wrap: anywhere }
+  & h2 { margin: 0; font-family: var(--font-heading); font-size: 1.45rem; overflow-wrap: anywhere }
   & p { margin: 0 }
   & section > button.small { justify-self: start; margin-top: 0.15rem }
   & .actions { display: flex; align-items: center; gap: 0.25rem }

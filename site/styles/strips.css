@@ -9,8 +9,19 @@
   border-top: 1px solid var(--rule);
   background: var(--sheet);
 
-  & h2 { margin: 0; font-size: 1.05rem }
+  & .end { margin-left: auto }
+  & h2 { margin: 0; font-family: var(--font-heading); font-size: 1.05rem }
   & input { width: auto; min-height: 0; padding-block: 0.2rem; font-size: 0.85rem }
+}
+
+.no-limits {
+  position: relative;
+  margin: 0;
+  padding: 1rem 1rem 2rem;
+  border-radius: 0 0 0.75rem 0.75rem;
+  background: var(--sheet);
+  color: var(--muted-foreground);
+  text-align: center;
 }
 
 .strip {
@@ -46,8 +57,14 @@
 
 .limit {
   display: grid;
+  grid-template-columns: minmax(0, 1fr);
+  gap: 0;
   line-height: 1.25;
+  text-align: start;
 
+  & > span { display: flex; align-items: center; gap: 0.35rem }
+  & svg { flex: none; width: 0.75rem; height: 0.75rem; color: var(--muted-foreground) }
+  &:hover b { text-decoration: underline }
   & b { overflow: hidden; font-weight: 600; text-overflow: ellipsis; white-space: nowrap }
   & small { color: var(--muted-foreground); font-size: 0.72rem }
 }

@@ -1,5 +1,7 @@
 // A strip for each limit, which shows the allowance that's left on every date.
+import icons { Icon }
 import time { Date }
+import ../forms/editor
 import ../hand
 import ../rules/days { Stay, date_of, day_of, nearest_day }
 import ../rules/ledger { Ledger }
@@ -14,7 +16,15 @@ pub view Strips() {
   <div class="strips-heading">
     <h2>"Allowance left"</h2>
     <DateField/>
+    <button class="small end" on.click={editor.open(:limit(none))}>
+      <Icon name={icons.plus}/>"Add limit"
+    </button>
   </div>
+  if hand.itinerary.limits.is_empty() {
+    <p class="no-limits">
+      "Add a limit, such as 90 days in any 180, and its strip will appear here."
+    </p>
+  }
   for position, ledger in hand.itinerary.ledgers key ledger.limit.id {
     <div class="lane strip" data-limit={ledger.limit.name} data-hue={layout.limit_hue(position)}>
       <Label ledger={ledger}/>
@@ -46,10 +56,15 @@ view Label(ledger: Ledger) {
   live left = ledger.left(probe.day)
 
   <div class="lane-label">
-    <div class="limit">
-      <b>{ledger.limit.name}</b>
+    <button
+      class="plain limit"
+      aria-label="Edit {ledger.limit.name}"
+      on.click={editor.open(:limit(ledger.limit))}
+    >
+      <span><b>{ledger.limit.name}</b><Icon name={icons.pencil}/></span>
       <small>{words.rule(ledger.limit)}</small>
-    </div>
+      if words.free_days(ledger.limit) is some(note) { <small>{note}</small> }
+    </button>
     <p class="reading" class.overspent={@left < 0}>
       <strong>{words.balance(@left)}</strong>
       <small>" on {words.short_date(probe.day)}"</small>

@@ -1,8 +1,9 @@
 // Which form is open. Each case holds what's being changed, or none for something new.
 import ../desk
+import ../rules/limits { Limit }
 import ../rules/trips { Trip }
 
-pub type Form = trip(Trip?)
+pub type Form = trip(Trip?) | limit(Limit?)
 
 pub var form: Form? = none
 

@@ -1,8 +1,6 @@
 import widgets/dialog
 import ./editor
-
-// What's wrong with a form, as a sentence for whoever is filling it in.
-pub data Mistake { advice: Text }
+import ./mistake { Mistake }
 
 // A form in a dialog. A stray click outside doesn't close it, since that would lose what was typed.
 pub view Frame(title: Str, mistake: Mistake?, on.save, children: view(), extra_buttons: view()) {

@@ -8,7 +8,8 @@ import ../rules/days { Day, Stay, date_of, day_of }
 import ../rules/trips { Trip }
 import ./country_field { CountryField }
 import ./editor
-import ./frame { Frame, Mistake }
+import ./frame { Frame }
+import ./mistake { Mistake }
 
 data Draft {
   country: Text = "",

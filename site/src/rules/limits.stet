@@ -10,10 +10,17 @@ pub type Allowance = Int where 0 <= it <= longest_period
 pub type PeriodLength = Int where 1 <= it <= longest_period
 
 // A date that every year has, so February 29 isn't one.
-pub data YearStart { month: time.Month, day: Int }
-  where 1 <= day <= 28
-    or day <= 30 and day >= 1 and month != 2
-    or day == 31 and month is 1 | 3 | 5 | 7 | 8 | 10 | 12
+pub data YearStart { month: time.Month, day: Int } where 1 <= day <= days_every_year(month)
+
+table days_every_year(month: time.Month) -> Int {
+  2                 => 28
+  4 or 6 or 9 or 11 => 30
+  else              => 31
+}
+
+pub fn YearStart.on(month: time.Month, day: Int) -> YearStart? {
+  if 1 <= day <= days_every_year(month) { YearStart { month, day } } else { none }
+}
 
 pub type Period = rolling(PeriodLength) | yearly(YearStart)
 pub type Region = anywhere | countries(List<Country>)

@@ -1,0 +1,94 @@
+// A limit as it's being typed, and what it takes to make a real one of it.
+import time
+import unicode
+import ../rules/limits { Allowance, Limit, Period, PeriodLength, Region, YearStart, longest_period }
+import ../rules/trips { Country }
+import ./mistake { Mistake }
+
+pub type PeriodKind = rolling | yearly
+
+// It keeps both kinds of period, so that switching between them loses nothing.
+pub data Draft {
+  name: Text = "",
+  is_anywhere: Bool = false,
+  countries: List<Country> = [],
+  allowance: Int? = none,
+  kind: PeriodKind = :rolling,
+  length: Int? = none,
+  month: time.Month = 1,
+  day: Int? = 1,
+  counts_arrival: Bool = true,
+  counts_departure: Bool = true,
+}
+
+pub fn draft_of(limit: Limit) -> Draft {
+  var draft = Draft {
+    name: limit.name,
+    allowance: limit.allowance,
+    counts_arrival: limit.counts_arrival,
+    counts_departure: limit.counts_departure,
+  }
+
+  match limit.region {
+    :anywhere => draft.is_anywhere = true
+    :countries(countries) => draft.countries = countries
+  }
+
+  match limit.period {
+    :rolling(length) => draft.length = length
+    :yearly(start) => (draft.kind, draft.month, draft.day) = (:yearly, start.month, start.day)
+  }
+
+  draft
+}
+
+pub fn Draft.add_countries(edit self, more: [Country]) {
+  for country in more {
+    if not @countries.has(country) { @countries.push(country) }
+  }
+}
+
+pub fn Draft.limit(self, id: Int) -> Limit {
+  name = unicode.trim(@name)
+  if name.is_empty() { fail Mistake { advice: "Give the limit a name." } }
+  region = @region()
+  allowance = Allowance.of(@allowance else -1)
+    else fail Mistake { advice: "Enter how many days are allowed." }
+  period = @period()
+
+  // The two numbers have probably been swapped, and the limit would then pass every trip.
+  if allowance >= period.length() {
+    fail Mistake { advice: "Allow fewer days than the period has, or no trip could ever go over." }
+  }
+
+  Limit {
+    id,
+    name,
+    region,
+    allowance,
+    period,
+    counts_arrival: @counts_arrival,
+    counts_departure: @counts_departure,
+  }
+}
+
+fn Draft.region(self) -> Region {
+  if @is_anywhere { return :anywhere }
+  if @countries.is_empty() { fail Mistake { advice: "Choose at least one country." } }
+  :countries(@countries)
+}
+
+fn Draft.period(self) -> Period {
+  match @kind {
+    :rolling => {
+      length = PeriodLength.of(@length else 0)
+        else fail Mistake { advice: "Enter a period of 1 to {longest_period.with_commas()} days." }
+      :rolling(length)
+    }
+    :yearly => {
+      start = YearStart.on(@month, @day else 0)
+        else fail Mistake { advice: "Start the year on a date that every year has." }
+      :yearly(start)
+    }
+  }
+}

@@ -1,0 +1,29 @@
+import ../rules/helpers { schengen, uk_tax }
+
+test "a limit that's opened and saved is unchanged" {
+  limit = each(schengen, uk_tax, Limit { ..uk_tax, region: :anywhere, counts_arrival: false })
+  expect draft_of(limit).limit(limit.id) == limit
+}
+
+test "each mistake has its own advice" {
+  (rolling, yearly) = (draft_of(schengen), draft_of(uk_tax))
+  (draft, advice) = each(
+    (Draft { ..rolling, name: " " }, "Give the limit a name."),
+    (Draft { ..rolling, countries: [] }, "Choose at least one country."),
+    (Draft { ..rolling, allowance: none }, "Enter how many days are allowed."),
+    (Draft { ..rolling, allowance: -3 }, "Enter how many days are allowed."),
+    (Draft { ..rolling, length: 3654 }, "Enter a period of 1 to 3,653 days."),
+    (Draft { ..yearly, month: 2, day: 29 }, "Start the year on a date that every year has."),
+    (Draft { ..yearly, month: 4, day: 31 }, "Start the year on a date that every year has."),
+    (
+      Draft { ..rolling, allowance: 180, length: 90 },
+      "Allow fewer days than the period has, or no trip could ever go over.",
+    ),
+  )
+  _ = draft.limit(1) catch mistake {
+    expect mistake.advice == advice
+    return
+  }
+
+  panic("the draft was accepted")
+}

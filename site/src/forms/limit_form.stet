@@ -1,0 +1,139 @@
+// The form for a limit.
+import widgets/combobox { MultiSelect, Option }
+import widgets/menus
+import widgets/toasts
+import ../countries { schengen_area }
+import ../desk
+import ../rules/limits { Limit }
+import ../rules/trips { Country }
+import ../words
+import ./editor
+import ./frame { Frame }
+import ./limit_draft { Draft, draft_of }
+import ./mistake { Mistake }
+
+pub view LimitForm(original: Limit?) {
+  var draft = original.map(limit => draft_of(limit)) else Draft {}
+  var mistake: Mistake? = none
+
+  fn save() {
+    limit = @draft.limit(original?.id else desk.new_id()) catch found {
+      @mistake = found
+      return
+    }
+
+    desk.change_traveler(it => it.put_limit(limit))
+    editor.close()
+  }
+
+  <Frame
+    title={if original is none { "New limit" } else { "Edit the limit" }}
+    mistake={@mistake}
+    on.save={save()}
+  >
+    view extra_buttons() {
+      if original is some(limit) {
+        <button type="button" class="ghost danger aside" on.click={delete(limit)}>"Delete"</button>
+      } else {
+        <CopyMenu on.choose={@draft = draft_of(value)}/>
+      }
+    }
+    <label>"Name" <input placeholder="Such as Schengen" value={edit @draft.name}/></label>
+    <Where draft={edit @draft}/>
+    <HowLong draft={edit @draft}/>
+    <fieldset>
+      <legend>"Days of travel"</legend>
+      <div class="pair">
+        <label>
+          <input type="checkbox" checked={edit @draft.counts_arrival}/>"Arrival day counts"
+        </label>
+        <label>
+          <input type="checkbox" checked={edit @draft.counts_departure}/>"Departure day counts"
+        </label>
+      </div>
+      <small class="travel-days">
+        {words.travel_days(@draft.counts_arrival, @draft.counts_departure)}
+      </small>
+    </fieldset>
+  </Frame>
+}
+
+fn delete(limit: Limit) {
+  desk.change_traveler(it => it.remove_limit(limit.id))
+  editor.close()
+  toasts.show("Deleted {limit.name}.")
+}
+
+view Where(edit draft: Draft) {
+  var typed = ""
+
+  <fieldset>
+    <legend>"Where it applies"</legend>
+    if not @draft.is_anywhere {
+      <MultiSelect
+        aria-label="Countries"
+        placeholder="Type a country"
+        chosen={options(@draft.countries)}
+        options={options(countries.search(@typed))}
+        on.search={@typed = value}
+        on.change={@draft.countries = value.filter_map(option => Country.of(option.value))}
+      />
+    }
+    <div class="row">
+      <label><input type="checkbox" checked={edit @draft.is_anywhere}/>"Anywhere abroad"</label>
+      if not @draft.is_anywhere {
+        <button type="button" class="link end" on.click={@draft.add_countries(schengen_area)}>
+          "Add the 29 Schengen countries"
+        </button>
+      }
+    </div>
+  </fieldset>
+}
+
+fn options(codes: [Country]) -> List<Option> {
+  codes.map(code => Option { value: code, label: countries.name_of(code) })
+}
+
+view HowLong(edit draft: Draft) {
+  <fieldset>
+    <legend>"How long"</legend>
+    <div class="sentence">
+      "At most"
+      <input inputmode="numeric" aria-label="Days allowed" value={edit @draft.allowance}/>
+      "days"
+      <select aria-label="Kind of period" value={edit @draft.kind}>
+        <option value="rolling">"in any"</option>
+        <option value="yearly">"a year from"</option>
+      </select>
+      if @draft.kind == :rolling {
+        <input inputmode="numeric" aria-label="Days in the period" value={edit @draft.length}/>
+        "days"
+      } else {
+        <input inputmode="numeric" aria-label="First day of the year" value={edit @draft.day}/>
+        <select aria-label="First month of the year" value={edit @draft.month}>
+          for month in 1..=12 {
+            <option value="{month}">{words.short_month(month)}</option>
+          }
+        </select>
+      }
+    </div>
+  </fieldset>
+}
+
+// Many travelers are under the same limits, which needn't be typed again.
+view CopyMenu(on.choose: Limit) {
+  live others = desk.travelers.filter(it => it.id != desk.traveler?.id and not it.limits.is_empty())
+
+  if not @others.is_empty() {
+    <menus.Menu class="ghost aside">
+      view label() { "Copy from…" }
+      for traveler in @others {
+        for limit in traveler.limits {
+          <menus.MenuItem on.click={on.choose(limit)}>
+            "{traveler.name}: {limit.name}"
+          </menus.MenuItem>
+        }
+      }
+    </menus.Menu>
+  }
+}

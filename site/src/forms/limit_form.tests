@@ -1,0 +1,77 @@
+import test_tabs { BrowserTab, css }
+import ../fixtures { ada, ada_over, open_with }
+import ../rules/roster { Traveler }
+
+with test_tabs
+
+fn readings(tab: BrowserTab) -> List<Text> { tab.texts(css(".reading strong")) }
+
+test "a new limit on a group of countries gets a strip, and judges the trips" {
+  tab = open_with([Traveler { ..ada, limits: [] }])
+  tab.click("Add limit")
+  tab.type("Name", "Posting")
+  for country in ["germ", "fra"] {
+    tab.type("Countries", country)
+    tab.press("enter")
+  }
+
+  tab.type("Days allowed", "25")
+  tab.click("Save")
+  expect tab.texts(css(".editor .alert")) == ["Enter a period of 1 to 3,653 days."]
+  tab.type("Days in the period", "60")
+  tab.click("Save")
+  expect tab.texts(css(".limit small")) == ["25 days in any 60"] and readings(tab) == ["15 left"]
+  expect tab.texts(css(".overview small")) == ["Over Posting on 5 days, from 26 Mar 2027"]
+}
+
+test "a yearly limit on days anywhere abroad starts again on its date" {
+  tab = open_with([Traveler { ..ada, limits: [] }])
+  tab.click("Add limit")
+  tab.type("Name", "Away")
+  tab.click("Anywhere abroad")
+  tab.type("Days allowed", "100")
+  tab.type("Kind of period", "yearly")
+  tab.type("First day of the year", "15")
+  tab.type("First month of the year", "Feb")
+  tab.click("Save")
+  expect tab.texts(css(".limit small")) == ["100 days a year from 15 Feb"]
+  tab.type("Allowance left on", "2027-12-31")
+  expect readings(tab) == ["3 left"]
+}
+
+test "leaving out days of travel gives them back, as the form says" {
+  tab = open_with([ada_over])
+  for (box, left, monday_to_friday) in [
+    ("Arrival day counts", "81 left", "4 days"),
+    ("Departure day counts", "82 left", "3 days"),
+  ] {
+    tab.click("Edit Schengen")
+    tab.click(box)
+    expect tab.has_text(css(".travel-days"), monday_to_friday)
+    tab.click("Save")
+    expect readings(tab) == [left, "45 left"] and tab.count(css(".trip.over")) == 0
+  }
+}
+
+test "the Schengen countries are added once each" {
+  tab = open_with([ada])
+  tab.click("Edit Schengen")
+  tab.click("Add the 29 Schengen countries")
+  tab.click("Add the 29 Schengen countries")
+  expect tab.count(css(".chip")) == 29
+}
+
+test "a limit is copied from another traveler, and deleted without touching theirs" {
+  tab = open_with([Traveler { id: 2, name: "Bo" }, ada])
+  tab.click("Add limit")
+  tab.click("Copy from…")
+  tab.click("Ada: UK tax")
+  tab.click("Save")
+  expect tab.texts(css(".limit small")) == ["45 days a year from 6 Apr", "Departure day is free"]
+  expect tab.texts(css(".country-row .code")) == ["GB"]
+  tab.click("Edit UK tax")
+  tab.click("Delete")
+  expect readings(tab).is_empty()
+  tab.click("Ada")
+  expect readings(tab) == ["80 left", "45 left"]
+}
