@@ -46,9 +46,10 @@ html, body { background: var(--paper) }
     white-space: nowrap;
   }
 
-  & > button.ghost { color: inherit }
-  & > button.ghost:hover { background: #ffffff22 }
-  & .end { margin-left: auto }
+  & button.ghost.icon { flex: none; color: inherit }
+  & button.ghost.icon:is(:hover, [aria-expanded="true"]) { background: #ffffff22 }
+  & .travelers { display: flex; align-items: center; gap: 0.25rem; min-width: 0 }
+  & .tools { display: flex; margin-left: auto }
   & h1 svg { color: #f0c060 }
   & [role="tablist"] { min-width: 0; border: 0; box-shadow: none; gap: 0.25rem }
 
@@ -61,6 +62,29 @@ html, body { background: var(--paper) }
   }
 
   & [role="tab"][aria-selected="true"] { background: #ffffff22; color: #fff }
+}
+
+.warning-dot { flex: none; width: 0.5rem; height: 0.5rem; border-radius: 50%; background: #ff7468 }
+
+.example-note {
+  display: flex;
+  flex-wrap: wrap;
+  justify-content: space-between;
+  gap: 0.25rem 1rem;
+  margin: -0.25rem 0.25rem 0.75rem;
+  font-size: 0.9rem;
+}
+
+.welcome {
+  display: grid;
+  justify-items: center;
+  gap: 0.75rem;
+  padding: 18vh 1rem;
+  text-align: center;
+
+  & > svg { width: 3.5rem; height: 3.5rem; color: var(--primary-text); stroke-width: 1.25 }
+  & h2 { font-family: var(--font-heading); font-size: 2rem }
+  & :is(h2, p) { margin: 0 }
 }
 
 .desk > main { max-width: 112rem; margin: auto; padding: 1rem 1.25rem 2rem }
@@ -85,5 +109,7 @@ html, body { background: var(--paper) }
 }
 
 @media (width < 700px) {
-  .desk > main { padding: 0.5rem }
+  .desk > main { padding: 0.75rem 0.5rem }
+  .masthead { flex-wrap: wrap; padding-inline: 0.75rem }
+  .masthead .travelers { order: 1; width: 100% }
 }

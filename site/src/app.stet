@@ -6,23 +6,23 @@ import widgets/tooltips
 import ./calendar/calendar { Calendar }
 import ./commands
 import ./desk
+import ./forms/editor
 import ./forms/forms { OpenForm }
-import ./hand
+import ./masthead { Masthead }
 import ./panel/panel { Panel }
 
 view Page() {
   <div class="desk" on.keydown={commands.press(event, commands.page_commands)}>
-    <header class="masthead">
-      <h1><Icon name={icons.plane_takeoff}/>"Days Abroad"</h1>
-      if desk.traveler is some(traveler) { <TravelerTabs open_id={traveler.id}/> }
-      <UndoButtons/>
-    </header>
+    <Masthead/>
     <main>
       if desk.traveler is some(traveler) {
+        if traveler.is_example { <ExampleNote/> }
         <tabs.Panel id="travelers" class="workspace" key={traveler.id}>
           <Calendar/>
           <Panel/>
         </tabs.Panel>
+      } else {
+        <Welcome/>
       }
     </main>
     <OpenForm/>
@@ -31,42 +31,28 @@ view Page() {
   </div>
 }
 
-view UndoButtons() {
-  <button
-    class="ghost icon end"
-    aria-label="Undo"
-    data-tip="Undo"
-    disabled={not desk.can_undo}
-    on.click={desk.undo()}
-  >
-    <Icon name={icons.undo_2}/>
-  </button>
-  <button
-    class="ghost icon"
-    aria-label="Redo"
-    data-tip="Redo"
-    disabled={not desk.can_redo}
-    on.click={desk.redo()}
-  >
-    <Icon name={icons.redo_2}/>
-  </button>
+view ExampleNote() {
+  <p class="example-note">
+    <span>
+      <b>"One trip can spoil another months later."</b>
+      " Drag a trip, or either end of it, and watch the strips. This traveler and their limits are examples."
+    </span>
+    <button
+      class="link"
+      on.click={desk.change(roster => roster.travelers.retain(it => not it.is_example))}
+    >
+      "Remove the examples"
+    </button>
+  </p>
 }
 
-view TravelerTabs(open_id: Int) {
-  <tabs.Tabs
-    id="travelers"
-    aria-label="Travelers"
-    items={desk.travelers.map(traveler => traveler.id)}
-    selected={open_id}
-    on.select={
-      hand.select(none)
-      desk.open(value)
-    }
-  >
-    view label(id) {
-      if desk.travelers.first_where(traveler => traveler.id == id) is some(traveler) {
-        {traveler.name}
-      }
-    }
-  </tabs.Tabs>
+view Welcome() {
+  <section class="welcome">
+    <Icon name={icons.luggage}/>
+    <h2>"Who is traveling?"</h2>
+    <p>"Add a traveler, enter the limits on their stays, and draw their trips."</p>
+    <button class="primary" on.click={editor.open(:traveler(none))}>
+      "Add the first traveler"
+    </button>
+  </section>
 }

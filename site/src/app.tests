@@ -1,4 +1,7 @@
 import test_tabs { css, open_tab, role }
+import ./fixtures { ada, ada_over, open_with }
+import ./rules/helpers { confirmed }
+import ./rules/roster { Traveler }
 
 with test_tabs
 
@@ -7,4 +10,58 @@ test "a first visit has example travelers to switch between" {
   expect tab.texts(role(:tab)) == ["Maya Okafor", "Daniel Reyes"]
   tab.click("Daniel Reyes")
   expect tab.texts(css(".country-row .code")) == ["QA", "SA", "AE", "JP"]
+}
+
+test "removing the examples keeps her own travelers, and any example that she has renamed" {
+  tab = open_tab("/")
+  tab.click("More")
+  tab.click("Rename or remove Maya Okafor")
+  tab.type("Name", "Maya Lind")
+  tab.click("Save")
+  tab.click("Add traveler")
+  tab.type("Name", "  ")
+  tab.click("Save")
+  expect tab.is_visible("Enter the traveler's name.")
+  tab.type("Name", "Zoë")
+  tab.press("enter")
+  expect tab.texts(css(".overview h2")) == ["Zoë"]
+  tab.click("Daniel Reyes")
+  tab.click("Remove the examples")
+  tab.reload()
+  expect tab.texts(role(:tab)) == ["Maya Lind", "Zoë"]
+}
+
+test "with the last traveler gone, the page asks for one, and Undo brings them back" {
+  tab = open_with([ada])
+  tab.click("More")
+  tab.click("Rename or remove Ada")
+  tab.click("Remove")
+  expect tab.is_visible("Add the first traveler")
+  tab.click("Undo")
+  expect tab.count(css(".trip")) == 4
+}
+
+test "a tab has a dot while its traveler is heading over a limit" {
+  long_ago = Traveler {
+    ..ada,
+    id: 3,
+    name: "Cy",
+    trips: [confirmed(1, "FR", "2026-01-01", "2026-06-01")],
+  }
+
+  tab = open_with([ada_over, Traveler { ..ada, id: 2, name: "Bo" }, long_ago])
+  expect tab.texts(css("[role=tab]:has(.warning-dot)")) == ["Ada"]
+  tab.press_in("France, 11 Mar – 1 Apr 2027", "delete")
+  expect tab.count(css(".warning-dot")) == 0
+}
+
+test "a form closes if another tab removes its traveler" {
+  tab = open_with([ada, Traveler { id: 2, name: "Bo" }])
+  tab.click("Edit Schengen")
+  expect tab.is_visible("Save")
+  other = open_tab("/")
+  other.click("More")
+  other.click("Rename or remove Ada")
+  other.click("Remove")
+  expect not tab.is_visible("Save") and tab.texts(role(:tab)) == ["Bo"]
 }

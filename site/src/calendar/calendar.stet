@@ -4,6 +4,7 @@ import ../forms/country_field { CountryField }
 import ../forms/editor
 import ../hand
 import ../rules/trips { Country }
+import ../tool { Tool }
 import ./guides { Guides }
 import ./layout
 import ./probe
@@ -67,9 +68,7 @@ view Toolbar() {
   live step = scroll.viewport.span() / 4
 
   <div class="toolbar">
-    <button class="ghost icon" aria-label="Earlier" on.click={scroll.pan(-@step)}>
-      <Icon name={icons.chevron_left}/>
-    </button>
+    <Tool label="Earlier" icon={icons.chevron_left} on.click={scroll.pan(-@step)}/>
     <button
       class="ghost"
       on.click={
@@ -79,9 +78,7 @@ view Toolbar() {
     >
       "Today"
     </button>
-    <button class="ghost icon" aria-label="Later" on.click={scroll.pan(@step)}>
-      <Icon name={icons.chevron_right}/>
-    </button>
+    <Tool label="Later" icon={icons.chevron_right} on.click={scroll.pan(@step)}/>
     <select aria-label="Zoom" value={scroll.viewport.zoom} on.change={scroll.zoom_to(value)}>
       for zoom in Zoom.all { <option value={zoom.name}>{zoom.label}</option> }
     </select>

@@ -1,9 +1,10 @@
 // Which form is open. Each case holds what's being changed, or none for something new.
 import ../desk
 import ../rules/limits { Limit }
+import ../rules/roster { Traveler }
 import ../rules/trips { Trip }
 
-pub type Form = trip(Trip?) | limit(Limit?)
+pub type Form = trip(Trip?) | limit(Limit?) | traveler(Traveler?)
 
 pub var form: Form? = none
 

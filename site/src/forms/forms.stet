@@ -1,5 +1,6 @@
 import ./editor
 import ./limit_form { LimitForm }
+import ./traveler_form { TravelerForm }
 import ./trip_form { TripForm }
 
 pub view OpenForm() {
@@ -7,5 +8,6 @@ pub view OpenForm() {
     none => {}
     some(:trip(original)) => <TripForm key={original?.id} original={original}/>
     some(:limit(original)) => <LimitForm key={original?.id} original={original}/>
+    some(:traveler(original)) => <TravelerForm key={original?.id} original={original}/>
   }
 }

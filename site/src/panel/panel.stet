@@ -5,6 +5,7 @@ import ../countries
 import ../forms/editor
 import ../hand
 import ../rules/trips { Trip }
+import ../tool { Tool }
 import ../words
 import ./findings { Pushed, TripCard, Verdict }
 import ./offers { BetterDates, EarliestReturn, LongestStay }
@@ -20,9 +21,7 @@ view TripDetails(trip: Trip) {
     <header>
       <span class="code">{trip.country}</span>
       <h2>{countries.name_of(trip.country)}</h2>
-      <button class="ghost icon small end" aria-label="Close the trip" on.click={hand.select(none)}>
-        <Icon name={icons.x}/>
-      </button>
+      <Tool label="Close the trip" icon={icons.x} class="small end" on.click={hand.select(none)}/>
     </header>
     <p class="dates">"{words.dates(trip.stay)} · {words.count_days(trip.stay.length())}"</p>
     if not trip.purpose.is_empty() { <p class="why">{trip.purpose}</p> }
@@ -37,22 +36,13 @@ view TripDetails(trip: Trip) {
         />
         "Confirmed"
       </label>
-      <button
-        class="ghost icon small end"
-        aria-label="Edit the trip"
-        data-tip="Edit"
+      <Tool
+        label="Edit the trip"
+        icon={icons.pencil}
+        class="small end"
         on.click={editor.open(:trip(trip))}
-      >
-        <Icon name={icons.pencil}/>
-      </button>
-      <button
-        class="ghost icon small"
-        aria-label="Delete the trip"
-        data-tip="Delete"
-        on.click={hand.delete()}
-      >
-        <Icon name={icons.trash_2}/>
-      </button>
+      />
+      <Tool label="Delete the trip" icon={icons.trash_2} class="small" on.click={hand.delete()}/>
     </div>
   </section>
   <Pushed/>

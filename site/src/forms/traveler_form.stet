@@ -1,0 +1,58 @@
+// The form for a traveler's name.
+import unicode
+import widgets/toasts
+import ../desk
+import ../rules/roster { Traveler }
+import ./editor
+import ./frame { Frame }
+import ./mistake { Mistake }
+
+pub view TravelerForm(original: Traveler?) {
+  var typed: Text = original?.name else ""
+  var mistake: Mistake? = none
+
+  fn save() {
+    name = unicode.trim(@typed)
+    if name.is_empty() {
+      @mistake = Mistake { advice: "Enter the traveler's name." }
+      return
+    }
+
+    if original is none { add(name) } else { rename(name) }
+    editor.close()
+  }
+
+  <Frame
+    title={if original is none { "New traveler" } else { "Edit the traveler" }}
+    mistake={@mistake}
+    on.save={save()}
+  >
+    view extra_buttons() {
+      if original is some(traveler) {
+        <button type="button" class="ghost danger aside" on.click={remove(traveler)}>
+          "Remove"
+        </button>
+      }
+    }
+    <label>"Name" <input value={edit @typed}/></label>
+  </Frame>
+}
+
+fn add(name: Str) {
+  id = desk.new_id()
+  desk.change(roster => roster.travelers.push(Traveler { id, name }))
+  desk.open(id)
+}
+
+// An example that's given a real name is no longer removed with the others.
+fn rename(name: Str) {
+  desk.change_traveler(it => {
+    if it.name != name { (it.name, it.is_example) = (name, false) }
+  })
+}
+
+fn remove(traveler: Traveler) {
+  desk.change(roster => roster.travelers.retain(other => other.id != traveler.id))
+  editor.close()
+  toasts.show("Removed {traveler.name}.")
+}

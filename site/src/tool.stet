@@ -1,0 +1,6 @@
+import icons { Icon }
+
+// A button that shows only an icon, and its label as a tooltip.
+pub view Tool(label: Str, icon: icons.Drawing, ...button) {
+  <button class="ghost icon" aria-label={label} data-tip={label} ...><Icon name={icon}/></button>
+}
