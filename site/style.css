@@ -104,6 +104,17 @@ html, body { background: var(--paper) }
   background: var(--sheet);
 }
 
+.trip-table {
+  padding: 0.75rem 0.9rem;
+
+  & h2 { margin: 0 0 0.5rem; font-family: var(--font-heading); font-size: 1.05rem }
+}
+
+@media (width >= 1050px) {
+  .workspace { grid-template-rows: auto 1fr }
+  .workspace > .panel { grid-row: span 2 }
+}
+
 @media (width < 1050px) {
   .workspace { grid-template-columns: minmax(0, 1fr) }
 }

@@ -10,6 +10,7 @@ import ./forms/editor
 import ./forms/forms { OpenForm }
 import ./masthead { Masthead }
 import ./panel/panel { Panel }
+import ./trip_table { TripTable }
 
 view Page() {
   <div class="desk" on.keydown={commands.press(event, commands.page_commands)}>
@@ -20,6 +21,7 @@ view Page() {
         <tabs.Panel id="travelers" class="workspace" key={traveler.id}>
           <Calendar/>
           <Panel/>
+          <TripTable/>
         </tabs.Panel>
       } else {
         <Welcome/>
