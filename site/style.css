@@ -89,6 +89,8 @@ html, body { background: var(--paper) }
 
 .desk > main { max-width: 112rem; margin: auto; padding: 1rem 1.25rem 2rem }
 
+.desk > main > .alert { margin: 0 0 1rem }
+
 .workspace {
   display: grid;
   grid-template-columns: minmax(0, 1fr) 20.5rem;

@@ -16,6 +16,7 @@ view Page() {
   <div class="desk" on.keydown={commands.press(event, commands.page_commands)}>
     <Masthead/>
     <main>
+      <StorageAlerts/>
       if desk.traveler is some(traveler) {
         if traveler.is_example { <ExampleNote/> }
         <tabs.Panel id="travelers" class="workspace" key={traveler.id}>
@@ -31,6 +32,19 @@ view Page() {
     <toasts.ToastList/>
     <tooltips.Tooltips/>
   </div>
+}
+
+view StorageAlerts() {
+  if desk.is_unreadable {
+    <p class="alert warning" role="alert">
+      "What this browser had saved couldn't be read, so these are the examples. Restore a backup from the menu, if you have one."
+    </p>
+  }
+  if desk.has_save_failed {
+    <p class="alert danger" role="alert">
+      "This browser couldn't save your last change. Download a backup from the menu."
+    </p>
+  }
 }
 
 view ExampleNote() {

@@ -65,3 +65,10 @@ test "a form closes if another tab removes its traveler" {
   other.click("Remove")
   expect not tab.is_visible("Save") and tab.texts(role(:tab)) == ["Bo"]
 }
+
+test "the help lists the keys" {
+  tab = open_tab("/")
+  tab.click("More")
+  tab.click("How days are counted")
+  expect tab.has_text(css(".help"), "Depart a day later")
+}

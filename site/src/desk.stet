@@ -28,11 +28,14 @@ live saved = storage.slot(
   "roster",
   example_roster(@today),
   from_text: read_roster,
+  shows_notice: false,
   on.outside_change: @history.clear(),
 )
 
 var open_id: Int? = none
 
+pub live is_unreadable = @saved.is_unreadable
+pub live has_save_failed = @saved.has_failed
 pub live is_first_visit = @saved.found is none
 pub live can_undo = @history.can_undo()
 pub live can_redo = @history.can_redo()

@@ -25,6 +25,8 @@ pub view Masthead() {
             "Rename or remove {traveler.name}"
           </MenuItem>
         }
+        <MenuItem on.click={editor.open(:backup)}>"Back up or restore"</MenuItem>
+        <MenuItem on.click={editor.open(:help)}>"How days are counted"</MenuItem>
       </Menu>
     </div>
   </header>

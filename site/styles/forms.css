@@ -4,6 +4,8 @@
 
   & h2 { margin: 0; font-family: var(--font-heading); font-size: 1.4rem }
   & .pair { display: grid; grid-template-columns: repeat(auto-fit, minmax(8.5rem, 1fr)); gap: 0.75rem }
+  & :is(p, ul, h3) { margin: 0 }
+  & li + li { margin-top: 0.4rem }
   & footer .aside { margin-right: auto }
   & .multi-select { max-height: 9rem; overflow-y: auto }
   & .travel-days { color: var(--muted-foreground) }

@@ -1,10 +1,10 @@
-// Which form is open. Each case holds what's being changed, or none for something new.
+// Which dialog is open. A form's case holds what's being changed, or none for something new.
 import ../desk
 import ../rules/limits { Limit }
 import ../rules/roster { Traveler }
 import ../rules/trips { Trip }
 
-pub type Form = trip(Trip?) | limit(Limit?) | traveler(Traveler?)
+pub type Form = trip(Trip?) | limit(Limit?) | traveler(Traveler?) | backup | help
 
 pub var form: Form? = none
 

@@ -1,4 +1,6 @@
+import ./backup { Backup }
 import ./editor
+import ./help { Help }
 import ./limit_form { LimitForm }
 import ./traveler_form { TravelerForm }
 import ./trip_form { TripForm }
@@ -9,5 +11,7 @@ pub view OpenForm() {
     some(:trip(original)) => <TripForm key={original?.id} original={original}/>
     some(:limit(original)) => <LimitForm key={original?.id} original={original}/>
     some(:traveler(original)) => <TravelerForm key={original?.id} original={original}/>
+    some(:backup) => <Backup/>
+    some(:help) => <Help/>
   }
 }

@@ -1,0 +1,58 @@
+import test_tabs { BrowserTab, css, open_tab, role }
+import ../fixtures { ada, open_with }
+
+with test_tabs
+
+fn open_backup(tab: BrowserTab) {
+  tab.click("More")
+  tab.click("Back up or restore")
+}
+
+fn restore(tab: BrowserTab, contents: [u8]) {
+  tab.add_file("backup.json", "application/json", contents)
+  tab.type(css("input[type=file]"), "backup.json")
+}
+
+test "a backup takes the travelers to another browser, where restoring can be undone" {
+  office = open_with([ada])
+  open_backup(office)
+  office.click("Download a backup")
+  file = office.downloads()[0]
+  expect file.name == "days-abroad-2027-03-01.json"
+
+  home = open_tab("/", browser: "home")
+  open_backup(home)
+  restore(home, file.body)
+  expect home.stored(:local, "roster") == office.stored(:local, "roster")
+  home.click("Undo")
+  expect home.texts(role(:tab)) == ["Maya Okafor", "Daniel Reyes"]
+}
+
+test "a file that isn't a backup changes nothing" {
+  tab = open_with([ada])
+  open_backup(tab)
+  restore(tab, each("", "\{}", "name,days", `{"travelers":[{"id":1}]}`))
+  expect tab.is_visible("That file isn't a backup from this page, so nothing was changed.")
+  expect tab.texts(role(:tab)) == ["Ada"]
+}
+
+test "saved text that can't be read is reported, and is set aside by the next save" {
+  tab = open_with([ada])
+  tab.store(:local, "roster", "garbled")
+  tab.reload()
+  expect tab.has_text(css("main > .alert"), "couldn't be read")
+  tab.click("Remove the examples")
+  expect tab.stored(:local, "roster.unread") == "garbled" and tab.count(css("main > .alert")) == 0
+}
+
+test "a change that can't be saved is reported, and is still in the backup" {
+  tab = open_with([ada])
+  tab.set_storage_full(true)
+  tab.click("Add traveler")
+  tab.type("Name", "Bo")
+  tab.click("Save")
+  expect tab.has_text(css("main > .alert"), "couldn't save")
+  open_backup(tab)
+  tab.click("Download a backup")
+  expect tab.downloads()[0].text().contains(`"name":"Bo"`)
+}

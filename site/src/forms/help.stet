@@ -1,0 +1,34 @@
+import widgets/dialog { Dialog }
+import widgets/shortcuts
+import ../commands { page_commands, trip_commands }
+import ./editor
+
+pub view Help() {
+  <Dialog class="editor help" aria-label="How days are counted" on.close={editor.close()}>
+    <div class="stack">
+      <header class="row">
+        <h2>"How days are counted"</h2>
+        <button class="ghost end" on.click={editor.close()}>"Close"</button>
+      </header>
+      <ul>
+        <li>
+          "Every trip counts, whether it's confirmed or tentative. A day counts once toward a limit, however many trips share it."
+        </li>
+        <li>
+          "Crossing between two of a limit's countries is neither an arrival nor a departure, so that day always counts."
+        </li>
+        <li>
+          "A strip shows what's left at the end of each day. The line along its foot is the period that its figure looks back over."
+        </li>
+        <li>
+          "A stay that's offered is within the limits on every day, doesn't run into a confirmed trip, and pushes none over. It may push a tentative one over."
+        </li>
+        <li>
+          "The page knows only the limits that you enter. Check them against the official rules."
+        </li>
+      </ul>
+      <h3>"Keys, once you've chosen a trip's bar"</h3>
+      <shortcuts.Sheet commands={trip_commands + page_commands}/>
+    </div>
+  </Dialog>
+}
