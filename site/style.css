@@ -10,9 +10,9 @@
 
 :root {
   --font-heading: "Iowan Old Style", "Palatino Linotype", Palatino, Georgia, "Liberation Serif", serif;
-  --paper: light-dark(#f5f1e8, #14171a);
-  --sheet: light-dark(#fffefb, #1d2125);
-  --rule: light-dark(#e6e0d3, #30363c);
+  --paper: light-dark(#f5f1e8, #141311);
+  --sheet: light-dark(#fffefb, #1f1e1b);
+  --rule: light-dark(#e6e0d3, #383631);
   --night: light-dark(#12303d, #0c1f28);
   --over: light-dark(#cf2f27, #ff7468);
   --fine: light-dark(#1f7a4d, #5fcf94);
@@ -107,6 +107,7 @@ html, body { background: var(--paper) }
 }
 
 .trip-table {
+  --background: var(--sheet);
   padding: 0.75rem 0.9rem;
 
   & h2 { margin: 0 0 0.5rem; font-family: var(--font-heading); font-size: 1.05rem }

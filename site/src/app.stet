@@ -22,7 +22,7 @@ view Page() {
         <tabs.Panel id="travelers" class="workspace" key={traveler.id}>
           <Calendar/>
           <Panel/>
-          <TripTable/>
+          if not traveler.trips.is_empty() { <TripTable/> }
         </tabs.Panel>
       } else {
         <Welcome/>

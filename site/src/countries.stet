@@ -34,17 +34,21 @@ pub fn named(typed: Str) -> Country? {
   entries.first_where(entry => text_search.fold(entry.name) == wanted)?.code
 }
 
-// The countries that have a word beginning with what was typed. Whole words come first, so that
-// "uk" finds the United Kingdom ahead of Ukraine.
+// The countries that have a word beginning with what was typed. The closest come first, so that
+// "uk" finds the United Kingdom ahead of Ukraine, and "samoa" finds Samoa ahead of American Samoa.
 pub fn search(typed: Str) -> List<Country> {
   wanted = text_search.fold(typed.trim())
   entries
     .filter(entry => entry.search_text.contains(" {wanted}"))
-    .sorted_by(entry => not entry.search_text.contains(" {wanted} "))
+    .sorted_by(entry => {
+      name = text_search.fold(entry.name)
+      (name != wanted, not entry.search_text.contains(" {wanted} "), not name.starts_with(wanted))
+    })
     .map(entry => entry.code)
 }
 
 expect search("uk") == ["GB", "UA"]
+expect search("samoa") == ["WS", "AS"] and search("sam") == ["WS", "AS"]
 expect search(" TURKIYE") == ["TR"]
 expect named("niger ") == "NE" and named("Nige") is none
 expect search("").size == 250

@@ -56,9 +56,9 @@ pub view TripTable() {
   live rows = hand.saved.trips.map(trip => row_of(hand.saved_itinerary, trip))
   live columns = [
     column("country", "Country"),
-    column("arrive", "Dates"),
-    column("days", "Days", numeric: true),
-    column("booking", "Booking"),
+    column("arrive", "Dates", width: 220),
+    column("days", "Days", width: 80, numeric: true),
+    column("booking", "Booking", width: 120),
     column("purpose", "Purpose"),
     column("limits", "Limits"),
   ]
@@ -67,11 +67,7 @@ pub view TripTable() {
 
   <section class="trip-table">
     <h2>"{@rows.size.with_noun("trip", "trips")}"</h2>
-    <data_table.Table
-      table={@table}
-      label="Trips"
-      empty="Draw a trip on the calendar, or press Add trip."
-    >
+    <data_table.Table table={@table} label="Trips">
       view cell(row, field) {
         match field {
           "country" => <button

@@ -1,6 +1,6 @@
 /* The calendar's frame. Every lane has a label and a track, and the tracks all line up. */
 .calendar {
-  --label-width: 11.5rem;
+  --label-width: 12.5rem;
   --row-height: 1.9rem;
   font-variant-numeric: tabular-nums;
 }

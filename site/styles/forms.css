@@ -7,9 +7,10 @@
   & :is(p, ul, h3) { margin: 0 }
   & li + li { margin-top: 0.4rem }
   & footer .aside { margin-right: auto }
-  & .multi-select { max-height: 9rem; overflow-y: auto }
   & .travel-days { color: var(--muted-foreground) }
   & .sentence { display: flex; flex-wrap: wrap; align-items: center; gap: 0.5rem }
   & .sentence input { width: 3.75rem; text-align: center }
   & .sentence select { width: auto }
 }
+
+[role="listbox"] { max-height: 16rem; overflow-y: auto }

@@ -87,8 +87,10 @@
   opacity: 0.55;
 }
 
+/* A figure that was cut off at the edge would read as another number. */
 .low {
   position: absolute;
+  left: clamp(1rem, var(--at), 100% - 1rem);
   translate: -50% 0.1rem;
   color: var(--hue);
   font-size: 0.72rem;

@@ -15,6 +15,8 @@ pub view Guides() {
     <Guide title="Longest stay" class="reach-guide">
       if hand.trip is some(trip) and hand.longest is some(longest) {
         <Reach trip={trip} longest={longest}/>
+      } else if hand.saved.trips.is_empty() {
+        <span class="hint">"Add a country, and drag along its row"</span>
       } else {
         <span class="hint">"Pick up a trip, or draw one in a row above"</span>
       }

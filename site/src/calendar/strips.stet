@@ -116,7 +116,7 @@ view Chart(ledger: Ledger) {
       <span
         class="low"
         class.overspent={low.left < 0}
-        style.left="{scroll.viewport.left(low.day + 1)}%"
+        style.--at="{scroll.viewport.left(low.day + 1)}%"
         style.top="{depth(low.left)}%"
       >
         if low.left < 0 { "−{-low.left}" } else { "{low.left}" }
