@@ -72,3 +72,16 @@ test "the help lists the keys" {
   tab.click("How days are counted")
   expect tab.has_text(css(".help"), "Depart a day later")
 }
+
+test "the page fits a phone, with a form open too" {
+  tab = open_tab("/")
+  tab.resize(360, 740)
+  expect not tab.overflows_horizontally(css("html"))
+  tab.click("Edit UK tax days")
+  expect not tab.overflows_horizontally(css(".editor"))
+}
+
+test "nothing that's pressed or typed at random breaks the page" {
+  set_time_limit(120s)
+  open_tab("/").run_random_steps(150)
+}

@@ -12,6 +12,7 @@ pub const trip_commands: List<Command<Action>> = [
   Command { id: :shorten, label: "Depart a day sooner", keys: "shift+left" },
   Command { id: :lengthen, label: "Depart a day later", keys: "shift+right" },
   Command { id: :delete, label: "Delete it", keys: "delete" },
+  Command { id: :delete, label: "Delete it", keys: "backspace" },
 ]
 
 pub const page_commands: List<Command<Action>> = [

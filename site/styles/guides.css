@@ -2,12 +2,12 @@
 .guides { border-top: 1px solid var(--rule); padding-block: 0.2rem }
 
 .guide {
-  min-height: 1.65rem;
+  min-height: 1.5rem;
 
   & .lane-label { color: var(--muted-foreground) }
-  & .span { top: 0.5rem; bottom: 0.5rem; min-width: 2px }
+  & .span { top: 0.45rem; bottom: 0.45rem; min-width: 2px }
   & .reach { border-radius: 2px; background: var(--hue) }
-  & .too-long { border-radius: 2px; background: var(--over) }
+  & :is(.too-long, .pushed-days) { border-radius: 2px; background: var(--over) }
   & .wait { bottom: 50%; border-bottom: 2px dotted var(--hue) }
 
   & .return-pin::after {

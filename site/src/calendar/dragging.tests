@@ -83,6 +83,15 @@ test "Escape takes back a drag, whatever the pointer does next" {
   expect tab.count(css(".trip")) == 4 and tab.is_disabled("Undo")
 }
 
+test "the trip's keys wait until a drag is over" {
+  tab = open_with([ada])
+  drag(tab, "FR", "2027-03-20", "2027-03-10")
+  tab.press("right")
+  tab.press("delete")
+  tab.pointer_up()
+  expect in_hand(tab) == "France: 1–20 Mar 2027 · 20 days"
+}
+
 test "a drag is dropped if another tab deletes its trip" {
   tab = open_with([ada])
   drag(tab, "FR", "2027-03-20", "2027-04-20")

@@ -1,4 +1,4 @@
-// The lanes under the trips, which lay the longest stay and the earliest return out on the dates.
+// The lanes under the trips, which lay what follows from the trip in hand out on the dates.
 import ../hand { Return }
 import ../rules/advice { Longest }
 import ../rules/days { Stay }
@@ -7,12 +7,16 @@ import ../words
 import ./layout
 import ./scroll
 import ./span { Span }
+import ./viewport { runs }
 
 pub view Guides() {
   live hue = hand.trip.map(trip => layout.country_hue(hand.saved.limits, trip.country)) else 0
 
   <div class="guides" data-hue={@hue}>
-    <Guide title="Longest stay" class="reach-guide">
+    <Guide title="Pushes over">
+      if hand.trip is some(trip) { <Pushes trip={trip}/> }
+    </Guide>
+    <Guide title="Longest stay">
       if hand.trip is some(trip) and hand.longest is some(longest) {
         <Reach trip={trip} longest={longest}/>
       } else if hand.saved.trips.is_empty() {
@@ -21,7 +25,7 @@ pub view Guides() {
         <span class="hint">"Pick up a trip, or draw one in a row above"</span>
       }
     </Guide>
-    <Guide title="Earliest return" class="return-guide">
+    <Guide title="Earliest return">
       if hand.trip is some(trip) and hand.soonest_return is some(soonest) {
         <Wait trip={trip} soonest={soonest}/>
       }
@@ -29,11 +33,32 @@ pub view Guides() {
   </div>
 }
 
-view Guide(title: Str, children: view(), ...div) {
-  <div class="lane guide" ...>
+view Guide(title: Str, children: view()) {
+  <div class="lane guide">
     <div class="lane-label">{title}</div>
     <div class="track">children()</div>
   </div>
+}
+
+// The caption stays by the trip in hand, since those that it spoils may be months out of view.
+view Pushes(trip: Trip) {
+  live spoiled = hand.others.trips
+    .filter(other => hand.pushed.any(push => push.other.id == other.id))
+    .sorted_by(other => other.stay.arrive)
+
+  for push in hand.pushed key (push.other.id, push.limit.id) {
+    for run in runs(push.days) key run.arrive { <Span days={run} class="pushed-days"/> }
+  }
+  <Caption beside={trip.stay}>
+    if @spoiled.first() is some(first) {
+      <span class="danger">
+        {words.trip_name(first)}
+        if @spoiled.size > 1 { ", and {@spoiled.size - 1} more" }
+      </span>
+    } else {
+      <span class="muted">"Nothing"</span>
+    }
+  </Caption>
 }
 
 view Reach(trip: Trip, longest: Longest) {

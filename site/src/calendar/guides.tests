@@ -20,7 +20,7 @@ test "the guides lay out the longest stay, the days too many, and the return" {
   tab = open_with([ada_over])
   expect tab.count(css(".caption")) == 0
   tab.click("Italy, 1 Jun – 30 Jul 2027")
-  expect tab.texts(css(".caption")) == ["58 days, to 28 Jul 2027", "12 Aug 2027"]
+  expect tab.texts(css(".caption")) == ["Nothing", "58 days, to 28 Jul 2027", "12 Aug 2027"]
   expect covered(tab, ".reach") == stay("2027-06-01", "2027-07-28")
   expect covered(tab, ".too-long") == stay("2027-07-29", "2027-07-30")
   expect covered(tab, ".return-pin") == stay("2027-08-12", "2027-08-12")
@@ -32,6 +32,8 @@ test "a drag joins the trip to those that it pushes over, until it's dragged cle
   drag(tab, "FR", "2027-04-01", "2027-04-04")
   expect tab.texts(css(".pushed-over .bar")) == ["60"]
   expect covered(tab, ".ripples path") == stay("2027-04-03", "2027-05-31")
+  expect tab.texts(css(".caption"))[0] == "Italy, 1 Jun – 30 Jul 2027"
+  expect covered(tab, ".pushed-days") == stay("2027-07-28", "2027-07-30")
   former = tab.attribute(css("[data-limit=Schengen] .former-level"), "d")
   tab.press("escape")
   expect tab.count(css(".pushed-over, .ripples, .former-level, .too-long")) == 0

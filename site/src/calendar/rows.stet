@@ -61,12 +61,13 @@ pub view Row(country: Country) {
 
 view Bar(trip: Trip, on.grip: Grip) {
   live breaches = hand.itinerary.breaches(trip)
+  live is_selected = hand.trip?.id == trip.id
 
   <Span
     days={trip.stay}
     class="trip"
     class.pushed-over={hand.pushed.any(push => push.other.id == trip.id)}
-    class.selected={hand.trip?.id == trip.id}
+    class.selected={@is_selected}
     class.tentative={not trip.is_confirmed}
     class.over={not @breaches.is_empty()}
   >
@@ -76,11 +77,14 @@ view Bar(trip: Trip, on.grip: Grip) {
       id="trip-{trip.id}"
       class="plain bar"
       aria-label={words.trip_name(trip)}
-      aria-pressed={hand.trip?.id == trip.id}
+      data-tip={if @is_selected { none } else { words.trip_name(trip) }}
+      aria-pressed={@is_selected}
       on.click={hand.select(trip.id)}
       on.pointerdown={on.grip(:whole)}
       on.focus={hand.select(trip.id)}
-      on.keydown={if hand.trip?.id == trip.id { commands.press(event, commands.trip_commands) }}
+      on.keydown={
+        if @is_selected and hand.draft is none { commands.press(event, commands.trip_commands) }
+      }
     >
       for breach in @breaches key breach.limit.id {
         for run in runs(breach.days) key run.arrive {

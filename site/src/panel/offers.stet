@@ -54,7 +54,9 @@ pub view EarliestReturn(trip: Trip, soonest: Return, wanted: Return) {
   <section class="return">
     <h3>"Earliest return"</h3>
     <p class="figure">{words.opening(soonest.opening)}</p>
-    <p class="why">"That's for a visit of {words.count_days(soonest.length)}."</p>
+    <p class="why">
+      "That's for a visit of {words.count_days(soonest.length)}{on_the_way(soonest.opening)}."
+    </p>
     <p class="wanted">
       "To stay "
       <input
@@ -71,4 +73,15 @@ pub view EarliestReturn(trip: Trip, soonest: Return, wanted: Return) {
       <button class="small" on.click={hand.pencil_in(stay)}>"Pencil in {words.dates(stay)}"</button>
     }
   </section>
+}
+
+// A visit may only fit because it shares a day with another trip, and then the days after it won't.
+fn on_the_way(opening: Opening) -> Text {
+  :at(stay) = opening else return ""
+  for other in hand.itinerary.trips {
+    if other.stay.arrive == stay.depart { return ", on the way to {words.trip_name(other)}" }
+    if other.stay.depart == stay.arrive { return ", straight after {words.trip_name(other)}" }
+  }
+
+  ""
 }

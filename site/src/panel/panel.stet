@@ -1,5 +1,5 @@
 // The panel beside the calendar, which is about the trip in hand, or else the whole traveler.
-import icons { Icon }
+import icons
 import ../calendar/layout
 import ../countries
 import ../forms/editor
@@ -7,8 +7,9 @@ import ../hand
 import ../rules/trips { Trip }
 import ../tool { Tool }
 import ../words
-import ./findings { Pushed, TripCard, Verdict }
+import ./findings { Pushed, Verdict }
 import ./offers { BetterDates, EarliestReturn, LongestStay }
+import ./overview { Overview }
 
 pub view Panel() {
   <aside class="panel" aria-label="Details">
@@ -51,30 +52,4 @@ view TripDetails(trip: Trip) {
   if hand.soonest_return is some(soonest) and hand.wanted_return is some(wanted) {
     <EarliestReturn trip={trip} soonest={soonest} wanted={wanted}/>
   }
-}
-
-view Overview() {
-  live over = hand.itinerary.trips
-    .filter(trip => not hand.itinerary.breaches(trip).is_empty())
-    .sorted_by(trip => trip.stay.arrive)
-
-  <section class="overview">
-    <h2>{hand.saved.name}</h2>
-    if hand.saved.limits.is_empty() {
-      <p class="why">"There are no limits yet, so nothing is being checked."</p>
-    } else if @over.is_empty() {
-      <ul class="findings">
-        <li class="good"><Icon name={icons.circle_check}/>"No trip is over a limit"</li>
-      </ul>
-    } else {
-      <h3>"{@over.size.with_noun("trip is", "trips are")} over a limit"</h3>
-    }
-    for trip in @over {
-      <TripCard trip={trip}>
-        for breach in hand.itinerary.breaches(trip) key breach.limit.id {
-          <small>{words.days_over(breach.limit, breach.days)}</small>
-        }
-      </TripCard>
-    }
-  </section>
 }

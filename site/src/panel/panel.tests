@@ -41,6 +41,7 @@ test "the earliest return waits for days to come back, and for enough of them" {
   // Germany's ten days come back from August 10, France's twenty from September 7, and Italy's own
   // from November 28.
   expect said(tab, ".return .figure") == ["10 Aug 2027"]
+  expect said(tab, ".return .why") == ["That's for a visit of 1 day."]
   expect said(tab, ".wanted b") == ["29 Oct 2027"]
   for (days, expected) in [
     ("10", "10 Aug 2027"),
@@ -56,6 +57,8 @@ test "the earliest return waits for days to come back, and for enough of them" {
 
   // The day of arrival in Italy is counted already, so passing through France then costs nothing.
   expect said(tab, ".return .figure") == ["1 Jun 2027"]
+  expect said(tab, ".return .why")
+    == ["That's for a visit of 1 day, on the way to Italy, 1 Jun – 30 Jul 2027."]
   expect said(tab, ".wanted b") == ["28 Aug 2027"]
 }
 
@@ -83,6 +86,14 @@ test "with no trip in hand, the panel lists those that are over" {
   tab = open_with([ada_over, Traveler { ..ada, id: 2, name: "Bo" }])
   expect said(tab, ".overview h3") == ["1 trip is over a limit"]
   expect said(tab, ".overview small") == ["Over Schengen on 2 days, from 29 Jul 2027"]
+  expect said(tab, ".next p") == ["France, 11 Mar – 1 Apr 2027", "It begins in 10 days."]
   tab.click("Bo")
   expect said(tab, ".overview li") == ["No trip is over a limit"]
+}
+
+test "the panel says how far a traveler is into the trip that they're on" {
+  tab = open_with([
+    Traveler { ..ada, trips: [france, confirmed(5, "JP", "2027-02-27", "2027-03-04")] },
+  ])
+  expect said(tab, ".next p") == ["Japan, 27 Feb – 4 Mar 2027", "Today is day 3 of 6."]
 }
