@@ -1,5 +1,9 @@
 import test_tabs { css, open_tab }
 import ../fixtures { ada, drag, in_hand, open_with, point_at_date, row }
+import ../countries { schengen_area }
+import ../rules/helpers { day, schengen, uk_tax }
+import ../rules/limits { Limit }
+import ../rules/roster { Traveler }
 
 with test_tabs
 
@@ -114,4 +118,46 @@ test "a touch that's interrupted changes nothing, and a second finger is ignored
   expect in_hand(tab) == moved
   tab.cancel_touch()
   expect tab.is_visible(france) and tab.count(css(".trip")) == 4 and tab.is_disabled("Undo")
+}
+
+// Ten years of trips, with one every twelve days, under five limits.
+fn veteran() -> Traveler {
+  places: List<Country> = ["FR", "GB", "US", "SE", "JP", "CH"]
+  trips = List.filled_by(300, i => {
+    arrive = day("2018-06-01") + 12 * i
+    Trip {
+      id: i,
+      country: places[i % 6],
+      stay: Stay { arrive, depart: arrive + 4 },
+      is_confirmed: true,
+    }
+  })
+
+  limits: List<Limit> = [
+    Limit { ..schengen, region: :countries(schengen_area) },
+    uk_tax,
+    Limit { ..uk_tax, id: 3, name: "Away", region: :anywhere, allowance: 182 },
+    Limit {
+      ..schengen,
+      id: 4,
+      name: "Five years",
+      region: :anywhere,
+      allowance: 800,
+      period: :rolling(1826),
+    },
+    Limit { ..uk_tax, id: 5, name: "US", region: :countries(["US"]) },
+  ]
+  Traveler { id: 1, name: "Vera", limits, trips }
+}
+
+test "a long trip can be drawn through ten years of travel" {
+  set_time_limit(120s)
+  tab = open_with([veteran()])
+  drag(tab, "FR", "2027-03-20", "2027-03-25")
+  for date in ["2027-04-10", "2027-05-10", "2027-06-10", "2027-07-10", "2027-08-10"] {
+    point_at_date(tab, row("FR"), date)
+  }
+
+  expect in_hand(tab) == "France: 20 Mar – 10 Aug 2027 · 144 days"
+  expect tab.has_text(css(".better"), "No room by")
 }

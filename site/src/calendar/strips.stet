@@ -89,8 +89,10 @@ view Chart(ledger: Ledger) {
   // How far down the strip a level is, as a percentage. strips.css puts the picture from 10 to 74.
   fn depth(left: Int) -> F64 { (10.0 + 64.0 * (1.0 - F64(left) / @scale)).clamp(0.0, 74.0) }
 
+  // From the keyboard, the field above the strips does what a click does here.
   <div
     class="track"
+    role="presentation"
     on.pointermove={if not event.touch { probe.hover(scroll.day_under(event)) }}
     on.pointerleave={probe.hover(none)}
     on.click={probe.pin(scroll.day_under(event))}

@@ -3,6 +3,8 @@ import widgets/shortcuts
 import ../commands { page_commands, trip_commands }
 import ./editor
 
+const all_commands = trip_commands + page_commands
+
 pub view Help() {
   <Dialog class="editor help" aria-label="How days are counted" on.close={editor.close()}>
     <div class="stack">
@@ -28,7 +30,7 @@ pub view Help() {
         </li>
       </ul>
       <h3>"Keys, once you've chosen a trip's bar"</h3>
-      <shortcuts.Sheet commands={trip_commands + page_commands}/>
+      <shortcuts.Sheet commands={all_commands}/>
     </div>
   </Dialog>
 }
