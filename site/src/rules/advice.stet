@@ -79,6 +79,18 @@ pub fn earliest_return(itinerary: Itinerary, trip: Trip, length: Int, today: Day
       and fits(itinerary.limits, itinerary.trips, trip.on(stay))
   }
 
+  claim every sooner: Stay {
+    if sooner.arrive > trip.stay.depart
+        and sooner.arrive >= today
+        and sooner.length() == length
+        and fits(itinerary.limits, itinerary.trips, trip.on(sooner)) {
+      match result {
+        :at(stay) => stay.arrive <= sooner.arrive
+        :none_by(last) => last < sooner.arrive
+      }
+    }
+  }
+
   if trip.stay.depart == last_day { return :none_by(last_day) }
   first_opening(itinerary, trip, length, max(trip.stay.depart + 1, today))
 }

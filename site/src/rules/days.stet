@@ -22,6 +22,8 @@ pub fn Stay.has(self, day: Int) -> Bool { @arrive <= day <= @depart }
 
 // Nobody can be on two trips at once, though one may begin on the day that another ends.
 pub fn Stay.clashes_with(self, other: Stay) -> Bool {
+  claim result == not (@depart <= other.arrive or other.depart <= @arrive)
+
   @arrive < other.depart and other.arrive < @depart
 }
 

@@ -36,6 +36,11 @@ pub data Limit {
 }
 
 pub fn Limit.covers(self, country: Str) -> Bool {
+  claim if @region == :anywhere { result }
+  claim if @region is :countries(members) {
+    result == any member in members { member == country }
+  }
+
   match @region {
     :anywhere => true
     :countries(countries) => countries.any(member => member == country)
@@ -46,6 +51,11 @@ pub fn Limit.covers(self, country: Str) -> Bool {
 pub fn Period.start(self, day: Day) -> Int {
   claim day - longest_period < result <= day
   claim if self is :rolling(length) { day - result + 1 == length }
+
+  // A year begins on its date, and that date doesn't come round again before `day`.
+  claim if self is :yearly(start) {
+    every other in result..=day { start.falls_on(other) == (other == result) }
+  }
 
   match self {
     :rolling(length) => day - length + 1
@@ -59,6 +69,11 @@ pub fn Period.length(self) -> PeriodLength {
     :rolling(length) => length
     :yearly(_) => 366
   }
+}
+
+spec fn YearStart.falls_on(self, day: time.DayNumber) -> Bool {
+  date = Date.from_day_number(day)
+  date.month == @month and date.day == @day
 }
 
 // The last time that the year began, which may be `day` itself.
