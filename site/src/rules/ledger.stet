@@ -21,9 +21,15 @@ pub fn Ledger.new(limit: Limit, trips: [Trip]) -> Ledger {
   }
 
   for day in first..last + 1 {
+    // The totals are right as far as `day`.
+    invariant totals.end() == day and every until: Int {
+      totals.before(until) == days_counted(limit, trips, 0, min(until, day))
+    }
+
     totals.add_day(Presence(limit, trips, day).is_counted(limit))
   }
 
+  // No day counts after the last departure, so the totals are right for all later dates too.
   prove every until: Int {
     if until > last {
       days_counted(limit, trips, 0, until) == days_counted(limit, trips, 0, last + 1)
@@ -36,7 +42,6 @@ pub fn Ledger.new(limit: Limit, trips: [Trip]) -> Ledger {
     totals.before(until) == days_counted(limit, trips, 0, min(until, last + 1))
   }
 
-  prove every until: Int { totals.before(until) == days_counted(limit, trips, 0, until) }
   Ledger { limit, trips, totals }
 }
 

@@ -83,8 +83,6 @@ pub proof fn counts_add_up(limit: Limit, trips: [Trip], from: Int, middle: Int, 
   require from <= middle <= until
   claim days_counted(limit, trips, from, until)
     == days_counted(limit, trips, from, middle) + days_counted(limit, trips, middle, until)
-
-  range_list_join(from, middle, until)
 }
 
 // Counting more of the days up to `day` never leaves it less far over.

@@ -38,10 +38,7 @@ fn obstacle_under(ledger: Ledger, trip: Trip) -> Obstacle? {
 
   trial = Trial(ledger, trip)
   for day in trip.stay.arrive..trip.stay.depart + 1 {
-    if trial.excess(day) > 0 {
-      prove is_over(ledger.limit, ledger.trips + [trip], trip, day)
-      return :goes_over(ledger.limit)
-    }
+    if trial.excess(day) > 0 { return :goes_over(ledger.limit) }
   }
 
   for other in ledger.trips {

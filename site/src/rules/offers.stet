@@ -21,11 +21,12 @@ pub fn latest_departure(itinerary: Itinerary, trip: Trip) -> Day? {
   arrive = trip.stay.arrive
   var fitting: Int = arrive - 1, failing: Int = last_day + 1
   while failing - fitting > 1 {
-    invariant arrive - 1 <= fitting < failing <= last_day + 1
+    // Every departure up to `fitting` fits.
     invariant every depart: Day {
       if arrive <= depart <= fitting { fits(limits, trips, trip.leaving_on(depart)) }
     }
 
+    // No departure from `failing` on does.
     invariant every depart: Day {
       if failing <= depart { not fits(limits, trips, trip.leaving_on(depart)) }
     }
@@ -41,6 +42,7 @@ pub fn latest_departure(itinerary: Itinerary, trip: Trip) -> Day? {
 
       fitting = guess
     } else {
+      // If a later departure fitted, then so would this one.
       prove every depart: Day {
         if guess <= depart { not fits(limits, trips, trip.leaving_on(depart)) }
       } by {
@@ -86,6 +88,7 @@ proof fn leaving_sooner_fits(limits: [Limit], trips: [Trip], shorter: Trip, long
   require shorter.stay.depart <= longer.stay.depart
   claim if fits(limits, trips, longer) { fits(limits, trips, shorter) }
 
+  // The shorter stay counts no day that the longer one doesn't, so no day is further over.
   prove every limit in limits {
     if respects(limit, trips, longer) { respects(limit, trips, shorter) }
   } by {

@@ -1,7 +1,7 @@
 // The harms that must never happen, proved from the definitions in meaning.stet.
 import ./days { Day }
 import ./limits { Limit, periods_move_forward }
-import ./meaning { counts_add_up, days_counted, days_used, fits, is_counted, is_over, is_within }
+import ./meaning { days_counted, days_used, fits, is_counted, is_over, is_within }
 import ./trips { Trip }
 
 // If no trip is marked as over, then nobody can find a period that has too many days, whichever
@@ -11,14 +11,14 @@ pub proof fn no_period_is_overspent(limit: Limit, trips: [Trip], day: Day) {
   claim days_used(limit, trips, day) <= limit.allowance
   decreases day
 
-  start = limit.period.start(day)
-  counts_add_up(limit, trips, start, day, day + 1)
+  // A day that counts is part of a trip, and so it has been checked.
   if is_counted(limit, trips, day) {
     prove every trip in trips { not is_over(limit, trips, trip, day) }
   } else if day > 0 {
     no_period_is_overspent(limit, trips, day - 1)
+
+    // Any other day adds nothing to the day before, and its period starts no earlier.
     periods_move_forward(limit.period, day - 1, day)
-    counts_add_up(limit, trips, limit.period.start(day - 1), start, day)
   }
 }
 

@@ -36,13 +36,8 @@ pub fn Trial.new(ledger: Ledger, trip: Trip) -> Trial {
         == days_counted(limit, trips, 0, until) + added.before(end)
     }
   } by {
-    counts_add_up(limit, trips, 0, end, until)
     counts_add_up(limit, trips + [trip], 0, end, until)
     prove days_counted(limit, trips + [trip], end, until) == days_counted(limit, trips, end, until)
-  }
-
-  prove every until: Int {
-    if until > end { added.before(until) == added.before(end) }
   }
 
   Trial { ledger, trip, added }
