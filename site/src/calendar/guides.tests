@@ -34,8 +34,21 @@ test "a drag joins the trip to those that it pushes over, until it's dragged cle
   expect covered(tab, ".ripples path") == stay("2027-04-03", "2027-05-31")
   expect tab.texts(css(".caption"))[0] == "Italy, 1 Jun – 30 Jul 2027"
   expect covered(tab, ".pushed-days") == stay("2027-07-28", "2027-07-30")
+
+  // The curve runs from the middle of France's row, the first, to the middle of Italy's, the third.
+  expect tab.attribute(css(".ripples path"), "d") == "M142 0.5C171 0.5 171 2.5 201 2.5"
   former = tab.attribute(css("[data-limit=Schengen] .former-level"), "d")
   tab.press("escape")
   expect tab.count(css(".pushed-over, .ripples, .former-level, .too-long")) == 0
   expect tab.attribute(css("[data-limit=Schengen] .level"), "d") == former
+}
+
+test "today is marked, and each strip underlines the period that its figure looks back over" {
+  tab = open_with([ada])
+  march = tab.bounding_box(css(".month", showing: "Mar"))
+  expect (tab.bounding_box(css(".today-line")).x - march.x).abs() < 0.5
+  expect covered(tab, ".past") == stay("2026-11-12", "2027-02-28")
+  tab.type("Allowance left on", "2027-06-29")
+  expect covered(tab, "[data-limit=Schengen] .period") == stay("2027-01-01", "2027-06-29")
+  expect covered(tab, "[data-limit='UK tax'] .period") == stay("2027-04-06", "2027-06-29")
 }

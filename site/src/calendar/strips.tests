@@ -6,11 +6,11 @@ with test_tabs
 
 fn readings(tab: BrowserTab) -> List<Text> { tab.texts(css(".reading")) }
 
-// Reads the line that's drawn back into a level for each day in view.
-fn drawn_levels(tab: BrowserTab, limit: Str) -> List<Int> {
-  path = tab.attribute(css(".strip[data-limit='{limit}'] .level"), "d") else ""
+// Reads a shape in the Schengen strip back into a level for each day in view.
+fn drawn_levels(tab: BrowserTab, shape: Str) -> List<Int> {
+  path = tab.attribute(css("[data-limit=Schengen] .{shape}"), "d") else ""
   var drawn = List<Int>()
-  for step in path.replace("M0 ", "").split('V') {
+  for step in path.replace("M0 ", "").replace("V0H0Z", "").split('V') {
     (height, until) = step.cut('H')
     level = -(height.to_int() else panic("no height"))
     while drawn.size < (until?.to_int() else panic("no end")) { drawn.push(level) }
@@ -47,7 +47,9 @@ test "the line has the allowance of every date in view" {
     left
   })
 
-  expect drawn_levels(tab, "Schengen") == expected
+  expect drawn_levels(tab, "level") == expected
+  expect drawn_levels(tab, "left") == expected.map(left => max(left, 0))
+  expect drawn_levels(tab, "overdrawn") == expected.map(left => min(left, 0))
   expect tab.texts(css(".low")) == ["80", "58", "−2", "35"]
   expect tab.count(css(".over-band")) == 1
 }

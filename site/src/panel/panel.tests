@@ -97,3 +97,17 @@ test "the panel says how far a traveler is into the trip that they're on" {
   ])
   expect said(tab, ".next p") == ["Japan, 27 Feb – 4 Mar 2027", "Today is day 3 of 6."]
 }
+
+test "a trip that has been taken isn't offered other dates, or a return in the past" {
+  tab = open_with([Traveler { ..ada, trips: [confirmed(5, "FR", "2026-01-01", "2026-04-10")] }])
+  tab.click("Show France, 1 Jan – 10 Apr 2026")
+  expect said(tab, ".verdict li") == ["Over Schengen on 10 days, from 1 Apr 2026"]
+  expect said(tab, ".return .figure") == ["1 Mar 2027"] and tab.count(css(".better")) == 0
+}
+
+test "where a day trip is free, the earliest return is for a visit that counts" {
+  tab = open_with([Traveler { ..ada, trips: [confirmed(5, "GB", "2027-05-01", "2027-06-15")] }])
+  tab.click("United Kingdom, 1 May – 15 Jun 2027")
+  expect said(tab, ".return .figure, .return .why")
+    == ["6 Apr 2028", "That's for a visit of 2 days."]
+}
