@@ -107,10 +107,11 @@ html, body { background: var(--paper) }
 }
 
 .trip-table {
-  --background: var(--sheet);
   padding: 0.75rem 0.9rem;
 
   & h2 { margin: 0 0 0.5rem; font-family: var(--font-heading); font-size: 1.05rem }
+  & tr { --row-background: var(--sheet) }
+  & thead th { background: var(--sheet) }
 }
 
 @media (width >= 1050px) {

@@ -58,7 +58,7 @@ pub view TripTable() {
     column("country", "Country"),
     column("arrive", "Dates", width: 220),
     column("days", "Days", width: 80, numeric: true),
-    column("booking", "Booking", width: 120),
+    column("booking", "Booking", width: 160),
     column("purpose", "Purpose"),
     column("limits", "Limits"),
   ]

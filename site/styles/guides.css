@@ -7,7 +7,7 @@
   & .lane-label { color: var(--muted-foreground) }
   & .span { top: 0.45rem; bottom: 0.45rem; min-width: 2px }
   & .reach { border-radius: 2px; background: var(--hue) }
-  & :is(.too-long, .pushed-days) { border-radius: 2px; background: var(--over) }
+  & .too-long { border-radius: 2px; background: var(--over) }
   & .wait { bottom: 50%; border-bottom: 2px dotted var(--hue) }
 
   & .return-pin::after {
@@ -28,9 +28,11 @@
   display: flex;
   align-items: center;
 
+  &.before { flex-direction: row-reverse }
+
   & b {
     flex: none;
-    margin-inline: 0.3rem;
+    margin-inline: 0.4rem;
     padding-inline: 0.25rem;
     border-radius: 0.25rem;
     background: var(--sheet);

@@ -7,7 +7,6 @@ import ../words
 import ./layout
 import ./scroll
 import ./span { Span }
-import ./viewport { runs }
 
 pub view Guides() {
   live hue = hand.trip.map(trip => layout.country_hue(hand.saved.limits, trip.country)) else 0
@@ -46,9 +45,6 @@ view Pushes(trip: Trip) {
     .filter(other => hand.pushed.any(push => push.other.id == other.id))
     .sorted_by(other => other.stay.arrive)
 
-  for push in hand.pushed key (push.other.id, push.limit.id) {
-    for run in runs(push.days) key run.arrive { <Span days={run} class="pushed-days"/> }
-  }
   <Caption beside={trip.stay}>
     if @spoiled.first() is some(first) {
       <span class="danger">
@@ -83,10 +79,14 @@ view Wait(trip: Trip, soonest: Return) {
   }
 }
 
-// Words that follow some days, and slide back over them sooner than leave the view.
+// Words that follow some days, or go before them if there's more room. They never leave the view.
 view Caption(beside: Stay, children: view()) {
-  <div class="caption">
-    <span style.flex-basis="{scroll.viewport.left(beside.depart + 1).clamp(0.0, 100.0)}%"></span>
+  live start = scroll.viewport.left(beside.arrive).clamp(0.0, 100.0)
+  live end = scroll.viewport.left(beside.depart + 1).clamp(0.0, 100.0)
+  live goes_before = @end > 70.0 and @start > 100.0 - @end
+
+  <div class="caption" class.before={@goes_before}>
+    <span style.flex-basis="{if @goes_before { 100.0 - @start } else { @end }}%"></span>
     <b>children()</b>
   </div>
 }

@@ -33,7 +33,7 @@ test "a drag joins the trip to those that it pushes over, until it's dragged cle
   expect tab.texts(css(".pushed-over .bar")) == ["60"]
   expect covered(tab, ".ripples path") == stay("2027-04-03", "2027-05-31")
   expect tab.texts(css(".caption"))[0] == "Italy, 1 Jun – 30 Jul 2027"
-  expect covered(tab, ".pushed-days") == stay("2027-07-28", "2027-07-30")
+  expect covered(tab, ".over-band") == stay("2027-07-28", "2027-07-30")
 
   // The curve runs from the middle of France's row, the first, to the middle of Italy's, the third.
   expect tab.attribute(css(".ripples path"), "d") == "M142 0.5C171 0.5 171 2.5 201 2.5"
