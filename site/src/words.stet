@@ -54,6 +54,9 @@ pub fn days_over(limit: Limit, days: [Day]) -> Text {
 }
 
 pub fn longest(offer: Longest) -> Text {
+  claim (result == "No stay fits") == (offer.stay is none)
+  claim (result == "Nothing ends it") == (offer.stay is not none and offer.obstacle is none)
+
   stay = offer.stay else return "No stay fits"
   if offer.obstacle is none { return "Nothing ends it" }
   "{count_days(stay.length())}, to {full_date(stay.depart)}"

@@ -20,6 +20,15 @@ pub fn longest_stay(others: Itinerary, trip: Trip) -> Longest {
     }
   }
 
+  // There's no obstacle only if the traveler could stay until the calendar ends.
+  claim (result.obstacle is none) == fits(others.limits, others.trips, trip.leaving_on(last_day))
+
+  // The obstacle is what one more day runs into, or what a day trip does if no stay fits.
+  claim if result.obstacle is some(obstacle) {
+    too_late = if result.stay is some(stay) { stay.depart + 1 } else { trip.stay.arrive }
+    too_late <= last_day and obstacle.blocks(others.limits, others.trips, trip.leaving_on(too_late))
+  }
+
   arrive = trip.stay.arrive
   depart = latest_departure(others, trip)
     else return Longest { stay: none, obstacle: first_obstacle(others, trip.leaving_on(arrive)) }

@@ -35,3 +35,12 @@ test "where only midnights count, a return is for a night" {
   expect shortest_visit(itinerary, winter) == 1 and shortest_visit(itinerary, london) == 2
   expect earliest_return(itinerary, london, 2, 0) == :at(stay("2028-04-06", "2028-04-07"))
 }
+
+test "a limit that ends a stay is named, even on the last day of the calendar" {
+  ninety_left = tentative(1, "FR", "2099-10-03", "2099-10-03")
+  expect longest_stay(Itinerary([schengen], []), ninety_left)
+    == Longest { stay: stay("2099-10-03", "2099-12-31"), obstacle: none }
+  ninety_one_left = tentative(1, "FR", "2099-10-02", "2099-10-02")
+  expect longest_stay(Itinerary([uk_tax, schengen], []), ninety_one_left)
+    == Longest { stay: stay("2099-10-02", "2099-12-30"), obstacle: :goes_over(schengen) }
+}

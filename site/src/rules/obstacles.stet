@@ -9,8 +9,22 @@ import ./trips { Trip }
 
 pub type Obstacle = clash(other: Trip) | goes_over(limit: Limit) | pushes(other: Trip, limit: Limit)
 
+// Whether the obstacle is one of the traveler's own trips or limits, and does what its case says.
+pub spec fn Obstacle.blocks(self, limits: [Limit], trips: [Trip], trip: Trip) -> Bool {
+  match self {
+    :clash(other) => trips.has(other) and other.is_confirmed and other.stay.clashes_with(trip.stay)
+    :goes_over(limit) => limits.has(limit)
+      and any day: Day { is_over(limit, trips + [trip], trip, day) }
+    :pushes(other, limit) => limits.has(limit)
+      and trips.has(other)
+      and other.is_confirmed
+      and any day: Day { pushes_over(limit, trips, trip, other, day) }
+  }
+}
+
 pub fn first_obstacle(itinerary: Itinerary, trip: Trip) -> Obstacle? {
   claim (result is none) == fits(itinerary.limits, itinerary.trips, trip)
+  claim if result is some(obstacle) { obstacle.blocks(itinerary.limits, itinerary.trips, trip) }
 
   for other in itinerary.trips {
     if other.is_confirmed and other.stay.clashes_with(trip.stay) { return :clash(other) }
@@ -25,6 +39,7 @@ pub fn first_obstacle(itinerary: Itinerary, trip: Trip) -> Obstacle? {
 
 fn obstacle_under(ledger: Ledger, trip: Trip) -> Obstacle? {
   claim (result is none) == respects(ledger.limit, ledger.trips, trip)
+  claim if result is some(obstacle) { obstacle.blocks([ledger.limit], ledger.trips, trip) }
 
   if not ledger.limit.covers(trip.country) {
     prove every day: Day {
