@@ -13,6 +13,14 @@ pub fn date_of(day: Day) -> Date { Date.from_day_number(day) }
 // The day of the calendar that's closest to `day`.
 pub fn nearest_day(day: Int) -> Day { day.clamp(0, last_day) }
 
+// Whether each day is later than the one before, so that the first is the earliest and none
+// repeats.
+pub spec fn are_in_order(days: [Day]) -> Bool {
+  every later in 0..days.size {
+    every earlier in 0..later { days[earlier] < days[later] }
+  }
+}
+
 // The dates of a trip. Both are days of the stay, and for a day trip they're the same.
 pub data Stay { arrive: Day, depart: Day } where arrive <= depart
 

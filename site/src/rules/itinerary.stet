@@ -1,5 +1,5 @@
 // A traveler's trips under all of their limits, and which trips go over.
-import ./days { Day }
+import ./days { Day, are_in_order }
 import ./ledger { Ledger }
 import ./limits { Limit }
 import ./meaning { excess, is_over, is_within }
@@ -27,14 +27,21 @@ pub data Breach { limit: Limit, days: List<Day> } where days.size > 0
 
 pub fn Itinerary.breaches(self, trip: Trip) -> List<Breach> {
   claim result.is_empty() == is_within(@limits, @trips, trip)
+
+  // Each of the traveler's limits that the trip is over is listed once, and no other limit is.
+  claim result.map(breach => breach.limit)
+    == @limits.filter(limit => not is_within([limit], @trips, trip))
   claim every breach in result {
-    every day: Day {
+    are_in_order(breach.days) and every day: Day {
       breach.days.has(day) == is_over(breach.limit, @trips, trip, day)
     }
   }
 
   var found = List<Breach>()
-  for ledger in @ledgers {
+  for at, ledger in @ledgers {
+    invariant found.map(breach => breach.limit)
+      == @limits[..at].filter(limit => not is_within([limit], @trips, trip))
+
     days = days_over(ledger, trip)
     if not days.is_empty() { found.push(Breach { limit: ledger.limit, days }) }
   }
@@ -43,6 +50,7 @@ pub fn Itinerary.breaches(self, trip: Trip) -> List<Breach> {
 }
 
 fn days_over(ledger: Ledger, trip: Trip) -> List<Day> {
+  claim are_in_order(result)
   claim every day: Day {
     result.has(day) == is_over(ledger.limit, ledger.trips, trip, day)
   }
@@ -58,5 +66,13 @@ fn days_over(ledger: Ledger, trip: Trip) -> List<Day> {
 
 // The other trips that the traveler would have to be on at the same time.
 pub fn Itinerary.clashes(self, trip: Trip) -> List<Trip> {
+  claim every other: Trip {
+    result.has(other)
+      == (@trips.has(other)
+        and other.id != trip.id
+        and other.stay.arrive < trip.stay.depart
+        and trip.stay.arrive < other.stay.depart)
+  }
+
   @trips.filter(other => other.id != trip.id and other.stay.clashes_with(trip.stay))
 }

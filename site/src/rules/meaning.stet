@@ -63,6 +63,10 @@ pub spec fn pushes_over(limit: Limit, trips: [Trip], trip: Trip, other: Trip, da
     and excess(limit, trips + [trip], day) > excess(limit, trips, day)
 }
 
+pub spec fn is_pushed(limit: Limit, trips: [Trip], trip: Trip, other: Trip) -> Bool {
+  any day: Day { pushes_over(limit, trips, trip, other, day) }
+}
+
 // Whether a trip can be added without going over this limit, or pushing a confirmed trip over it.
 pub spec fn respects(limit: Limit, trips: [Trip], trip: Trip) -> Bool {
   every day: Day {

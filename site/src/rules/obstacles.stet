@@ -1,9 +1,9 @@
 // What stands in the way of a trip that might be added to an itinerary.
-import ./days { Day }
+import ./days { Day, are_in_order }
 import ./itinerary { Itinerary }
 import ./ledger { Ledger }
 import ./limits { Limit }
-import ./meaning { excess, excess_grows, fits, is_over, pushes_over, respects }
+import ./meaning { excess, excess_grows, fits, is_over, is_pushed, pushes_over, respects }
 import ./trial { Trial }
 import ./trips { Trip }
 
@@ -18,7 +18,7 @@ pub spec fn Obstacle.blocks(self, limits: [Limit], trips: [Trip], trip: Trip) ->
     :pushes(other, limit) => limits.has(limit)
       and trips.has(other)
       and other.is_confirmed
-      and any day: Day { pushes_over(limit, trips, trip, other, day) }
+      and is_pushed(limit, trips, trip, other)
   }
 }
 
@@ -67,6 +67,7 @@ fn obstacle_under(ledger: Ledger, trip: Trip) -> Obstacle? {
 }
 
 fn days_pushed(trial: Trial, other: Trip) -> List<Day> {
+  claim are_in_order(result)
   claim every day: Day {
     result.has(day) == pushes_over(trial.ledger.limit, trial.ledger.trips, trial.trip, other, day)
   }
@@ -98,7 +99,13 @@ pub data Push { other: Trip, limit: Limit, days: List<Day> } where days.size > 0
 // Every trip that `trip` would push over, whether it's confirmed or not.
 pub fn pushes(itinerary: Itinerary, trip: Trip) -> List<Push> {
   claim every push in result {
-    every day: Day {
+    itinerary.trips.has(push.other) and itinerary.limits.has(push.limit)
+  }
+
+  // No trip is listed twice for one limit.
+  claim result.size == itinerary.limits.sum(limit => count_pushed(limit, itinerary.trips, trip))
+  claim every push in result {
+    are_in_order(push.days) and every day: Day {
       push.days.has(day) == pushes_over(push.limit, itinerary.trips, trip, push.other, day)
     }
   }
@@ -114,12 +121,45 @@ pub fn pushes(itinerary: Itinerary, trip: Trip) -> List<Push> {
   }
 
   var found = List<Push>()
-  for ledger in itinerary.ledgers {
-    trial = Trial(ledger, trip)
-    for other in itinerary.trips {
-      days = days_pushed(trial, other)
-      if not days.is_empty() { found.push(Push { other, limit: ledger.limit, days }) }
+  for at, ledger in itinerary.ledgers {
+    invariant found.size
+      == itinerary.limits[..at].sum(limit => count_pushed(limit, itinerary.trips, trip))
+
+    found.append(pushes_under(ledger, trip))
+  }
+
+  found
+}
+
+spec fn count_pushed(limit: Limit, trips: [Trip], trip: Trip) -> Int {
+  trips.count(other => is_pushed(limit, trips, trip, other))
+}
+
+fn pushes_under(ledger: Ledger, trip: Trip) -> List<Push> {
+  spec limit = ledger.limit
+  spec trips = ledger.trips
+  claim result.size == count_pushed(limit, trips, trip)
+  claim every other in trips {
+    if is_pushed(limit, trips, trip, other) {
+      any push in result { push.other == other }
     }
+  }
+
+  claim every push in result {
+    push.limit == limit and trips.has(push.other) and are_in_order(push.days) and every day: Day {
+      push.days.has(day) == pushes_over(limit, trips, trip, push.other, day)
+    }
+  }
+
+  trial = Trial(ledger, trip)
+  var found = List<Push>()
+  for at, other in ledger.trips {
+    invariant found.size == trips[..at].count(earlier => is_pushed(limit, trips, trip, earlier))
+
+    days = days_pushed(trial, other)
+    prove days.is_empty() or pushes_over(limit, trips, trip, other, days[0])
+    prove days.is_empty() == not is_pushed(limit, trips, trip, other)
+    if not days.is_empty() { found.push(Push { other, limit: ledger.limit, days }) }
   }
 
   found

@@ -53,3 +53,12 @@ test "obstacles agree with the model" (
         .map(other => (limit.id, other.id))
     })
 }
+
+test "a trip that's pushed over two limits is listed once for each" {
+  italy = Limit { ..schengen, id: 3, region: :countries(["IT"]), allowance: 70 }
+  autumn = confirmed(3, "GB", "2027-09-01", "2027-09-10")
+  itinerary = Itinerary([schengen, uk_tax, italy], [autumn, summer])
+  found = pushes(itinerary, tentative(2, "IT", "2027-03-01", "2027-04-01"))
+  expect found.map(push => (push.other.id, push.limit.id, push.days.size, push.days[0]))
+    == [(1, 1, 2, day("2027-07-29")), (1, 3, 22, day("2027-07-09"))]
+}
