@@ -1,7 +1,7 @@
 // All that the page says about the trip in hand.
 import ./days { Day, Stay, last_day, nearest_day }
 import ./itinerary { Itinerary }
-import ./meaning { fits }
+import ./meaning { fits, is_far_enough, is_noticed, long_visits_are_noticed }
 import ./obstacles { Obstacle, first_obstacle }
 import ./offers { earliest_arrival, latest_departure }
 import ./trips { Trip }
@@ -54,6 +54,7 @@ pub fn first_opening(itinerary: Itinerary, like: Trip, length: Int, from: Day) -
       and fits(itinerary.limits, itinerary.trips, like.on(stay))
   }
 
+  claim if result is :none_by(last) { is_far_enough(itinerary.limits, itinerary.trips, from, last) }
   claim every day: Day {
     if from <= day <= last_day + 1 - length
         and fits(itinerary.limits, itinerary.trips, wanted.moved_to(day)) {
@@ -88,6 +89,10 @@ pub fn earliest_return(itinerary: Itinerary, trip: Trip, length: Int, today: Day
       and fits(itinerary.limits, itinerary.trips, trip.on(stay))
   }
 
+  claim if result is :none_by(last) {
+    is_far_enough(itinerary.limits, itinerary.trips, max(trip.stay.depart + 1, today), last)
+  }
+
   claim every sooner: Stay {
     if sooner.arrive > trip.stay.depart
         and sooner.arrive >= today
@@ -107,6 +112,24 @@ pub fn earliest_return(itinerary: Itinerary, trip: Trip, length: Int, today: Day
 // The fewest days of a visit that every limit on the country takes notice of. A shorter one may be
 // free at any time, so it would say nothing about when the allowance comes back.
 pub fn shortest_visit(itinerary: Itinerary, trip: Trip) -> Int {
+  claim 1 <= result <= 3
+  claim every stay: Stay {
+    (stay.length() >= result) == every limit in itinerary.limits {
+      if limit.covers(trip.country) { is_noticed(limit, trip.on(stay)) }
+    }
+  }
+
+  prove every stay: Stay {
+    every limit in itinerary.limits {
+      if limit.covers(trip.country) {
+        is_noticed(limit, trip.on(stay))
+          == (stay.length() > Int(not limit.counts_arrival) + Int(not limit.counts_departure))
+      }
+    }
+  } by {
+    if limit.covers(trip.country) { long_visits_are_noticed(limit, trip.on(stay)) }
+  }
+
   free_days = itinerary.limits
     .filter(limit => limit.covers(trip.country))
     .map(limit => Int(not limit.counts_arrival) + Int(not limit.counts_departure))

@@ -1,4 +1,5 @@
 import ./helpers { confirmed, day, schengen, stay, tentative, uk_tax }
+import ./limits { Limit }
 
 const winter = confirmed(1, "FR", "2027-01-01", "2027-03-31")
 
@@ -43,4 +44,13 @@ test "a limit that ends a stay is named, even on the last day of the calendar" {
   ninety_one_left = tentative(1, "FR", "2099-10-02", "2099-10-02")
   expect longest_stay(Itinerary([uk_tax, schengen], []), ninety_one_left)
     == Longest { stay: stay("2099-10-02", "2099-12-30"), obstacle: :goes_over(schengen) }
+}
+
+test "a return is found even if it has to wait ten years, after a trip that's listed first" {
+  decade = Limit { ..schengen, id: 3, allowance: 5, period: :rolling(3653) }
+  (spring, later) =
+    (confirmed(1, "FR", "2027-03-01", "2027-03-01"), confirmed(2, "IT", "2031-03-01", "2031-03-04"))
+  itinerary = Itinerary([uk_tax, decade, schengen], [later, spring])
+  expect earliest_return(itinerary, spring, 5, 0) == :at(stay("2041-02-28", "2041-03-04"))
+  expect earliest_return(itinerary, spring, 6, 0) == :none_by(day("2042-03-05"))
 }

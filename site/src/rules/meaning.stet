@@ -1,6 +1,6 @@
 // What the rules mean, written as plainly as possible. None of this runs. The claims in the other
 // files say that their code gives these answers.
-import ./days { Day }
+import ./days { Day, last_day }
 import ./limits { Limit }
 import ./trips { Trip }
 
@@ -83,6 +83,28 @@ pub spec fn fits(limits: [Limit], trips: [Trip], trip: Trip) -> Bool {
   }) and every limit in limits { respects(limit, trips, trip) }
 }
 
+// A search that begins at `from` may give up at `last` only if the calendar ends there, or else a
+// year after its start and every trip have dropped out of every period.
+pub spec fn is_far_enough(limits: [Limit], trips: [Trip], from: Int, last: Day) -> Bool {
+  last == last_day
+    or (is_long_after(limits, from, last)
+      and every trip in trips { is_long_after(limits, trip.stay.depart, last) })
+}
+
+spec fn is_long_after(limits: [Limit], day: Int, last: Day) -> Bool {
+  last >= day + 366 and every limit in limits {
+    match limit.period {
+      :rolling(length) => last >= day + length + 366
+      :yearly(_) => last >= day + 366 + 366
+    }
+  }
+}
+
+// Whether any day of a trip would count toward the limit, if it were the only trip.
+pub spec fn is_noticed(limit: Limit, trip: Trip) -> Bool {
+  any day: Day { is_counted(limit, [trip], day) }
+}
+
 pub proof fn counts_add_up(limit: Limit, trips: [Trip], from: Int, middle: Int, until: Int) {
   require from <= middle <= until
   claim days_counted(limit, trips, from, until)
@@ -96,4 +118,16 @@ pub proof fn excess_grows(limit: Limit, fewer: [Trip], more: [Trip], day: Day) {
   }
 
   claim excess(limit, fewer, day) <= excess(limit, more, day)
+}
+
+pub proof fn long_visits_are_noticed(limit: Limit, trip: Trip) {
+  require limit.covers(trip.country)
+
+  spec free_days = Int(not limit.counts_arrival) + Int(not limit.counts_departure)
+  claim is_noticed(limit, trip) == (trip.stay.length() > free_days)
+
+  if trip.stay.length() > free_days {
+    first: Day = trip.stay.arrive + Int(not limit.counts_arrival)
+    prove is_counted(limit, [trip], first)
+  }
 }
