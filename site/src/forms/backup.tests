@@ -1,5 +1,8 @@
 import test_tabs { BrowserTab, css, open_tab, role }
 import ../fixtures { ada, open_with }
+import ../rules/helpers { schengen }
+import ../rules/limits { Limit }
+import ../rules/roster { Traveler }
 
 with test_tabs
 
@@ -43,6 +46,22 @@ test "saved text that can't be read is reported, and is set aside by the next sa
   expect tab.has_text(css("main > .alert"), "couldn't be read")
   tab.click("Remove the examples")
   expect tab.stored(:local, "roster.unread") == "garbled" and tab.count(css("main > .alert")) == 0
+}
+
+test "a limit that would pass every trip is refused, in a backup and in saved text" {
+  toothless = Limit { ..schengen, allowance: 200, region: :countries([]) }
+  text = json.encode(Roster { travelers: [Traveler { id: 2, name: "Bo", limits: [toothless] }] })
+  tab = open_with([ada])
+  open_backup(tab)
+  restore(tab, text)
+  expect tab.is_visible("That file isn't a backup from this page, so nothing was changed.")
+  expect tab.texts(role(:tab)) == ["Ada"]
+
+  tab.store(:local, "roster", text)
+  tab.reload()
+  expect tab.has_text(css("main > .alert"), "couldn't be read")
+  tab.click("Remove the examples")
+  expect tab.stored(:local, "roster.unread") == text
 }
 
 test "a change that can't be saved is reported, and is still in the backup" {

@@ -49,6 +49,21 @@ pub fn Draft.add_countries(edit self, more: [Country]) {
 }
 
 pub fn Draft.limit(self, id: Int) -> Limit {
+  claim if succeeds { result.can_be_broken() }
+
+  // The limit is the one that was typed.
+  claim if succeeds {
+    result.id == id
+      and result.allowance == @allowance
+      and result.counts_arrival == @counts_arrival
+      and result.counts_departure == @counts_departure
+      and result.region == (if @is_anywhere { Region.anywhere } else { :countries(@countries) })
+      and match result.period {
+        :rolling(length) => @kind == :rolling and length == @length
+        :yearly(start) => @kind == :yearly and start.month == @month and start.day == @day
+      }
+  }
+
   name = unicode.trim(@name)
   if name.is_empty() { fail Mistake { advice: "Give the limit a name." } }
   region = @region()

@@ -19,6 +19,10 @@ test "each mistake has its own advice" {
       Draft { ..rolling, allowance: 180, length: 90 },
       "Allow fewer days than the period has, or no trip could ever go over.",
     ),
+    (
+      Draft { ..rolling, allowance: 180 },
+      "Allow fewer days than the period has, or no trip could ever go over.",
+    ),
   )
   _ = draft.limit(1) catch mistake {
     expect mistake.advice == advice

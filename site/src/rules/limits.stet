@@ -47,6 +47,19 @@ pub fn Limit.covers(self, country: Str) -> Bool {
   }
 }
 
+// Whether the limit applies somewhere, and allows fewer days than its period has. Any other would
+// pass every trip. This isn't a `where`, since Limit is a saved type and can't be narrowed.
+pub fn Limit.can_be_broken(self) -> Bool {
+  claim result
+    == (@region != :countries([]) and match @period {
+      :rolling(length) => @allowance < length
+      :yearly(_) => @allowance < 366
+    })
+
+  if @region is :countries(countries) and countries.is_empty() { return false }
+  @allowance < @period.length()
+}
+
 // The first day of the period that `day` is judged in. It may be before the calendar begins.
 pub fn Period.start(self, day: Day) -> Int {
   claim day - longest_period < result <= day

@@ -15,24 +15,52 @@ pub data Traveler {
 pub data Roster { travelers: List<Traveler> }
 pub Roster is Json
 
-// Saved text may have been edited by hand, and two trips with one id would move as one.
+// Two trips with one id would move as one, and a limit that can't be broken would pass every trip.
+pub spec fn Traveler.is_sound(self) -> Bool {
+  has_no_repeats(@trips.map(trip => trip.id))
+    and has_no_repeats(@limits.map(limit => limit.id))
+    and every limit in @limits { limit.can_be_broken() }
+}
+
+spec fn Roster.is_sound(self) -> Bool {
+  has_no_repeats(@travelers.map(traveler => traveler.id))
+    and every traveler in @travelers { traveler.is_sound() }
+}
+
+spec fn has_no_repeats(ids: [Int]) -> Bool {
+  every later in 0..ids.size {
+    every earlier in 0..later { ids[earlier] != ids[later] }
+  }
+}
+
+// Saved text and backups may have been edited by hand.
 pub fn read_roster(text: Str) -> Roster? {
+  spec decoded = json.try_decode<Roster>(text)
+  claim result == if decoded is some(roster) and roster.is_sound() { decoded } else { none }
+
   roster = try json.try_decode<Roster>(text)
   if not are_distinct(roster.travelers.map(traveler => traveler.id)) { return none }
   for traveler in roster.travelers {
     if not are_distinct(traveler.limits.map(limit => limit.id)) { return none }
     if not are_distinct(traveler.trips.map(trip => trip.id)) { return none }
+    if not traveler.limits.all(limit => limit.can_be_broken()) { return none }
   }
 
   roster
 }
 
-fn are_distinct(ids: [Int]) -> Bool { Set.of(ids).size == ids.size }
+fn are_distinct(ids: [Int]) -> Bool {
+  claim result == has_no_repeats(ids)
+
+  Set.of(ids).size == ids.size
+}
 
 pub fn Traveler.trip(self, id: Int) -> Trip? { @trips.first_where(trip => trip.id == id) }
 
 // Replaces the trip that has this id, or else adds it.
 pub fn Traveler.put_trip(edit self, trip: Trip) {
+  claim if (old self).is_sound() { @is_sound() }
+
   if @trips.find_where(other => other.id == trip.id) is some(at) {
     @trips[at] = trip
   } else {
@@ -44,6 +72,11 @@ pub fn Traveler.remove_trip(edit self, id: Int) { @trips.retain(trip => trip.id 
 
 // Replaces the limit that has this id, or else adds it.
 pub fn Traveler.put_limit(edit self, limit: Limit) {
+  proved require limit.can_be_broken()
+  claim if (old self).is_sound() { @is_sound() }
+  claim @limits.has(limit) and identical(self, Traveler { ..old self, limits: @limits })
+  claim every other in old @limits { other.id == limit.id or @limits.has(other) }
+
   if @limits.find_where(other => other.id == limit.id) is some(at) {
     @limits[at] = limit
   } else {

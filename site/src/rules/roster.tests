@@ -24,10 +24,29 @@ test "saved text that makes no sense isn't read" {
     (`"id":2,"country"`, `"id":1,"country"`),
     (`"depart":20882`, `"depart":20877`),
     (`"country":"FR"`, `"country":"fr"`),
+    (`"id":2,"name"`, `"id":1,"name"`),
     (`"rolling":180`, `"rolling":0`),
+    (`"allowance":90`, `"allowance":200`),
+    (`"allowance":90`, `"allowance":180`),
+    (`"allowance":45`, `"allowance":366`),
+    (`["GB"]`, `[]`),
     (`"month":4,"day":6`, `"month":2,"day":29`),
   )
   saved = json.encode(Roster { travelers: [ada] })
   expect saved.contains(good)
   expect read_roster(saved.replace(good, bad)) is none
+}
+
+test "two travelers with one id aren't read" {
+  expect read_roster(json.encode(Roster { travelers: [ada, ada] })) is none
+}
+
+test "a limit is read if it allows no days, or all but one" {
+  limit = each(
+    Limit { ..schengen, allowance: 0 },
+    Limit { ..schengen, allowance: 179, region: :anywhere },
+    Limit { ..uk_tax, allowance: 365 },
+  )
+  roster = Roster { travelers: [Traveler { ..ada, limits: [limit] }] }
+  expect read_roster(json.encode(roster)) == roster
 }
