@@ -47,7 +47,7 @@ pub live traveler: Traveler? =
 pub fn open(id: Int) { @open_id = id }
 
 // Every change goes through here, so that it's saved and can be undone.
-pub fn change(make_change: pure fn(edit Roster)) {
+pub fn change<E>(make_change: pure fn(edit Roster) fails E) {
   before = @saved.change(roster => {
     was = copy roster
     make_change(edit roster)
@@ -57,7 +57,7 @@ pub fn change(make_change: pure fn(edit Roster)) {
   if before != @saved.value { @history.record(before) }
 }
 
-pub fn change_traveler(make_change: pure fn(edit Traveler)) {
+pub fn change_traveler<E>(make_change: pure fn(edit Traveler) fails E) {
   id = @traveler?.id else return
   change(roster => roster.change_traveler(id, make_change))
 }

@@ -6,6 +6,7 @@ import ./example { spoiling_trip_id }
 import ./rules/advice {
   Longest, Opening, earliest_return, first_opening, longest_stay, shortest_visit,
 }
+import ./rules/booking { NoRoom }
 import ./rules/days { Stay, last_day }
 import ./rules/itinerary { Itinerary }
 import ./rules/limits { longest_period }
@@ -80,8 +81,12 @@ pub fn drop_draft() { @draft = none }
 // Saves a new or changed trip, and takes it in hand.
 pub fn put(changed: Trip) {
   desk.change_traveler(it => it.put_trip(changed))
-  select(changed.id)
-  if not scroll.viewport.shows(changed.stay) { scroll.bring_into_view(changed.stay.arrive) }
+  show(changed.id, changed.stay)
+}
+
+fn show(id: Int, stay: Stay) {
+  select(id)
+  if not scroll.viewport.shows(stay) { scroll.bring_into_view(stay.arrive) }
 }
 
 pub fn shift(days: Int) {
@@ -100,8 +105,30 @@ pub fn delete() {
   toasts.show("Deleted {words.trip_name(held)}.")
 }
 
+// Gives the trip in hand the dates that were offered for it.
+pub fn reschedule(stay: Stay) {
+  claim never uses Traveler.put_trip except [booking.reschedule, with_draft]
+
+  id = @trip?.id else return
+  take_offer(id, stay, it => booking.reschedule(edit it, id, stay))
+}
+
 // Adds a tentative trip to the same country.
 pub fn pencil_in(stay: Stay) {
+  claim never uses Traveler.put_trip except [booking.pencil_in, with_draft]
+
   country = copy (@trip?.country else return)
-  put(Trip { id: desk.new_id(), country, stay, is_confirmed: false })
+  id = desk.new_id()
+  take_offer(id, stay, it => booking.pencil_in(edit it, id, country, stay))
+}
+
+fn take_offer(id: Int, stay: Stay, book: pure fn(edit Traveler) fails NoRoom) {
+  // An offer in the middle of a drag counts on dates that haven't been saved, so it has to wait.
+  if @draft is not none { return }
+  desk.change_traveler(book) catch _ {
+    toasts.show("Another tab has changed the trips, and there's no longer room for that stay.")
+    return
+  }
+
+  show(id, stay)
 }

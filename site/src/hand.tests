@@ -1,6 +1,8 @@
+import json
 import test_tabs { css, open_tab }
-import ./fixtures { ada, ada_over, in_hand, open_with }
-import ./rules/roster { Traveler }
+import ./fixtures { ada, ada_over, drag, in_hand, open_with }
+import ./rules/helpers { confirmed }
+import ./rules/roster { Roster, Traveler }
 
 with test_tabs
 
@@ -96,4 +98,39 @@ test "two tabs keep each other's changes, and neither can undo the other's" {
   second.click("Undo")
   expect first.is_visible("France, 10–29 Mar 2027")
     and first.is_visible("Italy, 1 Jun – 30 Jul 2027")
+}
+
+test "an offer isn't saved if a tab that this one hasn't heard from has taken its room" {
+  (person, bar, button) = each(
+    (ada_over, "France, 11 Mar – 1 Apr 2027", "Shorten to 20 days"),
+    (ada_over, "France, 11 Mar – 1 Apr 2027", "Move it there"),
+    (ada, "United Kingdom, 1–11 May 2027", "Extend to 32 days"),
+    (ada, "Italy, 1 Jun – 30 Jul 2027", "Pencil in 29 Oct – 27 Dec 2027"),
+  )
+  tab = open_with([person])
+  tab.click(bar)
+  japan = confirmed(9, "JP", "2027-03-25", "2027-11-01")
+  newer = json.encode(Roster { travelers: [Traveler { ..person, trips: person.trips + [japan] }] })
+  tab.store(:local, "roster", newer, is_heard: false)
+  tab.click(button)
+  expect tab.stored(:local, "roster") == newer and tab.is_disabled("Undo")
+  expect tab.is_visible(
+    "Another tab has changed the trips, and there's no longer room for that stay."
+  )
+  expect tab.is_visible("Japan, 25 Mar – 1 Nov 2027")
+}
+
+test "an offer waits until a drag is over, since it counts on where the trip has been dragged to" {
+  tab = open_with([ada])
+  before = tab.stored(:local, "roster")
+  drag(tab, "IT", "2027-06-20", "2026-12-10")
+
+  // These dates are on top of the ones that are still saved for Italy.
+  tab.press_in("Pencil in 20 May – 18 Jul 2027", "enter")
+  expect tab.stored(:local, "roster") == before
+  expect not tab.has_text(css("body"), "Another tab has changed")
+  tab.pointer_up()
+  tab.click("Pencil in 20 May – 18 Jul 2027")
+  expect tab.texts(css(".summary .dates, .verdict li"))
+    == ["20 May – 18 Jul 2027 · 60 days", "Within its own limits on every day"]
 }

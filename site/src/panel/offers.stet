@@ -27,7 +27,7 @@ pub view LongestStay(trip: Trip, longest: Longest) {
       <button
         class="small"
         class.primary={stay.depart < trip.stay.depart}
-        on.click={hand.put(trip.on(stay))}
+        on.click={hand.reschedule(stay)}
       >
         "{if stay.depart < trip.stay.depart { "Shorten" } else { "Extend" }} to {words.count_days(stay.length())}"
       </button>
@@ -35,13 +35,13 @@ pub view LongestStay(trip: Trip, longest: Longest) {
   </section>
 }
 
-pub view BetterDates(trip: Trip, opening: Opening) {
+pub view BetterDates(opening: Opening) {
   <section class="better">
     <h3>"Next room for the whole trip"</h3>
     match opening {
       :at(stay) => {
         <p class="figure">{words.dates(stay)}</p>
-        <button class="small" on.click={hand.put(trip.on(stay))}>"Move it there"</button>
+        <button class="small" on.click={hand.reschedule(stay)}>"Move it there"</button>
       }
       :none_by(_) => <p class="figure">{words.opening(opening)}</p>
     }

@@ -55,11 +55,27 @@ fn are_distinct(ids: [Int]) -> Bool {
   Set.of(ids).size == ids.size
 }
 
-pub fn Traveler.trip(self, id: Int) -> Trip? { @trips.first_where(trip => trip.id == id) }
+pub fn Traveler.trip(self, id: Int) -> Trip? {
+  claim (result is none) == every trip in @trips { trip.id != id }
+  claim if result is some(trip) { trip.id == id and @trips.has(trip) }
+
+  @trips.first_where(trip => trip.id == id)
+}
+
+// What a trip is judged against, whether it's new, or is being moved or lengthened.
+pub spec fn Traveler.other_trips(self, id: Int) -> [Trip] { @trips.filter(trip => trip.id != id) }
+
+// Whether this is `before` with `trip` in place of any that had its id, and no other change.
+pub spec fn Traveler.is_with(self, before: Traveler, trip: Trip) -> Bool {
+  identical(self, Traveler { ..before, trips: @trips })
+    and @trips.has(trip)
+    and @other_trips(trip.id) == before.other_trips(trip.id)
+    and every other in @trips { other.id != trip.id or other == trip }
+}
 
 // Replaces the trip that has this id, or else adds it.
 pub fn Traveler.put_trip(edit self, trip: Trip) {
-  claim if (old self).is_sound() { @is_sound() }
+  claim if (old self).is_sound() { @is_sound() and @is_with(old self, trip) }
 
   if @trips.find_where(other => other.id == trip.id) is some(at) {
     @trips[at] = trip
@@ -92,15 +108,14 @@ pub fn Traveler.itinerary(self) -> Itinerary {
   Itinerary(@limits, @trips)
 }
 
-// What a trip is judged against while it's being moved or lengthened.
 pub fn Traveler.itinerary_without(self, id: Int) -> Itinerary {
-  claim result.limits == @limits and result.trips == @trips.filter(trip => trip.id != id)
+  claim result.limits == @limits and result.trips == @other_trips(id)
 
   Itinerary(@limits, @trips.filter(trip => trip.id != id))
 }
 
 // Does nothing if there's no such traveler, since another tab may have removed them.
-pub fn Roster.change_traveler(edit self, id: Int, change: fn(edit Traveler)) {
+pub fn Roster.change_traveler<E>(edit self, id: Int, change: fn(edit Traveler) fails E) {
   at = @travelers.find_where(traveler => traveler.id == id) else return
   change(edit @travelers[at])
 }

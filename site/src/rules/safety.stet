@@ -1,7 +1,7 @@
 // The harms that must never happen, proved from the definitions in meaning.stet.
 import ./days { Day }
 import ./limits { Limit, periods_move_forward }
-import ./meaning { days_counted, days_used, fits, is_counted, is_over, is_within }
+import ./meaning { days_counted, days_used, excess, excess_grows, fits, is_counted, is_over, is_within }
 import ./trips { Trip }
 
 // If no trip is marked as over, then nobody can find a period that has too many days, whichever
@@ -37,5 +37,17 @@ pub proof fn no_confirmed_trip_is_spoiled(limits: [Limit], trips: [Trip], trip: 
     if other.is_confirmed and is_within(limits, trips, other) {
       is_within(limits, trips + [trip], other)
     }
+  }
+}
+
+// Taking trips away, or listing them in another order, never puts a trip over.
+pub proof fn fewer_trips_do_no_harm(limits: [Limit], fewer: [Trip], more: [Trip], trip: Trip) {
+  require every kept in fewer { more.has(kept) }
+  claim if is_within(limits, more, trip) { is_within(limits, fewer, trip) }
+
+  prove every limit in limits {
+    every day: Day { excess(limit, fewer, day) <= excess(limit, more, day) }
+  } by {
+    excess_grows(limit, fewer, more, day)
   }
 }

@@ -1,0 +1,88 @@
+// Saving a stay that the page has offered. Another tab may have changed the trips since the offer
+// was drawn, so it's checked once more, against the traveler that it's about to be saved to.
+import ./days { Stay }
+import ./meaning { fits, is_within }
+import ./obstacles { first_obstacle }
+import ./roster { Traveler }
+import ./safety { fewer_trips_do_no_harm, no_confirmed_trip_is_spoiled }
+import ./trips { Country, Trip }
+
+pub data NoRoom {}
+
+pub spec fn has_room(traveler: Traveler, trip: Trip) -> Bool {
+  fits(traveler.limits, traveler.other_trips(trip.id), trip)
+}
+
+// The harm that pressing an offer's button must never do, in terms of what was saved before it and
+// what's saved after.
+pub spec fn is_harmless(before: Traveler, after: Traveler, booked: Trip) -> Bool {
+  is_within(after.limits, after.trips, booked) and every other in before.trips {
+    if other.id != booked.id and other.is_confirmed {
+      after.trips.has(other)
+        and not other.stay.clashes_with(booked.stay)
+        and if is_within(before.limits, before.trips, other) {
+          is_within(after.limits, after.trips, other)
+        }
+    }
+  }
+}
+
+// Gives a trip other dates, for Shorten, Extend and Move it there.
+pub fn reschedule(edit traveler: Traveler, id: Int, stay: Stay) {
+  spec before = old traveler
+  claim succeeds == (before.trip(id) is some(trip) and has_room(before, trip.on(stay)))
+  claim if fails { identical(traveler, before) }
+  claim if succeeds and before.is_sound() and before.trip(id) is some(trip) {
+    traveler.is_sound()
+      and traveler.is_with(before, trip.on(stay))
+      and is_harmless(before, traveler, trip.on(stay))
+  }
+
+  trip = copy (traveler.trip(id) else fail NoRoom {})
+  book(edit traveler, trip.on(stay))
+}
+
+// Adds a tentative trip, and never replaces one.
+pub fn pencil_in(edit traveler: Traveler, id: Int, country: Country, stay: Stay) {
+  spec before = old traveler
+  spec trip = Trip { id, country, stay, is_confirmed: false }
+  claim succeeds == (before.trip(id) is none and fits(before.limits, before.trips, trip))
+  claim if fails { identical(traveler, before) }
+  claim if succeeds and before.is_sound() {
+    traveler.is_sound() and traveler.is_with(before, trip) and is_harmless(before, traveler, trip)
+  }
+
+  if traveler.trip(id) is not none { fail NoRoom {} }
+  book(edit traveler, Trip { id, country, stay, is_confirmed: false })
+}
+
+fn book(edit traveler: Traveler, trip: Trip) {
+  spec before = old traveler
+  claim succeeds == has_room(before, trip)
+  claim if fails { identical(traveler, before) }
+  claim if succeeds and before.is_sound() {
+    traveler.is_sound() and traveler.is_with(before, trip) and is_harmless(before, traveler, trip)
+  }
+
+  if first_obstacle(traveler.itinerary_without(trip.id), trip) is not none { fail NoRoom {} }
+  traveler.put_trip(trip)
+  proof if before.is_sound() { room_is_harmless(before, traveler, trip) }
+}
+
+proof fn room_is_harmless(before: Traveler, after: Traveler, booked: Trip) {
+  require has_room(before, booked) and after.is_with(before, booked)
+  claim is_harmless(before, after, booked)
+
+  // A trip that was within its limits still is once the old dates are gone, and the new ones fit.
+  (limits, others) = (before.limits, before.other_trips(booked.id))
+  no_confirmed_trip_is_spoiled(limits, others, booked)
+  fewer_trips_do_no_harm(limits, after.trips, others + [booked], booked)
+  prove every other in others {
+    if other.is_confirmed and is_within(limits, before.trips, other) {
+      is_within(limits, after.trips, other)
+    }
+  } by {
+    fewer_trips_do_no_harm(limits, others, before.trips, other)
+    fewer_trips_do_no_harm(limits, after.trips, others + [booked], other)
+  }
+}
