@@ -3,15 +3,14 @@ import widgets/toasts
 import ./calendar/scroll
 import ./desk
 import ./example { spoiling_trip_id }
-import ./rules/advice {
-  Longest, Opening, earliest_return, first_opening, longest_stay, shortest_visit,
-}
+import ./rules/advice { Longest, Opening }
 import ./rules/booking { NoRoom }
 import ./rules/days { Stay, last_day }
 import ./rules/itinerary { Itinerary }
 import ./rules/limits { longest_period }
-import ./rules/obstacles { Push, first_obstacle, pushes }
+import ./rules/obstacles { Push }
 import ./rules/roster { Traveler }
+import ./rules/scene { Return, Scene }
 import ./rules/trips { Trip }
 import ./words
 
@@ -27,44 +26,31 @@ pub var return_length: VisitLength? = none
 pub var draft: Trip? = none
 
 pub live saved: Traveler = desk.traveler else Traveler { id: 0, name: "" }
-live traveler: Traveler = with_draft(@saved, @draft)
-pub live saved_itinerary: Itinerary = @saved.itinerary()
-pub live itinerary: Itinerary = @traveler.itinerary()
-pub live trip: Trip? = @traveler.trips.first_where(it => it.id == @selected_id)
 
-// The itinerary without the trip, which stays the same throughout a drag.
-pub live others: Itinerary = @saved.itinerary_without(@selected_id else -1)
+// A drag leaves the first two of these as they are.
+live at_rest: Scene = Scene(@saved)
+live holding: Scene = @at_rest.holding(@selected_id)
+live scene: Scene = @holding.dragging(@draft)
 
-pub live pushed: List<Push> = if @trip is some(trip) { pushes(@others, trip) } else { [] }
-pub live longest: Longest? = @trip.map(trip => longest_stay(@others, trip))
+pub live saved_itinerary: Itinerary = @at_rest.itinerary
+pub live itinerary: Itinerary = @scene.itinerary
+pub live others: Itinerary = @scene.others
+pub live trip: Trip? = @scene.trip()
+pub live pushed: List<Push> = @scene.pushed()
+pub live longest: Longest? = @scene.longest()
+pub live over_anyway: List<Trip> = @scene.over_anyway()
+pub live better_dates: Opening? = @scene.better_dates(desk.today)
+pub live soonest_return: Return? = @scene.soonest_return(desk.today)
 
-// The next dates on which the whole trip would fit, if it doesn't and it hasn't yet begun.
-pub live better_dates: Opening? = if @trip is some(trip)
-    and trip.stay.arrive >= desk.today
-    and first_obstacle(@others, trip) is not none {
-  first_opening(@others, trip, trip.stay.length(), trip.stay.arrive)
+pub live wanted_return: Return? = if @trip is some(trip) {
+  @scene.return_for(@return_length else trip.stay.length(), desk.today)
 } else {
   none
 }
 
-pub data Return { length: Int, opening: Opening }
-
-pub live soonest_return: Return? =
-  @trip.map(trip => return_for(trip, shortest_visit(@itinerary, trip)))
-
-pub live wanted_return: Return? =
-  @trip.map(trip => return_for(trip, @return_length else trip.stay.length()))
-
-fn with_draft(take changed: Traveler, moved: Trip?) -> Traveler {
-  if moved is some(trip) { changed.put_trip(trip) }
-  changed
-}
-
-fn return_for(from_trip: Trip, length: Int) -> Return {
-  Return { length, opening: earliest_return(@itinerary, from_trip, length, desk.today) }
-}
-
+// The trip that's being dragged stays in hand until it's let go.
 pub fn select(id: Int?) {
+  if @draft is not none { return }
   if id != @selected_id { @return_length = none }
   @selected_id = id
 }
@@ -107,7 +93,7 @@ pub fn delete() {
 
 // Gives the trip in hand the dates that were offered for it.
 pub fn reschedule(stay: Stay) {
-  claim never uses Traveler.put_trip except [booking.reschedule, with_draft]
+  claim never uses Traveler.put_trip except [booking.reschedule, Scene.dragging]
 
   id = @trip?.id else return
   take_offer(id, stay, it => booking.reschedule(edit it, id, stay))
@@ -115,7 +101,7 @@ pub fn reschedule(stay: Stay) {
 
 // Adds a tentative trip to the same country.
 pub fn pencil_in(stay: Stay) {
-  claim never uses Traveler.put_trip except [booking.pencil_in, with_draft]
+  claim never uses Traveler.put_trip except [booking.pencil_in, Scene.dragging]
 
   country = copy (@trip?.country else return)
   id = desk.new_id()

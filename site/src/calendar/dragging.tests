@@ -96,6 +96,16 @@ test "the trip's keys wait until a drag is over" {
   expect in_hand(tab) == "France: 1–20 Mar 2027 · 20 days"
 }
 
+test "the trip that's being dragged stays in hand, even if the focus moves to another" {
+  tab = open_with([ada])
+  drag(tab, "FR", "2027-04-01", "2027-04-11")
+  tab.focus("Italy, 1 Jun – 30 Jul 2027")
+  expect in_hand(tab) == "France: 11 Mar – 9 Apr 2027 · 30 days"
+  tab.pointer_up()
+  tab.click("Italy, 1 Jun – 30 Jul 2027")
+  expect tab.texts(css(".longest .figure")) == ["50 days, to 20 Jul 2027"]
+}
+
 test "a drag is dropped if another tab deletes its trip" {
   tab = open_with([ada])
   drag(tab, "FR", "2027-03-20", "2027-04-20")

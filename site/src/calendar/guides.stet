@@ -1,7 +1,8 @@
 // The lanes under the trips, which lay what follows from the trip in hand out on the dates.
-import ../hand { Return }
+import ../hand
 import ../rules/advice { Longest }
 import ../rules/days { Stay }
+import ../rules/scene { Return }
 import ../rules/trips { Trip }
 import ../words
 import ./layout

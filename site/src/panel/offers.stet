@@ -1,17 +1,11 @@
 // The longest stay and the earliest return, for the trip in hand.
-import ../hand { Return, VisitLength }
+import ../hand { VisitLength }
 import ../rules/advice { Longest, Opening }
+import ../rules/scene { Return }
 import ../rules/trips { Trip }
 import ../words
 
 pub view LongestStay(trip: Trip, longest: Longest) {
-  // No stay can put these right, so the offer only promises not to add to them.
-  live over_anyway = hand.others.trips.filter(other => {
-    other.is_confirmed
-      and other.stay.depart >= trip.stay.arrive
-      and not hand.others.breaches(other).is_empty()
-  })
-
   <section class="longest">
     <h3>"Longest stay from {words.short_date(trip.stay.arrive)}"</h3>
     <p class="figure">{words.longest(longest)}</p>
@@ -20,7 +14,7 @@ pub view LongestStay(trip: Trip, longest: Longest) {
         "{if longest.stay is none { "Even a day trip" } else { "One more day" }} would {words.obstacle(obstacle)}."
       </p>
     }
-    for other in @over_anyway {
+    for other in hand.over_anyway {
       <p class="why over-anyway">"{words.trip_name(other)} is over however short this stay is."</p>
     }
     if longest.stay is some(stay) and longest.obstacle is not none and stay != trip.stay {

@@ -3,6 +3,7 @@
 import ./days { Stay }
 import ./meaning { fits, is_within }
 import ./obstacles { first_obstacle }
+import ./offers { leaving_sooner_fits }
 import ./roster { Traveler }
 import ./safety { fewer_trips_do_no_harm, no_confirmed_trip_is_spoiled }
 import ./trips { Country, Trip }
@@ -11,6 +12,12 @@ pub data NoRoom {}
 
 pub spec fn has_room(traveler: Traveler, trip: Trip) -> Bool {
   fits(traveler.limits, traveler.other_trips(trip.id), trip)
+}
+
+pub spec fn has_room_to_add(traveler: Traveler, country: Country, stay: Stay) -> Bool {
+  every id: Int {
+    fits(traveler.limits, traveler.trips, Trip { id, country, stay, is_confirmed: false })
+  }
 }
 
 // The harm that pressing an offer's button must never do, in terms of what was saved before it and
@@ -84,5 +91,17 @@ proof fn room_is_harmless(before: Traveler, after: Traveler, booked: Trip) {
   } by {
     fewer_trips_do_no_harm(limits, others, before.trips, other)
     fewer_trips_do_no_harm(limits, after.trips, others + [booked], other)
+  }
+}
+
+pub proof fn only_place_and_dates_matter(traveler: Traveler, trip: Trip) {
+  require fits(traveler.limits, traveler.trips, trip)
+  claim has_room_to_add(traveler, trip.country, trip.stay)
+
+  (limits, trips, country, stay) = (traveler.limits, traveler.trips, trip.country, trip.stay)
+  prove every id: Int {
+    fits(limits, trips, Trip { id, country, stay, is_confirmed: false })
+  } by {
+    leaving_sooner_fits(limits, trips, Trip { id, country, stay, is_confirmed: false }, trip)
   }
 }

@@ -83,7 +83,7 @@ pub fn earliest_arrival(itinerary: Itinerary, trip: Trip, from: Day, to: Day) ->
   none
 }
 
-proof fn leaving_sooner_fits(limits: [Limit], trips: [Trip], shorter: Trip, longer: Trip) {
+pub proof fn leaving_sooner_fits(limits: [Limit], trips: [Trip], shorter: Trip, longer: Trip) {
   require shorter.country == longer.country and shorter.stay.arrive == longer.stay.arrive
   require shorter.stay.depart <= longer.stay.depart
   claim if fits(limits, trips, longer) { fits(limits, trips, shorter) }

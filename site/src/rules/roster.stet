@@ -75,6 +75,7 @@ pub spec fn Traveler.is_with(self, before: Traveler, trip: Trip) -> Bool {
 
 // Replaces the trip that has this id, or else adds it.
 pub fn Traveler.put_trip(edit self, trip: Trip) {
+  claim @trip(trip.id) == trip and @other_trips(trip.id) == (old self).other_trips(trip.id)
   claim if (old self).is_sound() { @is_sound() and @is_with(old self, trip) }
 
   if @trips.find_where(other => other.id == trip.id) is some(at) {

@@ -1,7 +1,9 @@
 // The harms that must never happen, proved from the definitions in meaning.stet.
 import ./days { Day }
 import ./limits { Limit, periods_move_forward }
-import ./meaning { days_counted, days_used, excess, excess_grows, fits, is_counted, is_over, is_within }
+import ./meaning {
+  days_counted, days_used, excess, excess_grows, fits, is_counted, is_over, is_within,
+}
 import ./trips { Trip }
 
 // If no trip is marked as over, then nobody can find a period that has too many days, whichever
