@@ -43,7 +43,8 @@ pub view BetterDates(opening: Opening) {
 }
 
 pub view EarliestReturn(trip: Trip, soonest: Return, wanted: Return) {
-  var typed: VisitLength? = none
+  // The length outlasts this view when its trip is deleted, and Undo brings that back.
+  var typed: VisitLength? = hand.return_length
 
   <section class="return">
     <h3>"Earliest return"</h3>

@@ -62,6 +62,15 @@ test "the earliest return waits for days to come back, and for enough of them" {
   expect said(tab, ".wanted b") == ["28 Aug 2027"]
 }
 
+test "the return is for the length that the field shows, after its trip is deleted and restored" {
+  tab = open_with([ada])
+  tab.click("Italy, 1 Jun – 30 Jul 2027")
+  tab.type("Days of the return", "11")
+  tab.click("Delete the trip")
+  tab.click("Undo")
+  expect tab.value("Days of the return") == "11" and said(tab, ".wanted b") == ["28 Aug 2027"]
+}
+
 test "a later trip that's over whatever happens is pointed out, and isn't made worse" {
   too_long = confirmed(4, "IT", "2027-06-01", "2027-08-31")
   tab = open_with([Traveler { ..ada, trips: [france, too_long] }])
