@@ -1,10 +1,16 @@
 // What a limit's strip shows for the days in view.
 import ../rules/days { Day, Stay }
 import ../rules/ledger { Ledger }
+import ../rules/meaning { days_used }
 import ./viewport { runs }
 
 // The allowance that's left on each of the days.
 pub fn levels(ledger: Ledger, days: Stay) -> List<Int> {
+  claim result.size == days.length()
+  claim every i, left in result {
+    left == ledger.limit.allowance - days_used(ledger.limit, ledger.trips, days.arrive + i)
+  }
+
   List.filled_by(days.length(), i => ledger.left(days.arrive + i))
 }
 

@@ -6,7 +6,12 @@ pub const last_day = 47_481
 
 pub type Day = Int where 0 <= it <= last_day
 
-pub fn day_of(date: Date) -> Day? { Day.of(date.day_number()) }
+pub fn day_of(date: Date) -> Day? {
+  claim (result is not none) == (1970 <= date.year <= 2099)
+  claim if result is some(day) { date_of(day) == date }
+
+  Day.of(date.day_number())
+}
 
 pub fn date_of(day: Day) -> Date { Date.from_day_number(day) }
 
@@ -24,9 +29,17 @@ pub spec fn are_in_order(days: [Day]) -> Bool {
 // The dates of a trip. Both are days of the stay, and for a day trip they're the same.
 pub data Stay { arrive: Day, depart: Day } where arrive <= depart
 
-pub fn Stay.length(self) -> Int { @depart - @arrive + 1 }
+pub fn Stay.length(self) -> Int {
+  claim result == range_list(@arrive, @depart + 1).size
 
-pub fn Stay.has(self, day: Int) -> Bool { @arrive <= day <= @depart }
+  @depart - @arrive + 1
+}
+
+pub fn Stay.has(self, day: Int) -> Bool {
+  claim result == not (day < @arrive or day > @depart)
+
+  @arrive <= day <= @depart
+}
 
 // Nobody can be on two trips at once, though one may begin on the day that another ends.
 pub fn Stay.clashes_with(self, other: Stay) -> Bool {

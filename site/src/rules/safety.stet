@@ -1,8 +1,8 @@
 // The harms that must never happen, proved from the definitions in meaning.stet.
-import ./days { Day }
+import ./days { Day, last_day }
 import ./limits { Limit, periods_move_forward }
 import ./meaning {
-  days_counted, days_used, excess, excess_grows, fits, is_counted, is_over, is_within,
+  counts_add_up, days_counted, days_used, excess, excess_grows, fits, is_counted, is_over, is_within,
 }
 import ./trips { Trip }
 
@@ -22,6 +22,41 @@ pub proof fn no_period_is_overspent(limit: Limit, trips: [Trip], day: Day) {
     // Any other day adds nothing to the day before, and its period starts no earlier.
     periods_move_forward(limit.period, day - 1, day)
   }
+}
+
+// A trip by itself costs its length, less each end that the limit leaves out.
+pub proof fn ends_count_as_specified(limit: Limit, trip: Trip) {
+  require limit.covers(trip.country)
+
+  spec free_days = Int(not limit.counts_arrival) + Int(not limit.counts_departure)
+  claim days_counted(limit, [trip], 0, last_day + 1) == max(0, trip.stay.length() - free_days)
+  claim if trip.stay.length() > 1 {
+    is_counted(limit, [trip], trip.stay.arrive) == limit.counts_arrival
+      and is_counted(limit, [trip], trip.stay.depart) == limit.counts_departure
+  }
+
+  // The days that count are one unbroken run, with none before it or after it.
+  from = trip.stay.arrive + Int(not limit.counts_arrival)
+  until = max(from, trip.stay.depart + Int(limit.counts_departure))
+  prove every day: Int { is_counted(limit, [trip], day) == (from <= day < until) }
+  prove days_counted(limit, [trip], 0, from) == 0
+  prove days_counted(limit, [trip], from, until) == until - from
+  prove days_counted(limit, [trip], until, last_day + 1) == 0
+  counts_add_up(limit, [trip], 0, from, until)
+  counts_add_up(limit, [trip], 0, until, last_day + 1)
+}
+
+// Nobody is charged again for a trip that's entered twice, or for one during another in the group.
+pub proof fn shared_days_are_free(limit: Limit, trips: [Trip], outer: Trip, inner: Trip, day: Day) {
+  require trips.has(outer) and limit.covers(outer.country)
+  require outer.stay.arrive <= inner.stay.arrive and inner.stay.depart <= outer.stay.depart
+  claim days_used(limit, trips + [inner], day) == days_used(limit, trips, day)
+}
+
+// Nobody is charged for a trip to a country that the limit doesn't cover.
+pub proof fn other_countries_are_free(limit: Limit, trips: [Trip], trip: Trip, day: Day) {
+  require not limit.covers(trip.country)
+  claim days_used(limit, trips + [trip], day) == days_used(limit, trips, day)
 }
 
 // However many trips share a day, a stretch of the calendar never counts for more than its length.

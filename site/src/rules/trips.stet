@@ -6,12 +6,22 @@ pub type Country = Text where it.size == 2 and it.bytes.all(letter => letter is 
 // Every trip counts toward the limits. Only a confirmed one is protected when a stay is offered.
 pub data Trip { key id: Int, country: Country, stay: Stay, is_confirmed: Bool, purpose: Text = "" }
 
-pub fn Trip.on(self, stay: Stay) -> Trip { Trip { ..self, stay } }
+pub fn Trip.on(self, stay: Stay) -> Trip {
+  claim result.stay == stay and Trip { ..result, stay: @stay } == self
+
+  Trip { ..self, stay }
+}
 
 pub fn Trip.leaving_on(self, depart: Day) -> Trip {
   require @stay.arrive <= depart
+  claim result.stay.arrive == @stay.arrive and result.stay.depart == depart
+  claim Trip { ..result, stay: @stay } == self
 
   @on(Stay { arrive: @stay.arrive, depart })
 }
 
-pub fn Trip.moved_to(self, arrive: Day) -> Trip { @on(@stay.moved_to(arrive)) }
+pub fn Trip.moved_to(self, arrive: Day) -> Trip {
+  claim result == Trip { ..self, stay: @stay.moved_to(arrive) }
+
+  @on(@stay.moved_to(arrive))
+}
