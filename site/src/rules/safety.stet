@@ -2,7 +2,8 @@
 import ./days { Day, last_day }
 import ./limits { Limit, periods_move_forward }
 import ./meaning {
-  counts_add_up, days_counted, days_used, excess, excess_grows, fits, is_counted, is_over, is_within,
+  counts_add_up, days_counted, days_used, excess, excess_grows, fits, is_counted, is_over,
+  is_within,
 }
 import ./trips { Trip }
 

@@ -1,5 +1,7 @@
 // A traveler's calendar as it's drawn, with the trip that's in hand. This decides which trips the
 // rules are given. It's made in three stages, so that a step of a drag redoes only the last.
+must not panic
+
 import ./advice { Longest, Opening, earliest_return, first_opening, longest_stay, shortest_visit }
 import ./booking { has_room, has_room_to_add, only_place_and_dates_matter }
 import ./days { Day, last_day }
@@ -22,6 +24,7 @@ pub type Scene {
       == if @held_id is some(id) { @traveler.other_trips(id) } else { @traveler.trips }
 
 pub fn Scene.new(traveler: Traveler) -> Scene {
+  claim terminates
   claim result.traveler == traveler and result.held_id is none
 
   itinerary = traveler.itinerary()
@@ -29,6 +32,7 @@ pub fn Scene.new(traveler: Traveler) -> Scene {
 }
 
 pub fn Scene.holding(self, held_id: Int?) -> Scene {
+  claim terminates
   claim result.traveler == @traveler and result.held_id == held_id
 
   if held_id == @held_id { return self }
@@ -38,6 +42,7 @@ pub fn Scene.holding(self, held_id: Int?) -> Scene {
 
 // The draft is drawn in place of the saved trip, and is the one in hand.
 pub fn Scene.dragging(self, draft: Trip?) -> Scene {
+  claim terminates
   claim if draft is none { result.traveler == @traveler and result.held_id == @held_id }
   claim if draft is some(moved) {
     result.trip() == moved and if @traveler.is_sound() { result.traveler.is_with(@traveler, moved) }
@@ -58,6 +63,7 @@ pub fn Scene.trip(self) -> Trip? {
 }
 
 pub fn Scene.pushed(self) -> List<Push> {
+  claim terminates
   claim if @trip() is some(trip) { result == pushes(@others, trip) } else { result.is_empty() }
 
   trip = @trip() else return []
@@ -65,6 +71,7 @@ pub fn Scene.pushed(self) -> List<Push> {
 }
 
 pub fn Scene.longest(self) -> Longest? {
+  claim terminates
   claim if @trip() is some(trip) { result == longest_stay(@others, trip) } else { result is none }
   claim if @trip() is some(trip) and result?.stay is some(stay) {
     has_room(@traveler, trip.on(stay))
@@ -76,6 +83,7 @@ pub fn Scene.longest(self) -> Longest? {
 // The confirmed trips that are over with no help from the one in hand, and that don't end before it
 // begins. No stay can put these right, so an offer only promises not to add to them.
 pub fn Scene.over_anyway(self) -> List<Trip> {
+  claim terminates
   claim every other: Trip {
     result.has(other)
       == (@trip() is some(trip)
@@ -95,6 +103,7 @@ pub fn Scene.over_anyway(self) -> List<Trip> {
 
 // The next dates on which the whole trip would fit, if it doesn't and it hasn't yet begun.
 pub fn Scene.better_dates(self, today: Day) -> Opening? {
+  claim terminates
   claim if @trip() is some(trip) and trip.stay.arrive >= today and not has_room(@traveler, trip) {
     result == first_opening(@others, trip, trip.stay.length(), trip.stay.arrive)
   } else {
@@ -117,6 +126,7 @@ pub data Return { length: Int, opening: Opening }
 // A return is a new trip, so it has to fit beside all the others and the one in hand too.
 pub fn Scene.return_for(self, length: Int, today: Day) -> Return? {
   require 1 <= length <= last_day + 1
+  claim terminates
   claim if @trip() is some(trip) {
     result == Return { length, opening: earliest_return(@itinerary, trip, length, today) }
   } else {
@@ -134,6 +144,7 @@ pub fn Scene.return_for(self, length: Int, today: Day) -> Return? {
 }
 
 pub fn Scene.soonest_return(self, today: Day) -> Return? {
+  claim terminates
   claim if @trip() is some(trip) {
     result == @return_for(shortest_visit(@itinerary, trip), today)
   } else {

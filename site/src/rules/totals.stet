@@ -2,6 +2,7 @@
 import ./days { Day }
 
 pub type Totals { first: Day, sums: List<Int> } where sums.size > 0
+  claim every i, sum in @sums { 0 <= sum <= i }
 
 // An empty count, whose first day will be `first`.
 pub fn Totals.new(first: Day) -> Totals {
