@@ -1,5 +1,6 @@
 // A slow, plain version of the rules to test the real ones against. It shares no code with them,
 // and it works in small worlds, where trips and limits are bound to run into each other.
+import random
 import time { Date }
 import ./days { Day, Stay }
 import ./limits { Limit, YearStart }
@@ -62,6 +63,23 @@ pub fn trips_of(small: [SmallTrip]) -> List<Trip> {
 
 pub fn limits_of(small: [SmallLimit]) -> List<Limit> {
   List.filled_by(min(small.size, 3), i => small[i].limit(i))
+}
+
+pub fn draw_trip(edit rng: random.Rng, id: Int) -> Trip {
+  (place, is_confirmed) = (Place.all[rng.below(3)], rng.below(2) == 0)
+  SmallTrip { place, start: rng.below(31), nights: rng.below(9), is_confirmed }.trip(id)
+}
+
+// Its period is longer than its allowance, or the page would refuse to read it.
+pub fn draw_limit(edit rng: random.Rng, id: Int) -> Limit {
+  SmallLimit {
+    places: Place.all.filter(_ => rng.below(3) > 0),
+    allowance: 4 + rng.below(5),
+    is_yearly: rng.below(4) == 0,
+    size: 5 + rng.below(4),
+    counts_arrival: rng.below(2) == 0,
+    counts_departure: rng.below(2) == 0,
+  }.limit(id)
 }
 
 pub fn applies(limit: Limit, trip: Trip) -> Bool {
