@@ -98,9 +98,12 @@ test "the trip's keys wait until a drag is over" {
 
 test "the trip that's being dragged stays in hand, even if the focus moves to another" {
   tab = open_with([ada])
+  tab.click("France, 11–30 Mar 2027")
+  tab.type("Days of the return", "91")
   drag(tab, "FR", "2027-04-01", "2027-04-11")
   tab.focus("Italy, 1 Jun – 30 Jul 2027")
   expect in_hand(tab) == "France: 11 Mar – 9 Apr 2027 · 30 days"
+  expect tab.texts(css(".wanted b")) == ["No room by 31 Jul 2029"]
   tab.pointer_up()
   tab.click("Italy, 1 Jun – 30 Jul 2027")
   expect tab.texts(css(".longest .figure")) == ["50 days, to 20 Jul 2027"]
