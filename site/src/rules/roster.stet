@@ -85,7 +85,13 @@ pub fn Traveler.put_trip(edit self, trip: Trip) {
   }
 }
 
-pub fn Traveler.remove_trip(edit self, id: Int) { @trips.retain(trip => trip.id != id) }
+pub fn Traveler.remove_trip(edit self, id: Int) {
+  claim identical(self, Traveler { ..old self, trips: @trips })
+    and @trips == (old self).other_trips(id)
+  claim if (old self).is_sound() { @is_sound() }
+
+  @trips.retain(trip => trip.id != id)
+}
 
 // Replaces the limit that has this id, or else adds it.
 pub fn Traveler.put_limit(edit self, limit: Limit) {
@@ -101,7 +107,13 @@ pub fn Traveler.put_limit(edit self, limit: Limit) {
   }
 }
 
-pub fn Traveler.remove_limit(edit self, id: Int) { @limits.retain(limit => limit.id != id) }
+pub fn Traveler.remove_limit(edit self, id: Int) {
+  claim identical(self, Traveler { ..old self, limits: @limits })
+  claim @limits == (old @limits).filter(limit => limit.id != id)
+  claim if (old self).is_sound() { @is_sound() }
+
+  @limits.retain(limit => limit.id != id)
+}
 
 pub fn Traveler.itinerary(self) -> Itinerary {
   claim result.limits == @limits and result.trips == @trips
