@@ -80,7 +80,6 @@ proof fn room_is_harmless(before: Traveler, after: Traveler, booked: Trip) {
   require has_room(before, booked) and after.is_with(before, booked)
   claim is_harmless(before, after, booked)
 
-  // A trip that was within its limits still is once the old dates are gone, and the new ones fit.
   (limits, others) = (before.limits, before.other_trips(booked.id))
   no_confirmed_trip_is_spoiled(limits, others, booked)
   fewer_trips_do_no_harm(limits, after.trips, others + [booked], booked)
@@ -89,7 +88,10 @@ proof fn room_is_harmless(before: Traveler, after: Traveler, booked: Trip) {
       is_within(limits, after.trips, other)
     }
   } by {
+    // A trip that was within its limits still is once the old dates are gone.
     fewer_trips_do_no_harm(limits, others, before.trips, other)
+
+    // The new dates fit, and it makes no difference where in the list they go.
     fewer_trips_do_no_harm(limits, after.trips, others + [booked], other)
   }
 }
@@ -102,6 +104,7 @@ pub proof fn only_place_and_dates_matter(traveler: Traveler, trip: Trip) {
   prove every id: Int {
     fits(limits, trips, Trip { id, country, stay, is_confirmed: false })
   } by {
+    // This lemma also compares two trips of the same length, whatever their ids.
     leaving_sooner_fits(limits, trips, Trip { id, country, stay, is_confirmed: false }, trip)
   }
 }

@@ -39,6 +39,7 @@ pub fn Itinerary.breaches(self, trip: Trip) -> List<Breach> {
 
   var found = List<Breach>()
   for at, ledger in @ledgers {
+    // The limits so far that the trip is over have all been found, in order.
     invariant found.map(breach => breach.limit)
       == @limits[..at].filter(limit => not is_within([limit], @trips, trip))
 

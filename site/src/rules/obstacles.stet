@@ -121,12 +121,7 @@ pub fn pushes(itinerary: Itinerary, trip: Trip) -> List<Push> {
   }
 
   var found = List<Push>()
-  for at, ledger in itinerary.ledgers {
-    invariant found.size
-      == itinerary.limits[..at].sum(limit => count_pushed(limit, itinerary.trips, trip))
-
-    found.append(pushes_under(ledger, trip))
-  }
+  for ledger in itinerary.ledgers { found.append(pushes_under(ledger, trip)) }
 
   found
 }

@@ -42,10 +42,10 @@ pub fn latest_departure(itinerary: Itinerary, trip: Trip) -> Day? {
 
       fitting = guess
     } else {
-      // If a later departure fitted, then so would this one.
       prove every depart: Day {
         if guess <= depart { not fits(limits, trips, trip.leaving_on(depart)) }
       } by {
+        // If a later departure fitted, then so would this one.
         leaving_sooner_fits(limits, trips, trip.leaving_on(guess), trip.leaving_on(depart))
       }
 
@@ -88,10 +88,10 @@ pub proof fn leaving_sooner_fits(limits: [Limit], trips: [Trip], shorter: Trip, 
   require shorter.stay.depart <= longer.stay.depart
   claim if fits(limits, trips, longer) { fits(limits, trips, shorter) }
 
-  // The shorter stay counts no day that the longer one doesn't, so no day is further over.
   prove every limit in limits {
     if respects(limit, trips, longer) { respects(limit, trips, shorter) }
   } by {
+    // The shorter stay counts no day that the longer one doesn't, so no day is further over.
     prove every day: Day {
       excess(limit, trips + [shorter], day) <= excess(limit, trips + [longer], day)
     } by {

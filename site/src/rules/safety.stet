@@ -2,8 +2,7 @@
 import ./days { Day, last_day }
 import ./limits { Limit, periods_move_forward }
 import ./meaning {
-  counts_add_up, days_counted, days_used, excess, excess_grows, fits, is_counted, is_over,
-  is_within,
+  days_counted, days_used, excess, excess_grows, fits, is_counted, is_over, is_within,
 }
 import ./trips { Trip }
 
@@ -41,10 +40,10 @@ pub proof fn ends_count_as_specified(limit: Limit, trip: Trip) {
   until = max(from, trip.stay.depart + Int(limit.counts_departure))
   prove every day: Int { is_counted(limit, [trip], day) == (from <= day < until) }
   prove days_counted(limit, [trip], 0, from) == 0
+
+  // Every day of the run counts.
   prove days_counted(limit, [trip], from, until) == until - from
   prove days_counted(limit, [trip], until, last_day + 1) == 0
-  counts_add_up(limit, [trip], 0, from, until)
-  counts_add_up(limit, [trip], 0, until, last_day + 1)
 }
 
 // Nobody is charged again for a trip that's entered twice, or for one during another in the group.
