@@ -83,6 +83,23 @@ test "a later trip that's over whatever happens is pointed out, and isn't made w
   ]
 }
 
+test "a stay that would spoil a confirmed trip isn't offered, though a tentative one shares its days" {
+  // This is the other plan for the same weeks. Without it, 20 days in France leave Italy just
+  // enough.
+  instead = tentative(5, "DE", "2027-03-11", "2027-04-30")
+  tab = open_with([Traveler { ..ada, trips: ada.trips + [instead] }])
+  tab.click("France, 11–30 Mar 2027")
+  expect said(tab, ".longest p, .longest button") == [
+    "No stay fits",
+    "Even a day trip would count against Italy, 1 Jun – 30 Jul 2027, which is already over Schengen.",
+    "Italy, 1 Jun – 30 Jul 2027 is over however short this stay is.",
+  ]
+
+  tab.press_in("Germany, 11 Mar – 30 Apr 2027", "delete")
+  tab.click("France, 11–30 Mar 2027")
+  expect said(tab, ".longest .figure") == ["20 days, to 30 Mar 2027"]
+}
+
 test "a trip that no limit covers says so, and so does one that overlaps another" {
   japan = tentative(5, "JP", "2027-03-25", "2027-04-02")
   tab = open_with([Traveler { ..ada, trips: [germany, france, japan] }])
