@@ -1,3 +1,4 @@
+import random
 import ./helpers { confirmed, day, schengen, tentative, uk_tax }
 import ./model { SmallLimit, SmallTrip }
 
@@ -52,6 +53,22 @@ test "obstacles agree with the model" (
         .filter(other => model.is_pushed(limit, trips, trip, other))
         .map(other => (limit.id, other.id))
     })
+}
+
+test "a stay that fits pushes no confirmed trip over, whichever tentative ones are called off" {
+  var rng = random.new(each(0..40))
+  limit = model.draw_limit(edit rng, 0)
+  trips = List.filled_by(4, id => model.draw_trip(edit rng, id))
+  itinerary = Itinerary([limit], trips)
+  for trip in List.filled_by(40, _ => model.draw_trip(edit rng, 9)) {
+    if first_obstacle(itinerary, trip) is not none { continue }
+
+    // Each bit says whether one trip is called off.
+    for called_off in 0..16 {
+      kept = trips.filter(other => other.is_confirmed or (called_off >> other.id) % 2 == 0)
+      expect not kept.any(other => other.is_confirmed and model.is_pushed(limit, kept, trip, other))
+    }
+  }
 }
 
 test "a trip that's pushed over two limits is listed once for each" {

@@ -2,7 +2,7 @@
 import ./days { Day, last_day }
 import ./limits { Limit, periods_move_forward }
 import ./meaning {
-  days_counted, days_used, excess, excess_grows, fits, is_counted, is_over, is_within,
+  days_counted, days_used, excess, excess_grows, fits, is_counted, is_over, is_pushed, is_within,
 }
 import ./trips { Trip }
 
@@ -74,6 +74,16 @@ pub proof fn no_confirmed_trip_is_spoiled(limits: [Limit], trips: [Trip], trip: 
     if other.is_confirmed and is_within(limits, trips, other) {
       is_within(limits, trips + [trip], other)
     }
+  }
+}
+
+// Nor does such a stay spoil a confirmed trip later on, whichever tentative trips are called off.
+pub proof fn no_change_of_plan_spoils_it(limits: [Limit], trips: [Trip], kept: [Trip], trip: Trip) {
+  require fits(limits, trips, trip)
+  require every other in kept { trips.has(other) }
+  require every other in trips { kept.has(other) or not other.is_confirmed }
+  claim every limit in limits {
+    every other in kept { not (other.is_confirmed and is_pushed(limit, kept, trip, other)) }
   }
 }
 
