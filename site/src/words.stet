@@ -68,6 +68,8 @@ pub fn obstacle(found: Obstacle) -> Text {
     :clash(other) => "run into {trip_name(other)}"
     :goes_over(limit) => "go over {limit.name}"
     :pushes(other, limit) => "push {trip_name(other)} over {limit.name}"
+    :counts_against(other, limit) =>
+      "count against {trip_name(other)}, which is already over {limit.name}"
   }
 }
 

@@ -23,7 +23,7 @@ pub view Help() {
           "A strip shows what's left at the end of each day. The line along its foot is the period that its figure looks back over."
         </li>
         <li>
-          "A stay that's offered is within the limits on every day, doesn't run into a confirmed trip, and pushes none over. It may push a tentative one over."
+          "A stay that's offered is within the limits on every day, doesn't run into a confirmed trip, and has no part in any being over. It may push a tentative one over."
         </li>
         <li>
           "The page knows only the limits that you enter. Check them against the official rules."

@@ -67,11 +67,32 @@ pub spec fn is_pushed(limit: Limit, trips: [Trip], trip: Trip, other: Trip) -> B
   any day: Day { pushes_over(limit, trips, trip, other, day) }
 }
 
-// Whether a trip can be added without going over this limit, or pushing a confirmed trip over it.
+// Whether `trip` takes a day from the period that ends on `day`. A day that it shares with a
+// tentative trip is still its own, since that trip may be called off.
+pub spec fn draws_on(limit: Limit, trips: [Trip], trip: Trip, day: Day) -> Bool {
+  limit.covers(trip.country) and any taken: Day {
+    limit.period.start(day) <= taken <= day
+      and trip.stay.has(taken)
+      and is_counted(limit, trips + [trip], taken)
+      and not is_counted(limit, trips.filter(other => other.is_confirmed), taken)
+  }
+}
+
+// Whether `other` is already over the limit on this day, and `trip` would have a part in that.
+pub spec fn counts_against(limit: Limit, trips: [Trip], trip: Trip, other: Trip, day: Day) -> Bool {
+  is_over(limit, trips, other, day) and draws_on(limit, trips, trip, day)
+}
+
+pub spec fn spares(limit: Limit, trips: [Trip], trip: Trip, other: Trip, day: Day) -> Bool {
+  not pushes_over(limit, trips, trip, other, day)
+    and not counts_against(limit, trips, trip, other, day)
+}
+
+// Whether a trip can be added without going over this limit, or harming a confirmed trip under it.
 pub spec fn respects(limit: Limit, trips: [Trip], trip: Trip) -> Bool {
   every day: Day {
     not is_over(limit, trips + [trip], trip, day) and every other in trips {
-      not (other.is_confirmed and pushes_over(limit, trips, trip, other, day))
+      if other.is_confirmed { spares(limit, trips, trip, other, day) }
     }
   }
 }

@@ -142,6 +142,23 @@ pub fn is_pushed(limit: Limit, trips: [Trip], added: Trip, other: Trip) -> Bool 
   overruns(limit, trips + [added], other) != overruns(limit, trips, other)
 }
 
+// Whether some day that `other` is over on looks back at a day that only tentative trips, if any,
+// share with `added`.
+fn is_counted_against(limit: Limit, trips: [Trip], added: Trip, other: Trip) -> Bool {
+  if not applies(limit, added) { return false }
+  settled = counted_days(limit, trips.filter(trip => trip.is_confirmed))
+  var own = Set<Int>()
+  for day in counted_days(limit, trips + [added]) {
+    if added.stay.arrive <= day <= added.stay.depart and not settled.has(day) { own.add(day) }
+  }
+
+  for i, overrun in overruns(limit, trips, other) {
+    if overrun > 0 and left(limit, own, other.stay.arrive + i) < limit.allowance { return true }
+  }
+
+  false
+}
+
 pub fn fits(limits: [Limit], trips: [Trip], added: Trip) -> Bool {
   confirmed = trips.filter(trip => trip.is_confirmed)
   is_free = confirmed.all(
@@ -150,5 +167,6 @@ pub fn fits(limits: [Limit], trips: [Trip], added: Trip) -> Bool {
   is_free and limits.all(limit => {
     overruns(limit, trips + [added], added).sum() == 0
       and not confirmed.any(other => is_pushed(limit, trips, added, other))
+      and not confirmed.any(other => is_counted_against(limit, trips, added, other))
   })
 }

@@ -3,11 +3,19 @@ import ./days { Day, are_in_order }
 import ./itinerary { Itinerary }
 import ./ledger { Ledger }
 import ./limits { Limit }
-import ./meaning { excess, excess_grows, fits, is_over, is_pushed, pushes_over, respects }
+import ./meaning {
+  counts_against, draws_on, excess, excess_grows, fits, is_over, is_pushed, pushes_over, respects,
+  spares,
+}
+import ./presence { Presence }
 import ./trial { Trial }
 import ./trips { Trip }
 
-pub type Obstacle = clash(other: Trip) | goes_over(limit: Limit) | pushes(other: Trip, limit: Limit)
+pub type Obstacle =
+  | clash(other: Trip)
+  | goes_over(limit: Limit)
+  | pushes(other: Trip, limit: Limit)
+  | counts_against(other: Trip, limit: Limit)
 
 // Whether the obstacle is one of the traveler's own trips or limits, and does what its case says.
 pub spec fn Obstacle.blocks(self, limits: [Limit], trips: [Trip], trip: Trip) -> Bool {
@@ -19,6 +27,10 @@ pub spec fn Obstacle.blocks(self, limits: [Limit], trips: [Trip], trip: Trip) ->
       and trips.has(other)
       and other.is_confirmed
       and is_pushed(limit, trips, trip, other)
+    :counts_against(other, limit) => limits.has(limit)
+      and trips.has(other)
+      and other.is_confirmed
+      and any day: Day { counts_against(limit, trips, trip, other, day) }
   }
 }
 
@@ -57,13 +69,62 @@ fn obstacle_under(ledger: Ledger, trip: Trip) -> Obstacle? {
   }
 
   for other in ledger.trips {
-    if other.is_confirmed and days_pushed(trial, other).first() is some(day) {
-      prove pushes_over(ledger.limit, ledger.trips, trip, other, day)
-      return :pushes(other, ledger.limit)
-    }
+    if other.is_confirmed and harm_to(trial, other) is some(obstacle) { return obstacle }
   }
 
   none
+}
+
+fn harm_to(trial: Trial, other: Trip) -> Obstacle? {
+  spec limit = trial.ledger.limit
+  spec trips = trial.ledger.trips
+  claim (result is none) == every day: Day { spares(limit, trips, trial.trip, other, day) }
+  claim if result is some(obstacle) and trips.has(other) and other.is_confirmed {
+    obstacle.blocks([limit], trips, trial.trip)
+  }
+
+  if days_pushed(trial, other).first() is some(day) {
+    prove pushes_over(limit, trips, trial.trip, other, day)
+    return :pushes(other, trial.ledger.limit)
+  }
+
+  if day_counted_against(trial, other) is none { return none }
+  :counts_against(other, trial.ledger.limit)
+}
+
+// A day on which `other` is already over, and the trial's trip has a part in that.
+fn day_counted_against(trial: Trial, other: Trip) -> Day? {
+  spec limit = trial.ledger.limit
+  spec trips = trial.ledger.trips
+  claim if result is some(day) {
+    counts_against(limit, trips, trial.trip, other, day)
+  } else {
+    every day: Day { not counts_against(limit, trips, trial.trip, other, day) }
+  }
+
+  from = max(other.stay.arrive, trial.trip.stay.arrive)
+  if from > other.stay.depart or not trial.ledger.limit.covers(other.country) { return none }
+  for day in from..other.stay.depart + 1 {
+    if trial.ledger.excess(day) > 0 and takes_a_day(trial, day) { return day }
+  }
+
+  none
+}
+
+fn takes_a_day(trial: Trial, day: Day) -> Bool {
+  claim result == draws_on(trial.ledger.limit, trial.ledger.trips, trial.trip, day)
+
+  (limit, stay) = (trial.ledger.limit, trial.trip.stay)
+  (first, last) = (max(stay.arrive, limit.period.start(day)), min(stay.depart, day))
+  if first > last or not limit.covers(trial.trip.country) { return false }
+  confirmed = trial.ledger.trips.filter(other => other.is_confirmed)
+  for taken in first..last + 1 {
+    if trial.counts(taken) and not Presence(limit, confirmed, taken).is_counted(limit) {
+      return true
+    }
+  }
+
+  false
 }
 
 fn days_pushed(trial: Trial, other: Trip) -> List<Day> {

@@ -30,6 +30,16 @@ test "a trip that's already over only blocks the stays that would make it worse"
     == Obstacle.pushes(too_long, schengen)
 }
 
+test "a day that's shared with another trip is only free if that trip is confirmed" {
+  too_long = confirmed(2, "DE", "2027-03-01", "2027-04-30")
+  visit = tentative(3, "FR", "2027-03-01", "2027-03-01")
+  expect first_obstacle(Itinerary([schengen], [summer, too_long]), visit) is none
+  expect first_obstacle(
+    Itinerary([schengen], [summer, Trip { ..too_long, is_confirmed: false }]),
+    visit,
+  ) == Obstacle.counts_against(summer, schengen)
+}
+
 test "a trip can go over itself, or run into a confirmed one" {
   itinerary = Itinerary([schengen], [summer])
   expect first_obstacle(itinerary, tentative(2, "FR", "2027-08-01", "2027-08-31"))

@@ -3,6 +3,7 @@ import ./days { Day, last_day }
 import ./limits { Limit, periods_move_forward }
 import ./meaning {
   days_counted, days_used, excess, excess_grows, fits, is_counted, is_over, is_pushed, is_within,
+  pushes_over, spares,
 }
 import ./trips { Trip }
 
@@ -83,7 +84,47 @@ pub proof fn no_change_of_plan_spoils_it(limits: [Limit], trips: [Trip], kept: [
   require every other in kept { trips.has(other) }
   require every other in trips { kept.has(other) or not other.is_confirmed }
   claim every limit in limits {
-    every other in kept { not (other.is_confirmed and is_pushed(limit, kept, trip, other)) }
+    every other in kept {
+      not (other.is_confirmed and is_pushed(limit, kept, trip, other))
+    }
+  }
+
+  prove every limit in limits {
+    every other in kept {
+      every day: Day {
+        if other.is_confirmed { not pushes_over(limit, kept, trip, other, day) }
+      }
+    }
+  } by {
+    if other.is_confirmed { stays_spared(limit, trips, kept, trip, other, day) }
+  }
+}
+
+proof fn stays_spared(
+  limit: Limit,
+  trips: [Trip],
+  kept: [Trip],
+  trip: Trip,
+  other: Trip,
+  day: Day,
+) {
+  require spares(limit, trips, trip, other, day)
+  require every one in kept { trips.has(one) }
+  require every one in trips { kept.has(one) or not one.is_confirmed }
+  claim not pushes_over(limit, kept, trip, other, day)
+
+  // A day that's over with fewer trips is over with all of them.
+  excess_grows(limit, kept + [trip], trips + [trip], day)
+
+  // Then the stay takes no day from that period, other than those that confirmed trips have taken.
+  if is_over(limit, trips, other, day) {
+    prove every taken: Int {
+      if limit.period.start(day) <= taken <= day {
+        is_counted(limit, kept + [trip], taken) == is_counted(limit, kept, taken)
+      }
+    }
+
+    prove days_used(limit, kept + [trip], day) == days_used(limit, kept, day)
   }
 }
 

@@ -59,9 +59,15 @@ fn Trial.between(self, from: Int, until: Int) -> Int {
   @ledger.between(from, until) + @added.before(until) - @added.before(from)
 }
 
+pub fn Trial.counts(self, day: Day) -> Bool {
+  claim result == is_counted(@ledger.limit, @ledger.trips + [@trip], day)
+
+  @between(day, day + 1) == 1
+}
+
 pub fn Trial.excess(self, day: Day) -> Int {
   claim result == excess(@ledger.limit, @ledger.trips + [@trip], day)
 
-  if @between(day, day + 1) == 0 { return 0 }
+  if not @counts(day) { return 0 }
   max(0, @between(@ledger.limit.period.start(day), day + 1) - @ledger.limit.allowance)
 }
