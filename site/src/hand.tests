@@ -100,6 +100,18 @@ test "two tabs keep each other's changes, and neither can undo the other's" {
     and first.is_visible("Italy, 1 Jun – 30 Jul 2027")
 }
 
+test "Undo, in a tab that couldn't save, leaves what another tab has saved since" {
+  first = open_with([ada])
+  first.set_storage_full(true)
+  first.press_in("France, 11–30 Mar 2027", "left")
+  first.set_storage_full(false)
+  second = open_tab("/")
+  second.press_in("Italy, 1 Jun – 30 Jul 2027", "right")
+  first.click("Undo")
+  second.reload()
+  expect second.is_visible("Italy, 2 Jun – 31 Jul 2027")
+}
+
 test "an offer isn't saved if a tab that this one hasn't heard from has taken its room" {
   (person, bar, button) = each(
     (ada_over, "France, 11 Mar – 1 Apr 2027", "Shorten to 20 days"),

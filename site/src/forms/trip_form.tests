@@ -42,6 +42,23 @@ test "editing a trip replaces it" {
   expect tab.count(css(".trip")) == 4 and tab.count(css(".trip.tentative")) == 0
 }
 
+test "a form that was opened before another tab confirmed its trip asks before it replaces that" {
+  tab = open_with([ada])
+  tab.click("France, 11–30 Mar 2027")
+  tab.click("Edit the trip")
+  tab.type("Purpose", "Audit")
+  other = open_tab("/")
+  other.click("France, 11–30 Mar 2027")
+  other.click(css(".summary [role=switch]"))
+  tab.click("Save")
+  expect other.is_checked(css(".summary [role=switch]"))
+  expect tab.has_text(css(".editor .alert"), "Another tab has changed")
+  expect tab.value("Purpose") == "Audit"
+
+  tab.click("Save")
+  expect other.texts(css(".summary .why")) == ["Audit"] and not tab.is_visible("Save")
+}
+
 test "a form that's abandoned changes nothing, and starts afresh" {
   tab = open_with([ada])
   tab.click("Add trip")
