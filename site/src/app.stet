@@ -10,7 +10,18 @@ import ./forms/editor
 import ./forms/forms { OpenForm }
 import ./masthead { Masthead }
 import ./panel/panel { Panel }
+import ./rules/booking
+import ./rules/roster
+import ./rules/scene
 import ./trip_table { TripTable }
+
+// No trip is saved without a look at what it would replace, which may be another tab's work.
+claim never uses roster.Traveler.put_trip except [
+  roster.Traveler.replace_trip,
+  booking.reschedule,
+  booking.pencil_in,
+  scene.Scene.dragging,
+]
 
 view Page() {
   <div class="desk" on.keydown={commands.press(event, commands.page_commands)}>

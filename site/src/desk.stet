@@ -2,9 +2,10 @@
 import locale
 import storage
 import extra/undo { History }
+import widgets/toasts
 import ./example { example_roster }
 import ./rules/days { Day, day_of }
-import ./rules/roster { Roster, Traveler, read_roster }
+import ./rules/roster { Overtaken, Roster, Traveler, read_roster }
 
 pub var today = local_today()
 
@@ -74,11 +75,18 @@ pub fn redo() {
 
 // This opens the traveler who's affected, so that nothing changes out of sight.
 fn restore(roster: Roster) {
-  if roster.travelers.first_where(it => not @travelers.has(it)) is some(changed) {
-    open(changed.id)
+  seen = copy @saved.value
+  @saved.change(newest => {
+    if newest != seen { fail Overtaken {} }
+    newest = copy roster
+  }) catch _ {
+    toasts.show("Another tab has changed the travelers, so there's nothing to undo or redo.")
+    return
   }
 
-  @saved.set(roster)
+  if roster.travelers.first_where(it => not seen.travelers.has(it)) is some(changed) {
+    open(changed.id)
+  }
 }
 
 // Ids are random, so that two tabs don't give out the same one.

@@ -64,10 +64,17 @@ pub fn try_out(moved: Trip) {
 
 pub fn drop_draft() { @draft = none }
 
-// Saves a new or changed trip, and takes it in hand.
-pub fn put(changed: Trip) {
-  desk.change_traveler(it => it.put_trip(changed))
+// Saves a trip in place of the one that it was made from, if any, and takes it in hand.
+pub fn replace(seen: Trip?, changed: Trip) {
+  desk.change_traveler(it => it.replace_trip(seen, changed))
   show(changed.id, changed.stay)
+}
+
+// The same, for a change to the trip as the calendar has it.
+pub fn put(changed: Trip) {
+  replace(@saved.trip(changed.id), changed) catch _ {
+    toasts.show("Another tab has changed that trip, so your change wasn't saved.")
+  }
 }
 
 fn show(id: Int, stay: Stay) {

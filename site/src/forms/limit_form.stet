@@ -10,10 +10,11 @@ import ../words
 import ./editor
 import ./frame { Frame }
 import ./limit_draft { Draft, draft_of }
-import ./mistake { Mistake }
+import ./mistake { Mistake, overtaken }
 
 pub view LimitForm(original: Limit?) {
   var draft = original.map(limit => draft_of(limit)) else Draft {}
+  var seen = original
   var mistake: Mistake? = none
 
   fn save() {
@@ -22,7 +23,12 @@ pub view LimitForm(original: Limit?) {
       return
     }
 
-    desk.change_traveler(it => it.put_limit(limit))
+    before = copy @seen
+    desk.change_traveler(it => it.replace_limit(before, limit)) catch _ {
+      (@seen, @mistake) = (desk.traveler?.limit(limit.id), overtaken)
+      return
+    }
+
     editor.close()
   }
 

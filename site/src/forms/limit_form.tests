@@ -1,4 +1,4 @@
-import test_tabs { BrowserTab, css }
+import test_tabs { BrowserTab, css, open_tab }
 import ../fixtures { ada, ada_over, open_with }
 import ../rules/roster { Traveler }
 
@@ -51,6 +51,18 @@ test "leaving out days of travel gives them back, as the form says" {
     tab.click("Save")
     expect readings(tab) == [left, "45 left"] and tab.count(css(".trip.over")) == 0
   }
+}
+
+test "a limit that another tab has deleted is only put back by a second Save" {
+  tab = open_with([ada])
+  tab.click("Edit Schengen")
+  other = open_tab("/")
+  other.click("Edit Schengen")
+  other.click("Delete")
+  tab.click("Save")
+  expect readings(other) == ["45 left"]
+  tab.click("Save")
+  expect readings(other) == ["45 left", "80 left"]
 }
 
 test "the Schengen countries are added once each" {

@@ -5,10 +5,11 @@ import ../desk
 import ../rules/roster { Traveler }
 import ./editor
 import ./frame { Frame }
-import ./mistake { Mistake }
+import ./mistake { Mistake, overtaken }
 
 pub view TravelerForm(original: Traveler?) {
   var typed: Text = original?.name else ""
+  var seen: Text? = original?.name
   var mistake: Mistake? = none
 
   fn save() {
@@ -18,7 +19,15 @@ pub view TravelerForm(original: Traveler?) {
       return
     }
 
-    if original is none { add(name) } else { rename(name) }
+    if copy @seen is some(before) {
+      desk.change_traveler(it => it.rename(before, name)) catch _ {
+        (@seen, @mistake) = (desk.traveler?.name, overtaken)
+        return
+      }
+    } else {
+      add(name)
+    }
+
     editor.close()
   }
 
@@ -42,13 +51,6 @@ fn add(name: Str) {
   id = desk.new_id()
   desk.change(roster => roster.travelers.push(Traveler { id, name }))
   desk.open(id)
-}
-
-// An example that's given a real name is no longer removed with the others.
-fn rename(name: Str) {
-  desk.change_traveler(it => {
-    if it.name != name { (it.name, it.is_example) = (name, false) }
-  })
 }
 
 fn remove(traveler: Traveler) {

@@ -9,7 +9,7 @@ import ../rules/trips { Trip }
 import ./country_field { CountryField }
 import ./editor
 import ./frame { Frame }
-import ./mistake { Mistake }
+import ./mistake { Mistake, overtaken }
 
 data Draft {
   country: Text = "",
@@ -48,6 +48,7 @@ fn read_day(typed: Date?, what: Str) -> Day {
 
 pub view TripForm(original: Trip?) {
   var draft = original.map(trip => draft_of(trip)) else Draft {}
+  var seen = original
   var mistake: Mistake? = none
 
   fn save() {
@@ -56,7 +57,11 @@ pub view TripForm(original: Trip?) {
       return
     }
 
-    hand.put(trip)
+    hand.replace(copy @seen, trip) catch _ {
+      (@seen, @mistake) = (hand.saved.trip(trip.id), overtaken)
+      return
+    }
+
     editor.close()
   }
 

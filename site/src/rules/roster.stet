@@ -85,6 +85,19 @@ pub fn Traveler.put_trip(edit self, trip: Trip) {
   }
 }
 
+// What a change was made from isn't what's saved any more, so it would erase another tab's work.
+pub data Overtaken {}
+
+// `seen` is the trip that the change was made from, or none for a new trip.
+pub fn Traveler.replace_trip(edit self, seen: Trip?, trip: Trip) {
+  claim succeeds == ((old self).trip(trip.id) == seen)
+  claim if fails { identical(self, old self) }
+  claim if succeeds and (old self).is_sound() { @is_sound() and @is_with(old self, trip) }
+
+  if @trip(trip.id) != seen { fail Overtaken {} }
+  @put_trip(trip)
+}
+
 pub fn Traveler.remove_trip(edit self, id: Int) {
   claim identical(self, Traveler { ..old self, trips: @trips })
     and @trips == (old self).other_trips(id)
@@ -93,13 +106,23 @@ pub fn Traveler.remove_trip(edit self, id: Int) {
   @trips.retain(trip => trip.id != id)
 }
 
-// Replaces the limit that has this id, or else adds it.
-pub fn Traveler.put_limit(edit self, limit: Limit) {
+pub fn Traveler.limit(self, id: Int) -> Limit? {
+  claim (result is none) == every limit in @limits { limit.id != id }
+  claim if result is some(limit) { limit.id == id and @limits.has(limit) }
+
+  @limits.first_where(limit => limit.id == id)
+}
+
+// `seen` is the limit that the change was made from, or none for a new limit.
+pub fn Traveler.replace_limit(edit self, seen: Limit?, limit: Limit) {
   proved require limit.can_be_broken()
+  claim succeeds == ((old self).limit(limit.id) == seen)
+  claim if fails { identical(self, old self) } else { @limits.has(limit) }
   claim if (old self).is_sound() { @is_sound() }
-  claim @limits.has(limit) and identical(self, Traveler { ..old self, limits: @limits })
+  claim identical(self, Traveler { ..old self, limits: @limits })
   claim every other in old @limits { other.id == limit.id or @limits.has(other) }
 
+  if @limit(limit.id) != seen { fail Overtaken {} }
   if @limits.find_where(other => other.id == limit.id) is some(at) {
     @limits[at] = limit
   } else {
@@ -113,6 +136,16 @@ pub fn Traveler.remove_limit(edit self, id: Int) {
   claim if (old self).is_sound() { @is_sound() }
 
   @limits.retain(limit => limit.id != id)
+}
+
+// An example that's given a real name is no longer removed with the others.
+pub fn Traveler.rename(edit self, seen: Str, name: Str) {
+  claim succeeds == (old @name == seen)
+  claim if fails { identical(self, old self) } else { @name == name }
+  claim @limits == old @limits and @trips == old @trips
+
+  if @name != seen { fail Overtaken {} }
+  if @name != name { (@name, @is_example) = (name, false) }
 }
 
 pub fn Traveler.itinerary(self) -> Itinerary {
