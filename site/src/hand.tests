@@ -67,6 +67,17 @@ test "the keys move, resize and delete a trip, and undo each step" {
   expect in_hand(tab) == ""
 }
 
+test "with only a keyboard, she can take the longest stay for a trip that isn't the last" {
+  tab = open_with([ada_over])
+  tab.press_in("France, 11 Mar – 1 Apr 2027", "enter")
+  for _ in 0..30 {
+    if tab.count(css(".longest button:focus")) == 0 { tab.press("tab") }
+  }
+
+  tab.press("enter")
+  expect in_hand(tab) == "France: 11–30 Mar 2027 · 20 days"
+}
+
 test "a trip can't be shortened past its arrival, and trying isn't a step to undo" {
   tab = open_with([ada])
   tab.focus("Germany, 11–20 Feb 2027")
