@@ -85,3 +85,21 @@ test "nothing that's pressed or typed at random breaks the page" {
   set_time_limit(120s)
   open_tab("/").run_random_steps(150)
 }
+
+test "Tab goes to every control in the panel and round the page, and changes nothing on the way" {
+  set_time_limit(120s)
+  tab = open_with([ada_over])
+  tab.press_in(each("France, 11 Mar – 1 Apr 2027", "Show Italy, 1 Jun – 30 Jul 2027"), "enter")
+  (panel, saved) = (tab.texts(css(".panel")), tab.stored(:local, "roster"))
+  var controls = Set<Text>()
+  for key in ["tab", "shift+tab"] {
+    for _ in 0..40 {
+      tab.press(key)
+      expect tab.texts(css(".panel")) == panel
+      if tab.count(css(".panel :focus")) > 0 { controls.add(tab.name_of(css(".panel :focus"))) }
+    }
+  }
+
+  expect controls.size == tab.count(css(".panel :is(button, input)"))
+  expect tab.stored(:local, "roster") == saved
+}
