@@ -24,7 +24,7 @@ claim never uses roster.Traveler.put_trip except [
 ]
 
 view Page() {
-  <div class="desk" on.keydown={commands.press(event, commands.page_commands)}>
+  <div class="desk" on.keydown={commands.press_on_page(event)}>
     <Masthead/>
     <main>
       <StorageAlerts/>

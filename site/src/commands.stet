@@ -23,8 +23,18 @@ pub const page_commands: List<Command<Action>> = [
 
 var listener = shortcuts.Listener()
 
-pub fn press(key: KeyEvent, commands: [Command<Action>]) {
-  pressed = @listener.press(key, commands) else return
+pub fn press_on_page(key: KeyEvent) { run(@listener.press(key, page_commands) else return) }
+
+// A trip's key takes it in hand. The focus alone doesn't, since Tab has to pass the other trips on
+// its way to the panel.
+pub fn press_on_trip(key: KeyEvent, id: Int) {
+  if hand.draft is not none { return }
+  pressed = @listener.press(key, trip_commands) else return
+  hand.select(id)
+  run(pressed)
+}
+
+fn run(pressed: Action) {
   match pressed {
     :earlier => hand.shift(-1)
     :later => hand.shift(1)

@@ -67,6 +67,14 @@ test "the keys move, resize and delete a trip, and undo each step" {
   expect in_hand(tab) == ""
 }
 
+test "a key acts on the trip that has the focus, and not on the one that was in hand" {
+  tab = open_with([ada])
+  tab.click("France, 11–30 Mar 2027")
+  tab.press_in("Germany, 11–20 Feb 2027", "left")
+  expect in_hand(tab) == "Germany: 10–19 Feb 2027 · 10 days"
+  expect tab.is_visible("France, 11–30 Mar 2027")
+}
+
 test "with only a keyboard, she can take the longest stay for a trip that isn't the last" {
   tab = open_with([ada_over])
   tab.press_in("France, 11 Mar – 1 Apr 2027", "enter")

@@ -96,12 +96,12 @@ test "the trip's keys wait until a drag is over" {
   expect in_hand(tab) == "France: 1–20 Mar 2027 · 20 days"
 }
 
-test "the trip that's being dragged stays in hand, even if the focus moves to another" {
+test "the trip that's being dragged stays in hand, even if another is chosen from the keyboard" {
   tab = open_with([ada])
   tab.click("France, 11–30 Mar 2027")
   tab.type("Days of the return", "91")
   drag(tab, "FR", "2027-04-01", "2027-04-11")
-  tab.focus("Italy, 1 Jun – 30 Jul 2027")
+  tab.press_in("Italy, 1 Jun – 30 Jul 2027", "enter")
   expect in_hand(tab) == "France: 11 Mar – 9 Apr 2027 · 30 days"
   expect tab.texts(css(".wanted b")) == ["No room by 31 Jul 2029"]
   tab.pointer_up()

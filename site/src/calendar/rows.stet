@@ -81,10 +81,7 @@ view Bar(trip: Trip, on.grip: Grip) {
       aria-pressed={@is_selected}
       on.click={hand.select(trip.id)}
       on.pointerdown={on.grip(:whole)}
-      on.focus={hand.select(trip.id)}
-      on.keydown={
-        if @is_selected and hand.draft is none { commands.press(event, commands.trip_commands) }
-      }
+      on.keydown={commands.press_on_trip(event, trip.id)}
     >
       for breach in @breaches key breach.limit.id {
         for run in runs(breach.days) key run.arrive {
