@@ -65,6 +65,21 @@ test "a limit that another tab has deleted is only put back by a second Save" {
   expect readings(other) == ["45 left", "80 left"]
 }
 
+test "a country that's typed and not chosen isn't left out of the limit without a word" {
+  tab = open_with([ada])
+  tab.click("Edit Schengen")
+  tab.type("Countries", "Spain")
+  tab.press("tab")
+  tab.click("Save")
+  expect tab.texts(css(".editor .alert"))
+    == ["Choose “Spain” from the list of countries, or clear it."]
+  tab.type("Countries", "Spain")
+  tab.press("enter")
+  tab.click("Save")
+  tab.click("Edit Schengen")
+  expect tab.count(css(".chip"), showing: "Spain") == 1
+}
+
 test "the Schengen countries are added once each" {
   tab = open_with([ada])
   tab.click("Edit Schengen")
