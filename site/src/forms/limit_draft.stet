@@ -12,6 +12,7 @@ pub data Draft {
   name: Text = "",
   is_anywhere: Bool = false,
   countries: List<Country> = [],
+  search: Text = "",  // What's typed in the field of countries, and hasn't been chosen yet.
   allowance: Int? = none,
   kind: PeriodKind = :rolling,
   length: Int? = none,
@@ -42,6 +43,12 @@ pub fn draft_of(limit: Limit) -> Draft {
   draft
 }
 
+// The field of countries keeps its text for as long as it's drawn.
+pub fn Draft.copy_from(edit self, limit: Limit) {
+  search = if limit.region == :anywhere { "" } else { copy @search }
+  self = Draft { ..draft_of(limit), search }
+}
+
 pub fn Draft.add_countries(edit self, more: [Country]) {
   for country in more {
     if not @countries.has(country) { @countries.push(country) }
@@ -52,6 +59,7 @@ pub fn Draft.limit(self, id: Int) -> Limit {
   claim if succeeds { result.can_be_broken() }
 
   // The limit is the one that was typed.
+  claim if succeeds { @is_anywhere or @search.is_blank() }
   claim if succeeds {
     result.id == id
       and result.allowance == @allowance
@@ -89,6 +97,10 @@ pub fn Draft.limit(self, id: Int) -> Limit {
 
 fn Draft.region(self) -> Region {
   if @is_anywhere { return :anywhere }
+  if not @search.is_blank() {
+    fail Mistake { advice: "Choose “{@search.trim()}” from the list of countries, or clear it." }
+  }
+
   if @countries.is_empty() { fail Mistake { advice: "Choose at least one country." } }
   :countries(@countries)
 }

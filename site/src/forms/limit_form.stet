@@ -41,7 +41,7 @@ pub view LimitForm(original: Limit?) {
       if original is some(limit) {
         <button type="button" class="ghost danger aside" on.click={delete(limit)}>"Delete"</button>
       } else {
-        <CopyMenu on.choose={@draft = draft_of(value)}/>
+        <CopyMenu on.choose={@draft.copy_from(value)}/>
       }
     }
     <label>"Name" <input placeholder="Such as Schengen" value={edit @draft.name}/></label>
@@ -71,8 +71,6 @@ fn delete(limit: Limit) {
 }
 
 view Where(edit draft: Draft) {
-  var typed = ""
-
   <fieldset>
     <legend>"Where it applies"</legend>
     if not @draft.is_anywhere {
@@ -80,13 +78,17 @@ view Where(edit draft: Draft) {
         aria-label="Countries"
         placeholder="Type a country"
         chosen={options(@draft.countries)}
-        options={options(countries.search(@typed))}
-        on.search={@typed = value}
+        options={options(countries.search(@draft.search))}
+        on.search={@draft.search = value}
         on.change={@draft.countries = value.filter_map(option => Country.of(option.value))}
       />
     }
     <div class="row">
-      <label><input type="checkbox" checked={edit @draft.is_anywhere}/>"Anywhere abroad"</label>
+      <label>
+        // The field of countries goes, and comes back empty.
+        <input type="checkbox" checked={edit @draft.is_anywhere} on.change={@draft.search = ""}/>
+        "Anywhere abroad"
+      </label>
       if not @draft.is_anywhere {
         <button type="button" class="link end" on.click={@draft.add_countries(schengen_area)}>
           "Add the 29 Schengen countries"

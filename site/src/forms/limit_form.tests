@@ -1,5 +1,6 @@
 import test_tabs { BrowserTab, css, open_tab }
 import ../fixtures { ada, ada_over, open_with }
+import ../rules/helpers { schengen, uk_tax }
 import ../rules/roster { Traveler }
 
 with test_tabs
@@ -78,6 +79,25 @@ test "a country that's typed and not chosen isn't left out of the limit without 
   tab.click("Save")
   tab.click("Edit Schengen")
   expect tab.count(css(".chip"), showing: "Spain") == 1
+}
+
+test "a limit is refused for a country that wasn't chosen only while its field shows one" {
+  away = Limit { ..schengen, id: 3, name: "Away", region: :anywhere }
+  tab = open_with([Traveler { id: 2, name: "Bo" }, Traveler { ..ada, limits: [uk_tax, away] }])
+  tab.click("Add limit")
+  tab.click("Copy from…")
+  tab.click("Ada: UK tax")
+  tab.type("Countries", "Spain")
+  tab.press("tab")
+  (steps, left) = each(
+    ("Anywhere abroad > Anywhere abroad", ""),
+    ("Copy from… > Ada: Away > Copy from… > Ada: UK tax", ""),
+    ("Copy from… > Ada: UK tax", "Spain"),
+  )
+  for step in steps.split_text(" > ") { tab.click(step) }
+  expect tab.value("Countries") == left
+  tab.click("Save")
+  expect tab.is_visible("Save") == (left != "")
 }
 
 test "the Schengen countries are added once each" {
