@@ -96,6 +96,15 @@ test "the trip's keys wait until a drag is over" {
   expect in_hand(tab) == "France: 1–20 Mar 2027 · 20 days"
 }
 
+test "Escape takes back a drag, even if the Confirmed switch was pressed during it" {
+  tab = open_with([ada])
+  drag(tab, "FR", "2027-03-20", "2027-04-20")
+  tab.press_in(css(".summary [role=switch]"), "space")
+  tab.press("escape")
+  tab.pointer_up()
+  expect tab.is_visible("France, 11–30 Mar 2027")
+}
+
 test "the trip that's being dragged stays in hand, even if another is chosen from the keyboard" {
   tab = open_with([ada])
   tab.click("France, 11–30 Mar 2027")
