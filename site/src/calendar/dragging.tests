@@ -105,6 +105,22 @@ test "Escape takes back a drag, even if the Confirmed switch was pressed during 
   expect tab.is_visible("France, 11–30 Mar 2027")
 }
 
+test "no control in the panel saves anything, or opens a form, during a drag" {
+  set_time_limit(120s)
+  tab = open_with([ada])
+  saved = tab.stored(:local, "roster")
+  drag(tab, "FR", "2027-04-01", "2027-04-11")
+  panel = tab.texts(css(".panel"))
+  tab.focus("Close the trip")
+  for _ in 0..tab.count(css(".panel :is(button, input)")) {
+    expect tab.count(css(".panel :focus")) == 1
+    if not tab.is_focused("Days of the return") { tab.press("space") }
+    expect tab.stored(:local, "roster") == saved and tab.count(css(".editor")) == 0
+    expect tab.texts(css(".panel")) == panel and not tab.is_checked(css(".summary [role=switch]"))
+    tab.press("tab")
+  }
+}
+
 test "the trip that's being dragged stays in hand, even if another is chosen from the keyboard" {
   tab = open_with([ada])
   tab.click("France, 11–30 Mar 2027")
