@@ -28,7 +28,6 @@ pub fn press_on_page(key: KeyEvent) { run(@listener.press(key, page_commands) el
 // A trip's key takes it in hand. The focus alone doesn't, since Tab has to pass the other trips on
 // its way to the panel.
 pub fn press_on_trip(key: KeyEvent, id: Int) {
-  if hand.draft is not none { return }
   pressed = @listener.press(key, trip_commands) else return
   hand.select(id)
   run(pressed)

@@ -42,6 +42,10 @@ pub live over_anyway: List<Trip> = @scene.over_anyway()
 pub live better_dates: Opening? = @scene.better_dates(desk.today)
 pub live soonest_return: Return? = @scene.soonest_return(desk.today)
 
+// The trip in hand, unless it's being dragged. Its dates aren't saved then, so a change has to
+// wait.
+pub live resting_trip: Trip? = if @draft is none { @trip } else { none }
+
 pub live wanted_return: Return? = if @trip is some(trip) {
   @scene.return_for(@return_length else trip.stay.length(), desk.today)
 } else {
@@ -82,18 +86,23 @@ fn show(id: Int, stay: Stay) {
   if not scroll.viewport.shows(stay) { scroll.bring_into_view(stay.arrive) }
 }
 
+pub fn set_confirmed(is_confirmed: Bool) {
+  held = copy (@resting_trip else return)
+  put(Trip { ..held, is_confirmed })
+}
+
 pub fn shift(days: Int) {
-  held = copy (@trip else return)
+  held = copy (@resting_trip else return)
   put(held.on(held.stay.moved_to(held.stay.arrive + days)))
 }
 
 pub fn stretch(days: Int) {
-  held = copy (@trip else return)
+  held = copy (@resting_trip else return)
   put(held.leaving_on((held.stay.depart + days).clamp(held.stay.arrive, last_day)))
 }
 
 pub fn delete() {
-  held = copy (@trip else return)
+  held = copy (@resting_trip else return)
   desk.change_traveler(it => it.remove_trip(held.id))
   toasts.show("Deleted {words.trip_name(held)}.")
 }
@@ -102,7 +111,7 @@ pub fn delete() {
 pub fn reschedule(stay: Stay) {
   claim never uses Traveler.put_trip except [booking.reschedule, Scene.dragging]
 
-  id = @trip?.id else return
+  id = @resting_trip?.id else return
   take_offer(id, stay, it => booking.reschedule(edit it, id, stay))
 }
 
@@ -110,14 +119,12 @@ pub fn reschedule(stay: Stay) {
 pub fn pencil_in(stay: Stay) {
   claim never uses Traveler.put_trip except [booking.pencil_in, Scene.dragging]
 
-  country = copy (@trip?.country else return)
+  country = copy (@resting_trip?.country else return)
   id = desk.new_id()
   take_offer(id, stay, it => booking.pencil_in(edit it, id, country, stay))
 }
 
 fn take_offer(id: Int, stay: Stay, book: pure fn(edit Traveler) fails NoRoom) {
-  // An offer in the middle of a drag counts on dates that haven't been saved, so it has to wait.
-  if @draft is not none { return }
   desk.change_traveler(book) catch _ {
     toasts.show("Another tab has changed the trips, and there's no longer room for that stay.")
     return

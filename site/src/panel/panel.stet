@@ -33,7 +33,7 @@ view TripDetails(trip: Trip) {
           type="checkbox"
           role="switch"
           checked={trip.is_confirmed}
-          on.change={hand.put(Trip { ..trip, is_confirmed: checked })}
+          on.change={hand.set_confirmed(checked)}
         />
         "Confirmed"
       </label>
@@ -41,7 +41,7 @@ view TripDetails(trip: Trip) {
         label="Edit the trip"
         icon={icons.pencil}
         class="small end"
-        on.click={editor.open(:trip(trip))}
+        on.click={if hand.resting_trip is some(held) { editor.open(:trip(held)) }}
       />
       <Tool label="Delete the trip" icon={icons.trash_2} class="small" on.click={hand.delete()}/>
     </div>
