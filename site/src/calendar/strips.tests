@@ -72,3 +72,9 @@ test "today moves on at midnight" {
   wait(15h + 2m)
   expect readings(tab)[0] == "80 left on 2 Mar"
 }
+
+test "a reading gives its year, since the field may hold one that's off the calendar" {
+  tab = open_with([ada])
+  tab.type("Allowance left on", "0028-03-01")
+  expect readings(tab)[0] == "80 left on 1 Mar 2027"
+}

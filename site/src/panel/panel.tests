@@ -62,6 +62,13 @@ test "the earliest return waits for days to come back, and for enough of them" {
   expect said(tab, ".wanted b") == ["28 Aug 2027"]
 }
 
+test "a length that's refused doesn't get the date for another" {
+  tab = open_with([ada])
+  tab.click("Italy, 1 Jun – 30 Jul 2027")
+  tab.type("Days of the return", "5000")
+  expect said(tab, ".wanted b, .return button").is_empty()
+}
+
 test "the return is for the length that the field shows, after its trip is deleted and restored" {
   tab = open_with([ada])
   tab.click("Italy, 1 Jun – 30 Jul 2027")
