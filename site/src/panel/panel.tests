@@ -1,6 +1,7 @@
 import test_tabs { BrowserTab, css, open_tab }
 import ../fixtures { ada, ada_over, france, germany, open_with }
-import ../rules/helpers { confirmed, tentative }
+import ../rules/days { Stay }
+import ../rules/helpers { confirmed, day, tentative }
 import ../rules/roster { Traveler }
 
 with test_tabs
@@ -67,6 +68,25 @@ test "a length that's refused doesn't get the date for another" {
   tab.click("Italy, 1 Jun – 30 Jul 2027")
   tab.type("Days of the return", "5000")
   expect said(tab, ".wanted b, .return button").is_empty()
+}
+
+test "whatever is typed for the return, it's given for just that length or not at all" {
+  tab = open_with([ada])
+  tab.click("United Kingdom, 1–11 May 2027")
+  for (typed, length) in [
+    ("7", some(7)), ("0", none), ("", some(11)), ("-3", none), (" 12 ", some(12)), ("3654", none),
+    ("9x", none), ("2.5", none), ("1", some(1)),
+  ] {
+    tab.type("Days of the return", typed)
+    expect tab.is_visible("Enter from 1 to 3,653 days.") == (length is none)
+    if length is some(days) {
+      arrive = day("2027-05-12")
+      expect said(tab, ".wanted b, .return button")
+        == ["12 May 2027", "Pencil in {words.dates(Stay { arrive, depart: arrive + days - 1 })}"]
+    } else {
+      expect said(tab, ".wanted b, .return button").is_empty()
+    }
+  }
 }
 
 test "the return is for the length that the field shows, after its trip is deleted and restored" {
