@@ -65,6 +65,10 @@
   &:invalid { border-color: var(--over); color: var(--over) }
 }
 
+/* A length that's refused reads as a blank one, so the return that's found isn't for what's typed. */
+.return:has(input:invalid) :is(.wanted b, button) { display: none }
+.return:not(:has(input:invalid)) .refused { display: none }
+
 @media (700px <= width < 1050px) {
   .panel { display: grid; grid-template-columns: 1fr 1fr }
   .panel section:nth-child(2) { border-top: 0 }

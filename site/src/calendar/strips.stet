@@ -67,7 +67,7 @@ view Label(ledger: Ledger) {
     </button>
     <p class="reading" class.overspent={@left < 0}>
       <strong>{words.balance(@left)}</strong>
-      <small>" on {words.short_date(probe.day)}"</small>
+      <small>" on {words.full_date(probe.day)}"</small>
     </p>
   </div>
 }

@@ -21,13 +21,13 @@ fn drawn_levels(tab: BrowserTab, shape: Str) -> List<Int> {
 
 test "each strip gives its allowance for today, or for a date that's typed" {
   tab = open_with([ada_over])
-  expect readings(tab) == ["80 left on 1 Mar", "45 left on 1 Mar"]
+  expect readings(tab) == ["80 left on 1 Mar 2027", "45 left on 1 Mar 2027"]
   tab.type("Allowance left on", "2027-07-30")
-  expect readings(tab) == ["2 over on 30 Jul", "35 left on 30 Jul"]
+  expect readings(tab) == ["2 over on 30 Jul 2027", "35 left on 30 Jul 2027"]
   tab.type("Allowance left on", "0002-07-30")
-  expect readings(tab) == ["2 over on 30 Jul", "35 left on 30 Jul"]
+  expect readings(tab) == ["2 over on 30 Jul 2027", "35 left on 30 Jul 2027"]
   tab.click(css("button", text: "Today"))
-  expect readings(tab) == ["80 left on 1 Mar", "45 left on 1 Mar"]
+  expect readings(tab) == ["80 left on 1 Mar 2027", "45 left on 1 Mar 2027"]
   expect tab.value("Allowance left on") == "2027-03-01"
 }
 
@@ -57,20 +57,20 @@ test "the line has the allowance of every date in view" {
 test "the figures follow the pointer, and a click keeps them there" {
   tab = open_with([ada])
   point_at_date(tab, strip("Schengen"), "2027-03-15")
-  expect readings(tab) == ["75 left on 15 Mar", "45 left on 15 Mar"]
+  expect readings(tab) == ["75 left on 15 Mar 2027", "45 left on 15 Mar 2027"]
   tab.hover(css("h1"))
-  expect readings(tab)[0] == "80 left on 1 Mar"
+  expect readings(tab)[0] == "80 left on 1 Mar 2027"
   point_at_date(tab, strip("UK tax"), "2027-07-30")
   tab.pointer_down()
   tab.pointer_up()
   tab.hover(css("h1"))
-  expect readings(tab) == ["0 left on 30 Jul", "35 left on 30 Jul"]
+  expect readings(tab) == ["0 left on 30 Jul 2027", "35 left on 30 Jul 2027"]
 }
 
 test "today moves on at midnight" {
   tab = open_with([ada])
   wait(15h + 2m)
-  expect readings(tab)[0] == "80 left on 2 Mar"
+  expect readings(tab)[0] == "80 left on 2 Mar 2027"
 }
 
 test "a reading gives its year, since the field may hold one that's off the calendar" {

@@ -1,6 +1,7 @@
 // The longest stay and the earliest return, for the trip in hand.
 import ../hand { VisitLength }
 import ../rules/advice { Longest, Opening }
+import ../rules/limits { longest_period }
 import ../rules/scene { Return }
 import ../rules/trips { Trip }
 import ../words
@@ -64,6 +65,7 @@ pub view EarliestReturn(trip: Trip, soonest: Return, wanted: Return) {
       " days: "
       <b>{words.opening(wanted.opening)}</b>
     </p>
+    <p class="why refused">"Enter from 1 to {longest_period.with_commas()} days."</p>
     if wanted.opening is :at(stay) {
       <button class="small" on.click={hand.pencil_in(stay)}>"Pencil in {words.dates(stay)}"</button>
     }
