@@ -64,6 +64,14 @@ test "a limit that would pass every trip is refused, in a backup and in saved te
   expect tab.stored(:local, "roster.unread") == text
 }
 
+test "travelers that can't be read can be downloaded, mended and restored" {
+  tab = open_with([Traveler { ..ada, limits: [Limit { ..schengen, allowance: 200 }] }])
+  open_backup(tab)
+  tab.click("Download the unreadable text")
+  restore(tab, tab.downloads()[0].text().replace(`"allowance":200`, `"allowance":90`))
+  expect tab.texts(role(:tab)) == ["Ada"] and tab.count(css(".trip")) == 4
+}
+
 test "a change that can't be saved is reported, and is still in the backup" {
   tab = open_with([ada])
   tab.set_storage_full(true)
