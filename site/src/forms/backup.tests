@@ -72,6 +72,23 @@ test "travelers that can't be read can be downloaded, mended and restored" {
   expect tab.texts(role(:tab)) == ["Ada"] and tab.count(css(".trip")) == 4
 }
 
+test "every text that couldn't be read can be downloaded as it was, whatever has been saved since" {
+  texts = ["garbled ✈", `{"travelers":[{"id":1}]}`, json.encode(Roster { travelers: [ada, ada] })]
+  (count, saves_after_last) = (each(0..=3), each(false, true))
+  tab = open_with([ada])
+  for i, text in texts[..count] {
+    tab.store(:local, "roster", text)
+    tab.reload()
+    if i < count - 1 or saves_after_last { tab.click("Remove the examples") }
+  }
+
+  tab.reload()
+  open_backup(tab)
+  if count > 0 { tab.click("Download the unreadable text") }
+  expect tab.is_visible("Download the unreadable text") == (count > 0)
+  expect tab.downloads().map(file => file.text()) == texts[..count]
+}
+
 test "a change that can't be saved is reported, and is still in the backup" {
   tab = open_with([ada])
   tab.set_storage_full(true)
