@@ -48,7 +48,7 @@ view Page() {
 view StorageAlerts() {
   if desk.is_unreadable {
     <p class="alert warning" role="alert">
-      "What this browser had saved couldn't be read, so these are the examples. Restore a backup from the menu, if you have one."
+      "What this browser had saved couldn't be read, so these are the examples. From the menu, you can restore a backup, or download the unreadable text."
     </p>
   }
   if desk.has_save_failed {

@@ -1,5 +1,6 @@
 // The agent's desk: her saved travelers, the one that she has open, and today's date.
 import locale
+import page { Storage }
 import storage
 import extra/undo { History }
 import widgets/toasts
@@ -87,6 +88,14 @@ fn restore(roster: Roster) {
   if roster.travelers.first_where(it => not seen.travelers.has(it)) is some(changed) {
     open(changed.id)
   }
+}
+
+// Each saved text that couldn't be read. A save moves one to "roster.unread", and any later ones to
+// "roster.unread.2" and so on.
+pub fn unreadable_texts() -> List<Text> {
+  var keys = Storage.keys(:local).filter(key => key.starts_with("roster.unread"))
+  if @is_unreadable { keys.push("roster") }
+  keys.filter_map(key => Storage.get(:local, key))
 }
 
 // Ids are random, so that two tabs don't give out the same one.

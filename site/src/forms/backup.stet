@@ -11,6 +11,7 @@ import ./editor
 
 pub view Backup() {
   var is_refused = false
+  var unreadable = desk.unreadable_texts()
 
   action restore(file: File) {
     queue if running
@@ -38,6 +39,14 @@ pub view Backup() {
           "That file isn't a backup from this page, so nothing was changed."
         </p>
       }
+      if not @unreadable.is_empty() {
+        <p>
+          "This browser also has saved text that couldn't be read, which a backup leaves out. If it's mended in a text editor, it can be restored. "
+          <button class="link" on.click={download_unreadable(@unreadable)}>
+            "Download the unreadable text"
+          </button>
+        </p>
+      }
       <div class="row">
         <button class="primary" on.click={download()}>"Download a backup"</button>
         <FileButton accept=".json" multiple={false} on.files={for file in value { restore(file) }}>
@@ -52,4 +61,10 @@ pub view Backup() {
 fn download() {
   text = json.encode(Roster { travelers: desk.travelers })
   Files.download(File([text], "days-abroad-{date_of(desk.today)}.json"))
+}
+
+fn download_unreadable(texts: [Text]) {
+  for i, text in texts {
+    Files.download(File([text], "days-abroad-unreadable-{i + 1}.json"))
+  }
 }
