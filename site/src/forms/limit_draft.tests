@@ -5,6 +5,11 @@ test "a limit that's opened and saved is unchanged" {
   expect draft_of(limit).limit(limit.id) == limit
 }
 
+test "a country that a limit lists twice is in its form once" {
+  expect draft_of(Limit { ..schengen, region: :countries(["FR", "DE", "FR"]) }).countries
+    == ["FR", "DE"]
+}
+
 test "each mistake has its own advice" {
   (rolling, yearly) = (draft_of(schengen), draft_of(uk_tax))
   (draft, advice) = each(
