@@ -32,7 +32,7 @@ pub fn draft_of(limit: Limit) -> Draft {
 
   match limit.region {
     :anywhere => draft.is_anywhere = true
-    :countries(countries) => draft.countries = countries
+    :countries(countries) => draft.add_countries(countries)
   }
 
   match limit.period {
