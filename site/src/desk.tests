@@ -77,3 +77,16 @@ test "no change is saved over one that this tab hasn't heard of, and she's told 
 test "no form is saved over a change that was made after it opened, and she's told so" {
   expect_kept(each(Way.trip_form, Way.limit_form, Way.name_form), each(changed, emptied), true)
 }
+
+test "each change goes to the open traveler, though others have the same ids in their lists" {
+  (first, last) = (Traveler { ..ada, id: 2, name: "Bo" }, Traveler { ..ada, id: 3, name: "Cy" })
+  tab = open_with([first, ada, last])
+  tab.click("Ada")
+  way = each(Way.trip_form, Way.limit_form, Way.move)
+  begin(tab, way)
+  finish(tab, way)
+  roster =
+    read_roster(tab.stored(:local, "roster") else "") else panic("what's saved can't be read")
+  expect roster.travelers.size == 3 and roster.travelers[1] != ada
+  expect roster.travelers[0] == first and roster.travelers[2] == last
+}
