@@ -2,7 +2,7 @@
 import ./days { Day, Stay, last_day }
 import ./itinerary { Itinerary }
 import ./limits { Limit }
-import ./meaning { excess, excess_grows, fits, respects }
+import ./meaning { excess, fits, respects }
 import ./obstacles { first_obstacle }
 import ./trips { Trip }
 
@@ -94,8 +94,6 @@ pub proof fn leaving_sooner_fits(limits: [Limit], trips: [Trip], shorter: Trip, 
     // The shorter stay counts no day that the longer one doesn't, so no day is further over.
     prove every day: Day {
       excess(limit, trips + [shorter], day) <= excess(limit, trips + [longer], day)
-    } by {
-      excess_grows(limit, trips + [shorter], trips + [longer], day)
     }
   }
 }

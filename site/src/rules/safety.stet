@@ -36,10 +36,13 @@ pub proof fn ends_count_as_specified(limit: Limit, trip: Trip) {
       and is_counted(limit, [trip], trip.stay.depart) == limit.counts_departure
   }
 
-  // The days that count are one unbroken run, with none before it or after it.
   from = trip.stay.arrive + Int(not limit.counts_arrival)
   until = max(from, trip.stay.depart + Int(limit.counts_departure))
+
+  // The days that count are one unbroken run.
   prove every day: Int { is_counted(limit, [trip], day) == (from <= day < until) }
+
+  // None counts before it.
   prove days_counted(limit, [trip], 0, from) == 0
 
   // Every day of the run counts.
