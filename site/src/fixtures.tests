@@ -4,6 +4,8 @@ import json
 import test_tabs { BrowserTab, css, open_blank_tab }
 import ./rules/helpers { confirmed, day, schengen, tentative, uk_tax }
 import ./rules/roster { Roster, Traveler }
+import ./rules/trips { Trip }
+import ./words
 
 // Germany has 10 days, France 20 and Italy 60, so the last day in Italy uses the last of the 90.
 pub const germany = confirmed(1, "DE", "2027-02-11", "2027-02-20")
@@ -29,6 +31,13 @@ pub fn open_with(travelers: List<Traveler>) -> BrowserTab {
   tab.resize(1440, 1000)
   tab.store(:local, "roster", json.encode(Roster { travelers }))
   tab.visit("/")
+  tab
+}
+
+// Opens the page on a traveler who is under Schengen's limit alone, with the first trip in hand.
+pub fn open_holding(trips: [Trip]) -> BrowserTab {
+  tab = open_with([Traveler { ..ada, limits: [schengen], trips }])
+  tab.click("Show {words.trip_name(trips[0])}")
   tab
 }
 

@@ -1,5 +1,5 @@
 import test_tabs { BrowserTab, css, open_tab }
-import ../fixtures { ada, ada_over, france, germany, open_with }
+import ../fixtures { ada, ada_over, france, germany, in_hand, open_holding, open_with }
 import ../rules/days { Stay }
 import ../rules/helpers { confirmed, day, tentative }
 import ../rules/roster { Traveler }
@@ -163,4 +163,29 @@ test "where a day trip is free, the earliest return is for a visit that counts" 
   tab.click("United Kingdom, 1 May – 15 Jun 2027")
   expect said(tab, ".return .figure, .return .why")
     == ["6 Apr 2028", "That's for a visit of 2 days."]
+}
+
+test "an overstay that's under way can't be shortened into the past, except by hand" {
+  tab = open_holding([confirmed(1, "FR", "2026-11-25", "2027-03-10")])
+  expect said(tab, ".verdict li") == ["Over Schengen on 16 days, from 23 Feb 2027"]
+  expect said(tab, ".longest p, .longest button")
+    == ["90 days, to 22 Feb 2027", "One more day would go over Schengen.", "That date has passed."]
+  tab.click("Edit the trip")
+  tab.type("Departs", "2027-02-22")
+  tab.click("Save")
+  expect in_hand(tab) == "France: 25 Nov 2026 – 22 Feb 2027 · 90 days"
+}
+
+test "a trip that's under way can be shortened to today" {
+  tab = open_holding([confirmed(1, "FR", "2026-12-02", "2027-03-10")])
+  tab.click("Shorten to 90 days")
+  expect in_hand(tab) == "France: 2 Dec 2026 – 1 Mar 2027 · 90 days"
+}
+
+test "a trip that has ended can't be extended, but one that ends today can" {
+  (depart, buttons) = each(("2027-02-28", List<Text>()), ("2027-03-01", ["Extend to 90 days"]))
+  tab = open_holding([confirmed(1, "FR", "2027-02-01", depart)])
+  expect said(tab, ".longest p")
+    == ["90 days, to 1 May 2027", "One more day would go over Schengen."]
+  expect said(tab, ".longest button") == buttons
 }
