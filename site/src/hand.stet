@@ -112,7 +112,8 @@ pub fn reschedule(stay: Stay) {
   claim never uses Traveler.put_trip except [booking.reschedule, Scene.dragging]
 
   id = @resting_trip?.id else return
-  take_offer(id, stay, it => booking.reschedule(edit it, id, stay))
+  today = desk.today
+  take_offer(id, stay, it => booking.reschedule(edit it, id, stay, today))
 }
 
 // Adds a tentative trip to the same country.
@@ -121,7 +122,8 @@ pub fn pencil_in(stay: Stay) {
 
   country = copy (@resting_trip?.country else return)
   id = desk.new_id()
-  take_offer(id, stay, it => booking.pencil_in(edit it, id, country, stay))
+  today = desk.today
+  take_offer(id, stay, it => booking.pencil_in(edit it, id, country, stay, today))
 }
 
 fn take_offer(id: Int, stay: Stay, book: pure fn(edit Traveler) fails NoRoom) {

@@ -1,8 +1,10 @@
 import json
-import test_tabs { css, open_tab }
-import ./fixtures { ada, ada_over, drag, in_hand, open_with }
-import ./rules/helpers { confirmed }
+import test_tabs { css, open_tab, wait }
+import ./fixtures { ada, ada_over, drag, in_hand, open_holding, open_with }
+import ./rules/days { Stay }
+import ./rules/helpers { confirmed, day, schengen }
 import ./rules/roster { Roster, Traveler }
+import ./rules/trips { Trip }
 
 with test_tabs
 
@@ -164,4 +166,58 @@ test "an offer waits until a drag is over, since it counts on where the trip has
   tab.click("Pencil in 20 May – 18 Jul 2027")
   expect tab.texts(css(".summary .dates, .verdict li"))
     == ["20 May – 18 Jul 2027 · 60 days", "Within its own limits on every day"]
+}
+
+const too_late = "That would change days that have passed, so it wasn't saved."
+
+test "Shorten or Extend is offered just when neither departure is before today" {
+  set_time_limit(120s)
+  today = day("2027-03-01")
+  (depart, latest) = (today + each(-2, -1, 0, 1), today + each(-1, 0, 1))
+  stay = Stay { arrive: latest - 89, depart }
+  tab = open_holding([Trip { id: 1, country: "FR", stay, is_confirmed: each(true, false) }])
+  expect tab.is_visible("That date has passed.") == (latest < today <= depart)
+  if depart < today or latest < today or depart == latest {
+    expect tab.count(css(".longest button")) == 0
+  } else {
+    tab.click(css(".longest button"))
+    expect in_hand(tab) == "France: {words.dates(Stay { ..stay, depart: latest })} · 90 days"
+  }
+}
+
+test "an offer isn't saved if another tab has since moved its trip into the past" {
+  tab = open_holding(
+    [confirmed(1, "FR", "2027-03-11", "2027-03-30")]
+      + each(List<Trip>(), [confirmed(2, "IT", "2027-06-01", "2027-08-14")])
+  )
+  taken = confirmed(1, "FR", "2027-02-20", "2027-03-11")
+  newer =
+    json.encode(Roster { travelers: [Traveler { ..ada, limits: [schengen], trips: [taken] }] })
+  tab.store(:local, "roster", newer, is_heard: false)
+  tab.click(css(if tab.is_visible("Move it there") { ".better button" } else { ".longest button" }))
+  expect tab.stored(:local, "roster") == newer and tab.is_visible(too_late)
+}
+
+test "an offer for today isn't saved just after midnight" {
+  (trips, button) = each(
+    ([confirmed(1, "FR", "2026-12-02", "2027-03-10")][..], "Shorten to 90 days"),
+    ([confirmed(1, "FR", "2027-02-01", "2027-03-01")][..], "Extend to 90 days"),
+    ([confirmed(1, "FR", "2027-02-01", "2027-02-02")][..], "Pencil in 1–2 Mar 2027"),
+    (
+      [
+        confirmed(1, "FR", "2027-03-01", "2027-03-05"),
+        confirmed(2, "JP", "2027-03-03", "2027-03-09"),
+      ][..],
+      "Move it there",
+    ),
+  )
+
+  // The page looks at the date once a minute, so it's still drawn for yesterday.
+  wait(30s)
+  tab = open_holding(trips)
+  before = tab.stored(:local, "roster")
+  wait(14h + 59m + 40s)
+  tab.click(button)
+  expect tab.stored(:local, "roster") == before and tab.is_visible(too_late)
+  expect not tab.is_visible(button)
 }

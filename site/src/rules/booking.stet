@@ -1,7 +1,7 @@
 // Saving a stay that the page has offered. Another tab may have changed the trips since the offer
 // was drawn, so it's checked once more, against the traveler that it's about to be saved to.
-import ./days { Stay }
-import ./meaning { fits, is_within }
+import ./days { Day, Stay }
+import ./meaning { fits, is_same_past, is_within }
 import ./obstacles { first_obstacle }
 import ./offers { leaving_sooner_fits }
 import ./roster { Traveler }
@@ -35,10 +35,11 @@ pub spec fn is_harmless(before: Traveler, after: Traveler, booked: Trip) -> Bool
 }
 
 // Gives a trip other dates, for Shorten, Extend and Move it there.
-pub fn reschedule(edit traveler: Traveler, id: Int, stay: Stay) {
+pub fn reschedule(edit traveler: Traveler, id: Int, stay: Stay, today: Day) {
   spec before = old traveler
   claim succeeds == (before.trip(id) is some(trip) and has_room(before, trip.on(stay)))
   claim if fails { identical(traveler, before) }
+  claim if before.is_sound() { is_same_past(before.trips, traveler.trips, today) }
   claim if succeeds and before.is_sound() and before.trip(id) is some(trip) {
     traveler.is_sound()
       and traveler.is_with(before, trip.on(stay))
@@ -46,27 +47,29 @@ pub fn reschedule(edit traveler: Traveler, id: Int, stay: Stay) {
   }
 
   trip = copy (traveler.trip(id) else fail NoRoom {})
-  book(edit traveler, trip.on(stay))
+  book(edit traveler, trip.on(stay), today)
 }
 
 // Adds a tentative trip, and never replaces one.
-pub fn pencil_in(edit traveler: Traveler, id: Int, country: Country, stay: Stay) {
+pub fn pencil_in(edit traveler: Traveler, id: Int, country: Country, stay: Stay, today: Day) {
   spec before = old traveler
   spec trip = Trip { id, country, stay, is_confirmed: false }
   claim succeeds == (before.trip(id) is none and fits(before.limits, before.trips, trip))
   claim if fails { identical(traveler, before) }
+  claim if before.is_sound() { is_same_past(before.trips, traveler.trips, today) }
   claim if succeeds and before.is_sound() {
     traveler.is_sound() and traveler.is_with(before, trip) and is_harmless(before, traveler, trip)
   }
 
   if traveler.trip(id) is not none { fail NoRoom {} }
-  book(edit traveler, Trip { id, country, stay, is_confirmed: false })
+  book(edit traveler, Trip { id, country, stay, is_confirmed: false }, today)
 }
 
-fn book(edit traveler: Traveler, trip: Trip) {
+fn book(edit traveler: Traveler, trip: Trip, today: Day) {
   spec before = old traveler
   claim succeeds == has_room(before, trip)
   claim if fails { identical(traveler, before) }
+  claim if before.is_sound() { is_same_past(before.trips, traveler.trips, today) }
   claim if succeeds and before.is_sound() {
     traveler.is_sound() and traveler.is_with(before, trip) and is_harmless(before, traveler, trip)
   }

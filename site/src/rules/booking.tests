@@ -8,21 +8,21 @@ const ada = Traveler { id: 1, name: "Ada", limits: [schengen], trips: [spring, s
 test "a trip's old dates don't stand in the way of its new ones, and only its dates change" {
   var traveler = ada
   dates = stay("2027-03-10", "2027-04-08")
-  reschedule(edit traveler, 1, dates)
+  reschedule(edit traveler, 1, dates, 0)
   expect traveler == Traveler { ..ada, trips: [Trip { ..spring, stay: dates }, summer] }
 }
 
 test "dates that would spoil a later trip are refused, and so is a trip that has gone" {
   var traveler = ada
   (id, dates) = each((1, stay("2027-03-10", "2027-04-09")), (3, stay("2027-04-01", "2027-04-02")))
-  expect reschedule(edit traveler, id, dates) fails NoRoom {}
+  expect reschedule(edit traveler, id, dates, 0) fails NoRoom {}
   expect traveler == ada
 }
 
 test "a trip that's penciled in is counted with all the others, and replaces none" {
   var traveler = ada
-  expect pencil_in(edit traveler, 3, "DE", stay("2027-04-01", "2027-04-11")) fails NoRoom {}
-  expect pencil_in(edit traveler, 1, "DE", stay("2027-04-01", "2027-04-10")) fails NoRoom {}
-  pencil_in(edit traveler, 3, "DE", stay("2027-04-01", "2027-04-10"))
+  expect pencil_in(edit traveler, 3, "DE", stay("2027-04-01", "2027-04-11"), 0) fails NoRoom {}
+  expect pencil_in(edit traveler, 1, "DE", stay("2027-04-01", "2027-04-10"), 0) fails NoRoom {}
+  pencil_in(edit traveler, 3, "DE", stay("2027-04-01", "2027-04-10"), 0)
   expect traveler.trips == [spring, summer, tentative(3, "DE", "2027-04-01", "2027-04-10")]
 }

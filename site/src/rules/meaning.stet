@@ -104,6 +104,17 @@ pub spec fn fits(limits: [Limit], trips: [Trip], trip: Trip) -> Bool {
   }) and every limit in limits { respects(limit, trips, trip) }
 }
 
+// Whether the traveler spent each day before today, and the night after it, in the same places. A
+// limit can cover any one country, so this holds country by country.
+pub spec fn is_same_past(before: [Trip], after: [Trip], today: Day) -> Bool {
+  every limit: Limit {
+    every day in 0..today {
+      is_there(limit, after, day) == is_there(limit, before, day)
+        and sleeps_there(limit, after, day) == sleeps_there(limit, before, day)
+    }
+  }
+}
+
 // A search that begins at `from` may give up at `last` only if the calendar ends there, or else a
 // year after its start and every trip have dropped out of every period.
 pub spec fn is_far_enough(limits: [Limit], trips: [Trip], from: Int, last: Day) -> Bool {
