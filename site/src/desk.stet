@@ -14,9 +14,11 @@ pub var today = local_today()
 task follow_the_date {
   loop {
     await sleep(1m)
-    @today = local_today()
+    check_the_date()
   }
 }
+
+pub fn check_the_date() { @today = local_today() }
 
 fn local_today() -> Day {
   date = locale.local_date(Clock.now()) else return 0

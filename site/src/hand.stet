@@ -4,8 +4,8 @@ import ./calendar/scroll
 import ./desk
 import ./example { spoiling_trip_id }
 import ./rules/advice { Longest, Opening }
-import ./rules/booking { NoRoom }
-import ./rules/days { Stay, last_day }
+import ./rules/booking { Refusal }
+import ./rules/days { Day, Stay, last_day }
 import ./rules/itinerary { Itinerary }
 import ./rules/limits { longest_period }
 import ./rules/obstacles { Push }
@@ -112,8 +112,7 @@ pub fn reschedule(stay: Stay) {
   claim never uses Traveler.put_trip except [booking.reschedule, Scene.dragging]
 
   id = @resting_trip?.id else return
-  today = desk.today
-  take_offer(id, stay, it => booking.reschedule(edit it, id, stay, today))
+  take_offer(id, stay, (edit it, today) => booking.reschedule(edit it, id, stay, today))
 }
 
 // Adds a tentative trip to the same country.
@@ -122,13 +121,18 @@ pub fn pencil_in(stay: Stay) {
 
   country = copy (@resting_trip?.country else return)
   id = desk.new_id()
-  today = desk.today
-  take_offer(id, stay, it => booking.pencil_in(edit it, id, country, stay, today))
+  take_offer(id, stay, (edit it, today) => booking.pencil_in(edit it, id, country, stay, today))
 }
 
-fn take_offer(id: Int, stay: Stay, book: pure fn(edit Traveler) fails NoRoom) {
-  desk.change_traveler(book) catch _ {
-    toasts.show("Another tab has changed the trips, and there's no longer room for that stay.")
+fn take_offer(id: Int, stay: Stay, book: pure fn(edit Traveler, Day) fails Refusal) {
+  desk.check_the_date()
+  today = desk.today
+  desk.change_traveler(it => book(edit it, today)) catch refusal {
+    toasts.show(match refusal {
+      :no_room => "Another tab has changed the trips, and there's no longer room for that stay."
+      :too_late => "That would change days that have passed, so it wasn't saved."
+    })
+
     return
   }
 

@@ -170,31 +170,38 @@ test "an offer waits until a drag is over, since it counts on where the trip has
 
 const too_late = "That would change days that have passed, so it wasn't saved."
 
+// What another tab would save, for a traveler who has just this trip.
+fn roster_of(trip: Trip) -> Text {
+  json.encode(Roster { travelers: [Traveler { ..ada, limits: [schengen], trips: [trip] }] })
+}
+
 test "Shorten or Extend is offered just when neither departure is before today" {
   set_time_limit(120s)
-  today = day("2027-03-01")
-  (depart, latest) = (today + each(-2, -1, 0, 1), today + each(-1, 0, 1))
-  stay = Stay { arrive: latest - 89, depart }
-  tab = open_holding([Trip { id: 1, country: "FR", stay, is_confirmed: each(true, false) }])
-  expect tab.is_visible("That date has passed.") == (latest < today <= depart)
-  if depart < today or latest < today or depart == latest {
-    expect tab.count(css(".longest button")) == 0
-  } else {
-    tab.click(css(".longest button"))
-    expect in_hand(tab) == "France: {words.dates(Stay { ..stay, depart: latest })} · 90 days"
+  (today, is_confirmed) = (day("2027-03-01"), each(true, false))
+  tab = open_holding([confirmed(1, "FR", "2027-03-01", "2027-03-01")])
+  for depart in today - 2..=today + 1 {
+    for latest in today - 1..=today + 1 {
+      stay = Stay { arrive: latest - 89, depart }
+      tab.store(:local, "roster", roster_of(Trip { id: 1, country: "FR", stay, is_confirmed }))
+      expect tab.is_visible("That date has passed.") == (latest < today <= depart)
+      if depart < today or latest < today or depart == latest {
+        expect tab.count(css(".longest button")) == 0
+      } else {
+        tab.click(css(".longest button"))
+        expect in_hand(tab) == "France: {words.dates(Stay { ..stay, depart: latest })} · 90 days"
+      }
+    }
   }
 }
 
 test "an offer isn't saved if another tab has since moved its trip into the past" {
-  tab = open_holding(
-    [confirmed(1, "FR", "2027-03-11", "2027-03-30")]
-      + each(List<Trip>(), [confirmed(2, "IT", "2027-06-01", "2027-08-14")])
-  )
-  taken = confirmed(1, "FR", "2027-02-20", "2027-03-11")
-  newer =
-    json.encode(Roster { travelers: [Traveler { ..ada, limits: [schengen], trips: [taken] }] })
+  tab = open_holding([
+    confirmed(1, "FR", "2027-03-11", "2027-03-30"),
+    confirmed(2, "IT", "2027-06-01", "2027-08-14"),
+  ])
+  newer = roster_of(confirmed(1, "FR", "2027-02-20", "2027-03-11"))
   tab.store(:local, "roster", newer, is_heard: false)
-  tab.click(css(if tab.is_visible("Move it there") { ".better button" } else { ".longest button" }))
+  tab.click(each("Shorten to 15 days", "Move it there"))
   expect tab.stored(:local, "roster") == newer and tab.is_visible(too_late)
 }
 
@@ -213,8 +220,10 @@ test "an offer for today isn't saved just after midnight" {
   )
 
   // The page looks at the date once a minute, so it's still drawn for yesterday.
-  wait(30s)
   tab = open_holding(trips)
+  wait(30s)
+  tab.reload()
+  tab.click("Show {words.trip_name(trips[0])}")
   before = tab.stored(:local, "roster")
   wait(14h + 59m + 40s)
   tab.click(button)

@@ -1,4 +1,5 @@
 // The longest stay and the earliest return, for the trip in hand.
+import ../desk
 import ../hand { VisitLength }
 import ../rules/advice { Longest, Opening }
 import ../rules/limits { longest_period }
@@ -15,10 +16,11 @@ pub view LongestStay(trip: Trip, longest: Longest) {
         "{if longest.stay is none { "Even a day trip" } else { "One more day" }} would {words.obstacle(obstacle)}."
       </p>
     }
+    if longest.has_passed(trip.stay, desk.today) { <p class="why">"That date has passed."</p> }
     for other in hand.over_anyway {
       <p class="why over-anyway">"{words.trip_name(other)} is over however short this stay is."</p>
     }
-    if longest.stay is some(stay) and longest.obstacle is not none and stay != trip.stay {
+    if longest.offer(trip.stay, desk.today) is some(stay) {
       <button
         class="small"
         class.primary={stay.depart < trip.stay.depart}

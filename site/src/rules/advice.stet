@@ -41,6 +41,23 @@ pub fn longest_stay(others: Itinerary, trip: Trip) -> Longest {
   Longest { stay: Stay { arrive, depart }, obstacle }
 }
 
+// The dates that Shorten or Extend offers to a trip, in place of its present ones.
+pub fn Longest.offer(self, present: Stay, today: Day) -> Stay? {
+  claim if result is some(stay) { stay == @stay and present.can_become(stay, today) }
+  claim if @stay is some(stay) and @obstacle is not none and stay.arrive == present.arrive {
+    (result is not none) == (stay != present and present.depart >= today and stay.depart >= today)
+  }
+
+  stay = try @stay
+  if @obstacle is none or stay == present or not present.can_become(stay, today) { return none }
+  stay
+}
+
+// Whether it's too late to keep to the longest stay, on a trip that hasn't ended.
+pub fn Longest.has_passed(self, present: Stay, today: Day) -> Bool {
+  @stay is some(stay) and stay.depart < today <= present.depart
+}
+
 // The first stay that fits, or else the last arrival that was tried.
 pub type Opening = at(Stay) | none_by(Day)
 

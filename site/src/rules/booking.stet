@@ -1,5 +1,6 @@
-// Saving a stay that the page has offered. Another tab may have changed the trips since the offer
-// was drawn, so it's checked once more, against the traveler that it's about to be saved to.
+// Saving a stay that the page has offered. Since the offer was drawn, another tab may have changed
+// the trips, or midnight may have come. So it's checked once more, against the traveler that it's
+// about to be saved to.
 import ./days { Day, Stay }
 import ./meaning { fits, is_same_past, is_within }
 import ./obstacles { first_obstacle }
@@ -8,7 +9,7 @@ import ./roster { Traveler }
 import ./safety { fewer_trips_do_no_harm, no_confirmed_trip_is_spoiled }
 import ./trips { Country, Trip }
 
-pub data NoRoom {}
+pub type Refusal = no_room | too_late
 
 pub spec fn has_room(traveler: Traveler, trip: Trip) -> Bool {
   fits(traveler.limits, traveler.other_trips(trip.id), trip)
@@ -18,6 +19,12 @@ pub spec fn has_room_to_add(traveler: Traveler, country: Country, stay: Stay) ->
   every id: Int {
     fits(traveler.limits, traveler.trips, Trip { id, country, stay, is_confirmed: false })
   }
+}
+
+// Whether saving the trip, in place of any that has its id, would touch only today and later days.
+fn is_in_time(traveler: Traveler, trip: Trip, today: Day) -> Bool {
+  saved = traveler.trip(trip.id) else return trip.stay.arrive >= today
+  saved.country == trip.country and saved.stay.can_become(trip.stay, today)
 }
 
 // The harm that pressing an offer's button must never do, in terms of what was saved before it and
@@ -37,7 +44,10 @@ pub spec fn is_harmless(before: Traveler, after: Traveler, booked: Trip) -> Bool
 // Gives a trip other dates, for Shorten, Extend and Move it there.
 pub fn reschedule(edit traveler: Traveler, id: Int, stay: Stay, today: Day) {
   spec before = old traveler
-  claim succeeds == (before.trip(id) is some(trip) and has_room(before, trip.on(stay)))
+  claim succeeds
+    == (before.trip(id) is some(trip)
+      and trip.stay.can_become(stay, today)
+      and has_room(before, trip.on(stay)))
   claim if fails { identical(traveler, before) }
   claim if before.is_sound() { is_same_past(before.trips, traveler.trips, today) }
   claim if succeeds and before.is_sound() and before.trip(id) is some(trip) {
@@ -46,7 +56,7 @@ pub fn reschedule(edit traveler: Traveler, id: Int, stay: Stay, today: Day) {
       and is_harmless(before, traveler, trip.on(stay))
   }
 
-  trip = copy (traveler.trip(id) else fail NoRoom {})
+  trip = copy (traveler.trip(id) else fail Refusal.no_room)
   book(edit traveler, trip.on(stay), today)
 }
 
@@ -54,27 +64,31 @@ pub fn reschedule(edit traveler: Traveler, id: Int, stay: Stay, today: Day) {
 pub fn pencil_in(edit traveler: Traveler, id: Int, country: Country, stay: Stay, today: Day) {
   spec before = old traveler
   spec trip = Trip { id, country, stay, is_confirmed: false }
-  claim succeeds == (before.trip(id) is none and fits(before.limits, before.trips, trip))
+  claim succeeds
+    == (before.trip(id) is none
+      and stay.arrive >= today
+      and fits(before.limits, before.trips, trip))
   claim if fails { identical(traveler, before) }
   claim if before.is_sound() { is_same_past(before.trips, traveler.trips, today) }
   claim if succeeds and before.is_sound() {
     traveler.is_sound() and traveler.is_with(before, trip) and is_harmless(before, traveler, trip)
   }
 
-  if traveler.trip(id) is not none { fail NoRoom {} }
+  if traveler.trip(id) is not none { fail Refusal.no_room }
   book(edit traveler, Trip { id, country, stay, is_confirmed: false }, today)
 }
 
 fn book(edit traveler: Traveler, trip: Trip, today: Day) {
   spec before = old traveler
-  claim succeeds == has_room(before, trip)
+  claim succeeds == (is_in_time(before, trip, today) and has_room(before, trip))
   claim if fails { identical(traveler, before) }
   claim if before.is_sound() { is_same_past(before.trips, traveler.trips, today) }
   claim if succeeds and before.is_sound() {
     traveler.is_sound() and traveler.is_with(before, trip) and is_harmless(before, traveler, trip)
   }
 
-  if first_obstacle(traveler.itinerary_without(trip.id), trip) is not none { fail NoRoom {} }
+  if not is_in_time(traveler, trip, today) { fail Refusal.too_late }
+  if first_obstacle(traveler.itinerary_without(trip.id), trip) is not none { fail Refusal.no_room }
   traveler.put_trip(trip)
   proof if before.is_sound() { room_is_harmless(before, traveler, trip) }
 }

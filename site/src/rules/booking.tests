@@ -15,14 +15,15 @@ test "a trip's old dates don't stand in the way of its new ones, and only its da
 test "dates that would spoil a later trip are refused, and so is a trip that has gone" {
   var traveler = ada
   (id, dates) = each((1, stay("2027-03-10", "2027-04-09")), (3, stay("2027-04-01", "2027-04-02")))
-  expect reschedule(edit traveler, id, dates, 0) fails NoRoom {}
+  expect reschedule(edit traveler, id, dates, 0) fails Refusal.no_room
   expect traveler == ada
 }
 
 test "a trip that's penciled in is counted with all the others, and replaces none" {
   var traveler = ada
-  expect pencil_in(edit traveler, 3, "DE", stay("2027-04-01", "2027-04-11"), 0) fails NoRoom {}
-  expect pencil_in(edit traveler, 1, "DE", stay("2027-04-01", "2027-04-10"), 0) fails NoRoom {}
-  pencil_in(edit traveler, 3, "DE", stay("2027-04-01", "2027-04-10"), 0)
+  (ten_days, eleven_days) = (stay("2027-04-01", "2027-04-10"), stay("2027-04-01", "2027-04-11"))
+  expect pencil_in(edit traveler, 3, "DE", eleven_days, 0) fails Refusal.no_room
+  expect pencil_in(edit traveler, 1, "DE", ten_days, 0) fails Refusal.no_room
+  pencil_in(edit traveler, 3, "DE", ten_days, 0)
   expect traveler.trips == [spring, summer, tentative(3, "DE", "2027-04-01", "2027-04-10")]
 }

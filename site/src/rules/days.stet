@@ -48,6 +48,13 @@ pub fn Stay.clashes_with(self, other: Stay) -> Bool {
   @arrive < other.depart and other.arrive < @depart
 }
 
+// Whether a trip could take the other dates without moving an arrival or a departure to or from a
+// day that has passed. A trip that has ended can't take any.
+pub fn Stay.can_become(self, other: Stay, today: Day) -> Bool {
+  min(@depart, other.depart) >= today
+    and (@arrive == other.arrive or min(@arrive, other.arrive) >= today)
+}
+
 // The same length of stay from another day, or from as near to it as the calendar has room.
 pub fn Stay.moved_to(self, day: Int) -> Stay {
   claim result.length() == @length()

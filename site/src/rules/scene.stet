@@ -112,6 +112,7 @@ pub fn Scene.better_dates(self, today: Day) -> Opening? {
 
   claim if @trip() is some(trip) and result is some(:at(stay)) {
     stay.arrive > today
+      and trip.stay.can_become(stay, today)
       and stay.length() == trip.stay.length()
       and has_room(@traveler, trip.on(stay))
   }
