@@ -189,3 +189,35 @@ test "a trip that has ended can't be extended, but one that ends today can" {
     == ["90 days, to 1 May 2027", "One more day would go over Schengen."]
   expect said(tab, ".longest button") == buttons
 }
+
+test "a return keeps clear of a tentative trip, which the longest stay may run into" {
+  tab = open_holding([
+    confirmed(1, "FR", "2027-03-05", "2027-04-13"),
+    tentative(2, "DE", "2027-04-20", "2027-06-08"),
+  ])
+  expect said(tab, ".return .figure, .return button")
+    == ["14 Apr 2027", "Pencil in 1 Sep – 10 Oct 2027"]
+  expect said(tab, ".longest .figure") == ["90 days, to 2 Jun 2027"]
+  tab.click("Extend to 90 days")
+  expect in_hand(tab) == "France: 5 Mar – 2 Jun 2027 · 90 days"
+}
+
+test "the next room and a return keep clear of a trip that no limit covers, but for a day of travel" {
+  tab = open_holding([
+    tentative(1, "IT", "2027-04-01", "2027-04-10"),
+    confirmed(2, "FR", "2026-12-01", "2027-02-28"),
+    tentative(3, "US", "2027-05-25", "2027-06-15"),
+  ])
+  expect said(tab, ".better .figure") == ["15–24 Jun 2027"]
+  expect said(tab, ".return .figure, .wanted b") == ["16 Jun 2027", "15 Jun 2027"]
+  tab.click("Move it there")
+  expect in_hand(tab) == "Italy: 15–24 Jun 2027 · 10 days"
+}
+
+test "a one-day return isn't just the first day of another trip" {
+  tab = open_holding([
+    confirmed(1, "FR", "2027-03-05", "2027-04-18"),
+    confirmed(2, "IT", "2027-06-01", "2027-07-15"),
+  ])
+  expect said(tab, ".return .figure") == ["1 Sep 2027"]
+}
