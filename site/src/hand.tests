@@ -2,7 +2,7 @@ import json
 import test_tabs { css, open_tab, wait }
 import ./fixtures { ada, ada_over, drag, in_hand, open_holding, open_with }
 import ./rules/days { Stay }
-import ./rules/helpers { confirmed, day, schengen }
+import ./rules/helpers { confirmed, day, schengen, tentative }
 import ./rules/roster { Roster, Traveler }
 import ./rules/trips { Trip }
 
@@ -151,6 +151,23 @@ test "an offer isn't saved if a tab that this one hasn't heard from has taken it
     "Another tab has changed the trips, and there's no longer room for that stay."
   )
   expect tab.is_visible("Japan, 25 Mar – 1 Nov 2027")
+}
+
+test "a tentative trip from another tab stops Pencil in and Move it there, but not Shorten or Extend" {
+  (person, bar, button, is_stopped) = each(
+    (ada_over, "France, 11 Mar – 1 Apr 2027", "Shorten to 20 days", false),
+    (ada_over, "France, 11 Mar – 1 Apr 2027", "Move it there", true),
+    (ada, "United Kingdom, 1–11 May 2027", "Extend to 32 days", false),
+    (ada, "Italy, 1 Jun – 30 Jul 2027", "Pencil in 29 Oct – 27 Dec 2027", true),
+  )
+  tab = open_with([person])
+  tab.click(bar)
+  japan = tentative(9, "JP", "2027-03-25", "2027-11-01")
+  newer = json.encode(Roster { travelers: [Traveler { ..person, trips: person.trips + [japan] }] })
+  tab.store(:local, "roster", newer, is_heard: false)
+  tab.click(button)
+  expect (tab.stored(:local, "roster") == newer) == is_stopped
+  expect tab.has_text(css("body"), "there's no longer room for that stay") == is_stopped
 }
 
 test "an offer waits until a drag is over, since it counts on where the trip has been dragged to" {

@@ -8,6 +8,7 @@ import ../rules/helpers { confirmed }
 import ../rules/limits { Limit }
 import ../rules/model
 import ../rules/roster { Traveler, read_roster }
+import ../rules/trips { Goal }
 
 with test_tabs
 
@@ -35,20 +36,27 @@ fn trips_after(tab: BrowserTab, section: Str) -> List<Trip>? {
 }
 
 // The model's first stay of this trip's length, from a day on.
-fn first_fit(limits: [Limit], trips: [Trip], trip: Trip, from: Day) -> Stay? {
+fn first_fit(limits: [Limit], trips: [Trip], trip: Trip, from: Day, goal: Goal) -> Stay? {
   nights = trip.stay.depart - trip.stay.arrive
   List
     .filled_by(arrivals_tried, i => Stay { arrive: from + i, depart: from + i + nights })
-    .first_where(stay => model.fits(limits, trips, Trip { ..trip, stay }))
+    .first_where(stay => model.can_quote(limits, trips, Trip { ..trip, stay }, goal))
 }
 
 // Whether the model would give this stay too, or else finds none and allows this later one.
-fn is_first_fit(limits: [Limit], trips: [Trip], trip: Trip, from: Day, offered: Stay?) -> Bool {
-  if first_fit(limits, trips, trip, from) is some(first) { return offered == first }
+fn is_first_fit(
+  limits: [Limit],
+  trips: [Trip],
+  trip: Trip,
+  from: Day,
+  goal: Goal,
+  offered: Stay?,
+) -> Bool {
+  if first_fit(limits, trips, trip, from, goal) is some(first) { return offered == first }
   stay = offered else return true
   stay.arrive >= from + arrivals_tried
     and stay.length() == trip.stay.length()
-    and model.fits(limits, trips, Trip { ..trip, stay })
+    and model.can_quote(limits, trips, Trip { ..trip, stay }, goal)
 }
 
 test "a drag shows the offers that it will leave, and each button saves the model's stay" {
@@ -92,14 +100,14 @@ test "a drag shows the offers that it will leave, and each button saves the mode
     expect moved is none
   } else {
     stay = moved.map(trips => trips[others.size].stay)
-    expect is_first_fit(limits, others, held, arrive, stay)
+    expect is_first_fit(limits, others, held, arrive, :next_room, stay)
     expect moved == stay.map(dates => others + [Trip { ..held, stay: dates }])
   }
 
   drawn = others + [held]
   penciled = trips_after(tab, ".return")
   added = penciled.map(trips => trips[drawn.size])
-  expect is_first_fit(limits, drawn, held, held.stay.depart + 1, added?.stay)
+  expect is_first_fit(limits, drawn, held, held.stay.depart + 1, :return_visit, added?.stay)
   expect penciled
     == added.map(trip => drawn + [Trip { ..trip, country: held.country, is_confirmed: false }])
 }

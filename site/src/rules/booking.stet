@@ -2,7 +2,7 @@
 // the trips, or midnight may have come. So it's checked once more, against the traveler that it's
 // about to be saved to.
 import ./days { Day, Stay }
-import ./meaning { fits, is_same_past, is_within }
+import ./meaning { fits, is_clear, is_same_past, is_within }
 import ./obstacles { first_obstacle }
 import ./offers { leaving_sooner_fits }
 import ./roster { Traveler }
@@ -70,6 +70,7 @@ pub fn pencil_in(edit traveler: Traveler, id: Int, country: Country, stay: Stay,
       and fits(before.limits, before.trips, trip))
   claim if fails { identical(traveler, before) }
   claim if before.is_sound() { is_same_past(before.trips, traveler.trips, today) }
+  claim if succeeds { is_clear(before.trips, stay, :return_visit) }
   claim if succeeds and before.is_sound() {
     traveler.is_sound() and traveler.is_with(before, trip) and is_harmless(before, traveler, trip)
   }

@@ -1,8 +1,8 @@
 // What the rules mean, written as plainly as possible. None of this runs. The claims in the other
 // files say that their code gives these answers.
-import ./days { Day, last_day }
+import ./days { Day, Stay, last_day }
 import ./limits { Limit }
-import ./trips { Trip }
+import ./trips { Goal, Trip }
 
 pub spec fn is_there(limit: Limit, trips: [Trip], day: Int) -> Bool {
   any trip in trips {
@@ -102,6 +102,19 @@ pub spec fn fits(limits: [Limit], trips: [Trip], trip: Trip) -> Bool {
   (every other in trips {
     not (other.is_confirmed and other.stay.clashes_with(trip.stay))
   }) and every limit in limits { respects(limit, trips, trip) }
+}
+
+// Whether a stay shares only days of travel with the trips, where one ends as the other begins. A
+// one-day return may not even do that.
+pub spec fn is_clear(trips: [Trip], stay: Stay, goal: Goal) -> Bool {
+  every other in trips {
+    every day: Day {
+      if stay.has(day) and other.stay.has(day) {
+        (other.stay.depart == day == stay.arrive or stay.depart == day == other.stay.arrive)
+          and not (goal == :return_visit and stay.length() == 1)
+      }
+    }
+  }
 }
 
 // Whether the traveler spent each day before today, and the night after it, in the same places. A

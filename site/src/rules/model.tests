@@ -4,7 +4,7 @@ import random
 import time { Date }
 import ./days { Day, Stay }
 import ./limits { Limit, YearStart }
-import ./trips { Trip }
+import ./trips { Goal, Trip }
 
 // December 20, 2027, so that a small world has a new year in it.
 pub const first_day = 21_172
@@ -168,5 +168,13 @@ pub fn fits(limits: [Limit], trips: [Trip], added: Trip) -> Bool {
     overruns(limit, trips + [added], added).sum() == 0
       and not confirmed.any(other => is_pushed(limit, trips, added, other))
       and not confirmed.any(other => is_counted_against(limit, trips, added, other))
+  })
+}
+
+// A return or a next room also has to be wholly before or after each trip, tentative ones too.
+pub fn can_quote(limits: [Limit], trips: [Trip], added: Trip, goal: Goal) -> Bool {
+  gap = Int(goal == :return_visit and added.stay.arrive == added.stay.depart)
+  fits(limits, trips, added) and trips.all(trip => {
+    added.stay.arrive - trip.stay.depart >= gap or trip.stay.arrive - added.stay.depart >= gap
   })
 }

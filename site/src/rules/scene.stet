@@ -6,7 +6,7 @@ import ./advice { Longest, Opening, earliest_return, first_opening, longest_stay
 import ./booking { has_room, has_room_to_add, only_place_and_dates_matter }
 import ./days { Day, last_day }
 import ./itinerary { Itinerary }
-import ./meaning { is_within }
+import ./meaning { is_clear, is_within }
 import ./obstacles { Push, first_obstacle, pushes }
 import ./roster { Traveler }
 import ./trips { Trip }
@@ -115,6 +115,7 @@ pub fn Scene.better_dates(self, today: Day) -> Opening? {
       and trip.stay.can_become(stay, today)
       and stay.length() == trip.stay.length()
       and has_room(@traveler, trip.on(stay))
+      and is_clear(@traveler.other_trips(trip.id), stay, :next_room)
   }
 
   trip = try @trip()
@@ -136,6 +137,7 @@ pub fn Scene.return_for(self, length: Int, today: Day) -> Return? {
 
   claim if @trip() is some(trip) and result?.opening is some(:at(stay)) {
     has_room_to_add(@traveler, trip.country, stay)
+      and is_clear(@traveler.trips, stay, :return_visit)
   }
 
   trip = try @trip()

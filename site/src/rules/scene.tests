@@ -1,4 +1,7 @@
 import ./helpers { confirmed, day, schengen, stay, tentative }
+import ./model { SmallLimit, SmallTrip }
+import ./trips { Goal }
+import ./limits { Limit }
 
 // Sixty days in the summer leave thirty for the spring.
 const spring = tentative(1, "FR", "2027-03-01", "2027-03-20")
@@ -32,4 +35,47 @@ test "other dates are offered for a trip that begins today, but not for one that
   // Its 31 days cost only 30 if the last is the day of arrival in Italy.
   expect scene.better_dates(day("2027-03-01")) == Opening.at(stay("2027-05-02", "2027-06-01"))
   expect scene.better_dates(day("2027-03-02")) is none
+}
+
+// Whether an opening is the model's first from a day on, as far as the small world goes.
+fn is_first(
+  opening: Opening,
+  limits: [Limit],
+  trips: [Trip],
+  like: Trip,
+  from: Day,
+  goal: Goal,
+) -> Bool {
+  end = model.first_day + 45
+  for arrive in from..end {
+    moved = like.moved_to(arrive)
+    if model.can_quote(limits, trips, moved, goal) { return opening == :at(moved.stay) }
+  }
+
+  :at(found) = opening else return true
+  found.arrive >= end and model.can_quote(limits, trips, like.on(found), goal)
+}
+
+test "a dragged trip's return and next room are the model's earliest" (
+  small_limits: List<SmallLimit>,
+  small_trips: List<SmallTrip>,
+  small_trip: SmallTrip,
+) {
+  set_time_limit(120s)
+  (limits, others) = (model.limits_of(small_limits), model.trips_of(small_trips))
+  trip = small_trip.trip(9)
+  saved = trip.moved_to(model.first_day + 20)
+  scene = Scene(Traveler { ..ada, limits, trips: others + [saved] }).dragging(trip)
+  after = trip.stay.depart + 1
+  for length in 1..=3 {
+    found = scene.return_for(length, 0) else panic("no trip is in hand")
+    visit = trip.leaving_on(trip.stay.arrive + length - 1)
+    expect is_first(found.opening, limits, others + [trip], visit, after, :return_visit)
+  }
+
+  room = scene.better_dates(0)
+  expect (room is none) == model.fits(limits, others, trip)
+  if room is some(opening) {
+    expect is_first(opening, limits, others, trip, trip.stay.arrive, :next_room)
+  }
 }

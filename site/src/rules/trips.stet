@@ -6,6 +6,9 @@ pub type Country = Text where it.size == 2 and it.bytes.all(letter => letter is 
 // Every trip counts toward the limits. Only a confirmed one is protected when a stay is offered.
 pub data Trip { key id: Int, country: Country, stay: Stay, is_confirmed: Bool, purpose: Text = "" }
 
+// What new dates are wanted for: the next room for a whole trip, or a return after it.
+pub type Goal = next_room | return_visit
+
 pub fn Trip.on(self, stay: Stay) -> Trip {
   claim result.stay == stay and Trip { ..result, stay: @stay } == self
 
