@@ -107,12 +107,20 @@ pub fn delete() {
   toasts.show("Deleted {words.trip_name(held)}.")
 }
 
-// Gives the trip in hand the dates that were offered for it.
+// Gives the trip in hand the dates of its longest stay.
 pub fn reschedule(stay: Stay) {
   claim never uses Traveler.put_trip except [booking.reschedule, Scene.dragging]
 
   id = @resting_trip?.id else return
   take_offer(id, stay, (edit it, today) => booking.reschedule(edit it, id, stay, today))
+}
+
+// Moves the trip in hand to the next room for it.
+pub fn move_to(stay: Stay) {
+  claim never uses Traveler.put_trip except [booking.move_trip, Scene.dragging]
+
+  id = @resting_trip?.id else return
+  take_offer(id, stay, (edit it, today) => booking.move_trip(edit it, id, stay, today))
 }
 
 // Adds a tentative trip to the same country.

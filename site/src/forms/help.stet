@@ -26,6 +26,9 @@ pub view Help() {
           "A stay that's offered is within the limits on every day, doesn't run into a confirmed trip, and has no part in any being over. It may push a tentative one over."
         </li>
         <li>
+          "A return, or the next room for a trip, doesn't run into a tentative trip either. No offer changes a day that has passed."
+        </li>
+        <li>
           "The page knows only the limits that you enter. Check them against the official rules."
         </li>
       </ul>

@@ -38,7 +38,7 @@ pub view BetterDates(opening: Opening) {
     match opening {
       :at(stay) => {
         <p class="figure">{words.dates(stay)}</p>
-        <button class="small" on.click={hand.reschedule(stay)}>"Move it there"</button>
+        <button class="small" on.click={hand.move_to(stay)}>"Move it there"</button>
       }
       :none_by(_) => <p class="figure">{words.opening(opening)}</p>
     }

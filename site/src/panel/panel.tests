@@ -1,5 +1,7 @@
 import test_tabs { BrowserTab, css, open_tab }
-import ../fixtures { ada, ada_over, france, germany, in_hand, open_holding, open_with }
+import ../fixtures {
+  ada, ada_over, britain, drag, france, germany, in_hand, open_holding, open_with,
+}
 import ../rules/days { Stay }
 import ../rules/helpers { confirmed, day, tentative }
 import ../rules/roster { Traveler }
@@ -56,10 +58,10 @@ test "the earliest return waits for days to come back, and for enough of them" {
   tab.click("France, 11–30 Mar 2027")
   expect tab.value("Days of the return") == ""
 
-  // The day of arrival in Italy is counted already, so passing through France then costs nothing.
-  expect said(tab, ".return .figure") == ["1 Jun 2027"]
-  expect said(tab, ".return .why")
-    == ["That's for a visit of 1 day, on the way to Italy, 1 Jun – 30 Jul 2027."]
+  // Passing through France on the day of arrival in Italy would cost nothing, but Italy has that
+  // day.
+  expect said(tab, ".return .figure") == ["10 Aug 2027"]
+  expect said(tab, ".return .why") == ["That's for a visit of 1 day."]
   expect said(tab, ".wanted b") == ["28 Aug 2027"]
 }
 
@@ -220,4 +222,24 @@ test "a one-day return isn't just the first day of another trip" {
     confirmed(2, "IT", "2027-06-01", "2027-07-15"),
   ])
   expect said(tab, ".return .figure") == ["1 Sep 2027"]
+}
+
+test "a return of two days may share one with another trip, and says so" {
+  (arrive, date, why) = each(
+    ("2027-05-13", "12 May 2027", "on the way to Japan, 13–20 May 2027"),
+    ("2027-05-12", "20 May 2027", "straight after Japan, 12–20 May 2027"),
+  )
+  tab = open_with([Traveler { ..ada, trips: [britain, tentative(5, "JP", arrive, "2027-05-20")] }])
+  tab.click("United Kingdom, 1–11 May 2027")
+  expect said(tab, ".return .figure, .return .why")
+    == [date, "That's for a visit of 2 days, {why}."]
+}
+
+test "during a drag, the next room and the return keep clear of a tentative trip" {
+  japan = tentative(5, "JP", "2027-05-11", "2027-05-31")
+  tab = open_with([Traveler { ..ada, trips: [france, britain, japan] }])
+  drag(tab, "FR", "2027-03-20", "2027-04-29")
+  expect in_hand(tab) == "France: 20 Apr – 9 May 2027 · 20 days"
+  expect said(tab, ".better .figure, .return .figure, .wanted b")
+    == ["31 May – 19 Jun 2027", "1 Jun 2027", "31 May 2027"]
 }

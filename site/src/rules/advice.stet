@@ -1,10 +1,10 @@
 // All that the page says about the trip in hand.
 import ./days { Day, Stay, last_day, nearest_day }
 import ./itinerary { Itinerary }
-import ./meaning { fits, is_far_enough, is_noticed, long_visits_are_noticed }
+import ./meaning { fits, is_far_enough, is_noticed, is_open, long_visits_are_noticed }
 import ./obstacles { Obstacle, first_obstacle }
 import ./offers { earliest_arrival, latest_departure }
-import ./trips { Trip }
+import ./trips { Goal, Trip }
 
 // `obstacle` is what one more day would run into. It's none if the stay could go on for good.
 pub data Longest { stay: Stay?, obstacle: Obstacle? }
@@ -62,19 +62,25 @@ pub fn Longest.has_passed(self, present: Stay, today: Day) -> Bool {
 pub type Opening = at(Stay) | none_by(Day)
 
 // The first stay of this many days, from `from` on, that the traveler could take in this country.
-pub fn first_opening(itinerary: Itinerary, like: Trip, length: Int, from: Day) -> Opening {
+pub fn first_opening(
+  itinerary: Itinerary,
+  like: Trip,
+  length: Int,
+  from: Day,
+  goal: Goal,
+) -> Opening {
   require 1 <= length <= last_day + 1
   spec wanted = like.on(Stay { arrive: 0, depart: length - 1 })
   claim if result is :at(stay) {
     stay.arrive >= from
       and stay.length() == length
-      and fits(itinerary.limits, itinerary.trips, like.on(stay))
+      and is_open(itinerary.limits, itinerary.trips, like.on(stay), goal)
   }
 
   claim if result is :none_by(last) { is_far_enough(itinerary.limits, itinerary.trips, from, last) }
   claim every day: Day {
     if from <= day <= last_day + 1 - length
-        and fits(itinerary.limits, itinerary.trips, wanted.moved_to(day)) {
+        and is_open(itinerary.limits, itinerary.trips, wanted.moved_to(day), goal) {
       match result {
         :at(stay) => stay.arrive <= day
         :none_by(last) => last < day
@@ -84,7 +90,7 @@ pub fn first_opening(itinerary: Itinerary, like: Trip, length: Int, from: Day) -
 
   visit = like.on(Stay { arrive: 0, depart: length - 1 })
   last = horizon(itinerary, from)
-  arrive = earliest_arrival(itinerary, visit, from, last) else return :none_by(last)
+  arrive = earliest_arrival(itinerary, visit, from, last, goal) else return :none_by(last)
   :at(visit.stay.moved_to(arrive))
 }
 
@@ -103,7 +109,7 @@ pub fn earliest_return(itinerary: Itinerary, trip: Trip, length: Int, today: Day
     stay.arrive > trip.stay.depart
       and stay.arrive >= today
       and stay.length() == length
-      and fits(itinerary.limits, itinerary.trips, trip.on(stay))
+      and is_open(itinerary.limits, itinerary.trips, trip.on(stay), :return_visit)
   }
 
   claim if result is :none_by(last) {
@@ -114,7 +120,7 @@ pub fn earliest_return(itinerary: Itinerary, trip: Trip, length: Int, today: Day
     if sooner.arrive > trip.stay.depart
         and sooner.arrive >= today
         and sooner.length() == length
-        and fits(itinerary.limits, itinerary.trips, trip.on(sooner)) {
+        and is_open(itinerary.limits, itinerary.trips, trip.on(sooner), :return_visit) {
       match result {
         :at(stay) => stay.arrive <= sooner.arrive
         :none_by(last) => last < sooner.arrive
@@ -123,7 +129,7 @@ pub fn earliest_return(itinerary: Itinerary, trip: Trip, length: Int, today: Day
   }
 
   if trip.stay.depart == last_day { return :none_by(last_day) }
-  first_opening(itinerary, trip, length, max(trip.stay.depart + 1, today))
+  first_opening(itinerary, trip, length, max(trip.stay.depart + 1, today), :return_visit)
 }
 
 // The fewest days of a visit that every limit on the country takes notice of. A shorter one may be

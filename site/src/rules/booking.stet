@@ -3,7 +3,7 @@
 // about to be saved to.
 import ./days { Day, Stay }
 import ./meaning { fits, is_clear, is_same_past, is_within }
-import ./obstacles { first_obstacle }
+import ./obstacles { first_obstacle, runs_into_any }
 import ./offers { leaving_sooner_fits }
 import ./roster { Traveler }
 import ./safety { fewer_trips_do_no_harm, no_confirmed_trip_is_spoiled }
@@ -41,7 +41,7 @@ pub spec fn is_harmless(before: Traveler, after: Traveler, booked: Trip) -> Bool
   }
 }
 
-// Gives a trip other dates, for Shorten, Extend and Move it there.
+// Gives a trip other dates, for Shorten and Extend, which may run into a tentative trip.
 pub fn reschedule(edit traveler: Traveler, id: Int, stay: Stay, today: Day) {
   spec before = old traveler
   claim succeeds
@@ -60,6 +60,27 @@ pub fn reschedule(edit traveler: Traveler, id: Int, stay: Stay, today: Day) {
   book(edit traveler, trip.on(stay), today)
 }
 
+// The same for Move it there, which may not.
+pub fn move_trip(edit traveler: Traveler, id: Int, stay: Stay, today: Day) {
+  spec before = old traveler
+  claim succeeds
+    == (before.trip(id) is some(trip)
+      and trip.stay.can_become(stay, today)
+      and has_room(before, trip.on(stay))
+      and is_clear(before.other_trips(id), stay, :next_room))
+  claim if fails { identical(traveler, before) }
+  claim if before.is_sound() { is_same_past(before.trips, traveler.trips, today) }
+  claim if succeeds and before.is_sound() and before.trip(id) is some(trip) {
+    traveler.is_sound()
+      and traveler.is_with(before, trip.on(stay))
+      and is_harmless(before, traveler, trip.on(stay))
+  }
+
+  others = traveler.trips.filter(other => other.id != id)
+  if runs_into_any(others, stay, :next_room) { fail Refusal.no_room }
+  reschedule(edit traveler, id, stay, today)
+}
+
 // Adds a tentative trip, and never replaces one.
 pub fn pencil_in(edit traveler: Traveler, id: Int, country: Country, stay: Stay, today: Day) {
   spec before = old traveler
@@ -67,15 +88,16 @@ pub fn pencil_in(edit traveler: Traveler, id: Int, country: Country, stay: Stay,
   claim succeeds
     == (before.trip(id) is none
       and stay.arrive >= today
-      and fits(before.limits, before.trips, trip))
+      and fits(before.limits, before.trips, trip)
+      and is_clear(before.trips, stay, :return_visit))
   claim if fails { identical(traveler, before) }
   claim if before.is_sound() { is_same_past(before.trips, traveler.trips, today) }
-  claim if succeeds { is_clear(before.trips, stay, :return_visit) }
   claim if succeeds and before.is_sound() {
     traveler.is_sound() and traveler.is_with(before, trip) and is_harmless(before, traveler, trip)
   }
 
   if traveler.trip(id) is not none { fail Refusal.no_room }
+  if runs_into_any(traveler.trips, stay, :return_visit) { fail Refusal.no_room }
   book(edit traveler, Trip { id, country, stay, is_confirmed: false }, today)
 }
 

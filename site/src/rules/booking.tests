@@ -27,3 +27,11 @@ test "a trip that's penciled in is counted with all the others, and replaces non
   pencil_in(edit traveler, 3, "DE", ten_days, 0)
   expect traveler.trips == [spring, summer, tentative(3, "DE", "2027-04-01", "2027-04-10")]
 }
+
+test "a day trip may be moved to a day of travel, but not penciled in on one" {
+  var traveler = Traveler { ..ada, trips: [spring.leaving_on(spring.stay.arrive), summer] }
+  travel_day = stay("2027-06-01", "2027-06-01")
+  expect pencil_in(edit traveler, 3, "DE", travel_day, 0) fails Refusal.no_room
+  move_trip(edit traveler, 1, travel_day, 0)
+  expect traveler.trips == [spring.on(travel_day), summer]
+}

@@ -117,6 +117,11 @@ pub spec fn is_clear(trips: [Trip], stay: Stay, goal: Goal) -> Bool {
   }
 }
 
+// What has to be true of a return, or of the next room for a whole trip.
+pub spec fn is_open(limits: [Limit], trips: [Trip], trip: Trip, goal: Goal) -> Bool {
+  fits(limits, trips, trip) and is_clear(trips, trip.stay, goal)
+}
+
 // Whether the traveler spent each day before today, and the night after it, in the same places. A
 // limit can cover any one country, so this holds country by country.
 pub spec fn is_same_past(before: [Trip], after: [Trip], today: Day) -> Bool {

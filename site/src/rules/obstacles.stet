@@ -1,15 +1,15 @@
 // What stands in the way of a trip that might be added to an itinerary.
-import ./days { Day, are_in_order }
+import ./days { Day, Stay, are_in_order }
 import ./itinerary { Itinerary }
 import ./ledger { Ledger }
 import ./limits { Limit }
 import ./meaning {
-  counts_against, draws_on, excess, excess_grows, fits, is_over, is_pushed, pushes_over, respects,
-  spares,
+  counts_against, draws_on, excess, excess_grows, fits, is_clear, is_over, is_pushed, pushes_over,
+  respects, spares,
 }
 import ./presence { Presence }
 import ./trial { Trial }
-import ./trips { Trip }
+import ./trips { Goal, Trip }
 
 pub type Obstacle =
   | clash(other: Trip)
@@ -47,6 +47,17 @@ pub fn first_obstacle(itinerary: Itinerary, trip: Trip) -> Obstacle? {
   }
 
   none
+}
+
+// Tentative trips are no obstacle to the longest stay, but a return or a next room avoids them too.
+pub fn runs_into_any(trips: [Trip], stay: Stay, goal: Goal) -> Bool {
+  claim result == not is_clear(trips, stay, goal)
+
+  if goal == :return_visit and stay.length() == 1 {
+    trips.any(other => other.stay.has(stay.arrive))
+  } else {
+    trips.any(other => other.stay.clashes_with(stay))
+  }
 }
 
 fn obstacle_under(ledger: Ledger, trip: Trip) -> Obstacle? {

@@ -2,9 +2,9 @@
 import ./days { Day, Stay, last_day }
 import ./itinerary { Itinerary }
 import ./limits { Limit }
-import ./meaning { excess, fits, respects }
-import ./obstacles { first_obstacle }
-import ./trips { Trip }
+import ./meaning { excess, fits, is_open, respects }
+import ./obstacles { first_obstacle, runs_into_any }
+import ./trips { Goal, Trip }
 
 // The last day on which `trip` could end, keeping its arrival. It's none if even a day trip doesn't
 // fit. The itinerary has the traveler's other trips.
@@ -58,26 +58,28 @@ pub fn latest_departure(itinerary: Itinerary, trip: Trip) -> Day? {
 
 // The first day from `from` to `to` on which a trip like this one could begin. Each has to be
 // tried, since a day that fits can be followed by one that doesn't.
-pub fn earliest_arrival(itinerary: Itinerary, trip: Trip, from: Day, to: Day) -> Day? {
+pub fn earliest_arrival(itinerary: Itinerary, trip: Trip, from: Day, to: Day, goal: Goal) -> Day? {
   spec limits = itinerary.limits
   spec trips = itinerary.trips
   claim if result is some(first) {
     from <= first <= to
       and trip.moved_to(first).stay.arrive == first
-      and fits(limits, trips, trip.moved_to(first))
+      and is_open(limits, trips, trip.moved_to(first), goal)
   }
 
   claim every day: Day {
     if from <= day <= to
         and day + trip.stay.length() - 1 <= last_day
-        and fits(limits, trips, trip.moved_to(day)) {
+        and is_open(limits, trips, trip.moved_to(day), goal) {
       result is some(first) and first <= day
     }
   }
 
   last = min(to, last_day - trip.stay.length() + 1)
   for day in from..last + 1 {
-    if first_obstacle(itinerary, trip.moved_to(day)) is none { return day }
+    moved = trip.moved_to(day)
+    if runs_into_any(itinerary.trips, moved.stay, goal) { continue }
+    if first_obstacle(itinerary, moved) is none { return day }
   }
 
   none

@@ -32,20 +32,24 @@ test "after ninety days there's no stay until the first of them comes back" {
   itinerary = Itinerary([schengen], [confirmed(1, "FR", "2027-01-01", "2027-03-31")])
   visit = tentative(2, "DE", "2027-06-29", "2027-06-29")
   expect latest_departure(itinerary, visit) is none
-  expect earliest_arrival(itinerary, visit, day("2027-04-01"), last_day) == day("2027-06-30")
-  expect earliest_arrival(itinerary, visit, day("2027-04-01"), day("2027-06-29")) is none
+  expect earliest_arrival(itinerary, visit, day("2027-04-01"), last_day, :next_room)
+    == day("2027-06-30")
+  expect earliest_arrival(itinerary, visit, day("2027-04-01"), day("2027-06-29"), :next_room)
+    is none
 }
 
 test "no arrival is offered that would run off the calendar" {
   week = tentative(1, "FR", "2027-01-01", "2027-01-07")
-  expect earliest_arrival(Itinerary([], []), week, last_day - 6, last_day) == last_day - 6
-  expect earliest_arrival(Itinerary([], []), week, last_day - 5, last_day) is none
+  expect earliest_arrival(Itinerary([], []), week, last_day - 6, last_day, :next_room)
+    == last_day - 6
+  expect earliest_arrival(Itinerary([], []), week, last_day - 5, last_day, :next_room) is none
 }
 
 test "offers agree with the model" (
   small_limits: List<SmallLimit>,
   small_trips: List<SmallTrip>,
   small_trip: SmallTrip,
+  goal: Goal,
 ) {
   set_time_limit(120s)
   (limits, others) = (model.limits_of(small_limits), model.trips_of(small_trips))
@@ -60,6 +64,6 @@ test "offers agree with the model" (
   }
 
   arrivals = List.filled_by(21, i => Day(model.first_day + i))
-  expect earliest_arrival(itinerary, trip, arrivals[0], arrivals[20])
-    == arrivals.first_where(arrive => model.fits(limits, others, trip.moved_to(arrive)))
+  expect earliest_arrival(itinerary, trip, arrivals[0], arrivals[20], goal)
+    == arrivals.first_where(arrive => model.can_quote(limits, others, trip.moved_to(arrive), goal))
 }

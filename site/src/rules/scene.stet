@@ -105,7 +105,7 @@ pub fn Scene.over_anyway(self) -> List<Trip> {
 pub fn Scene.better_dates(self, today: Day) -> Opening? {
   claim terminates
   claim if @trip() is some(trip) and trip.stay.arrive >= today and not has_room(@traveler, trip) {
-    result == first_opening(@others, trip, trip.stay.length(), trip.stay.arrive)
+    result == first_opening(@others, trip, trip.stay.length(), trip.stay.arrive, :next_room)
   } else {
     result is none
   }
@@ -120,7 +120,7 @@ pub fn Scene.better_dates(self, today: Day) -> Opening? {
 
   trip = try @trip()
   if trip.stay.arrive < today or first_obstacle(@others, trip) is none { return none }
-  first_opening(@others, trip, trip.stay.length(), trip.stay.arrive)
+  first_opening(@others, trip, trip.stay.length(), trip.stay.arrive, :next_room)
 }
 
 pub data Return { length: Int, opening: Opening }
