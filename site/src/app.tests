@@ -31,6 +31,36 @@ test "removing the examples keeps her own travelers, and any example that she ha
   expect tab.texts(role(:tab)) == ["Maya Lind", "Zoë"]
 }
 
+test "removing the examples keeps one that she has added a trip to, after a reload too" {
+  tab = open_tab("/")
+  tab.click("Add trip")
+  tab.type("Country", "Japan")
+  tab.type("Arrives", "2027-12-01")
+  tab.type("Departs", "2027-12-05")
+  tab.click("Save")
+  tab.click("Daniel Reyes")
+  tab.click("Show Japan, 10 Apr – 11 May 2027")
+  tab.press_in("Japan, 10 Apr – 11 May 2027", "right")
+  tab.reload()
+  tab.click("Daniel Reyes")
+  expect tab.is_visible("Japan, 11 Apr – 12 May 2027")
+  tab.click("Remove the examples")
+  expect tab.texts(role(:tab)) == ["Maya Okafor"] and tab.count(css(".example-note")) == 0
+  expect tab.is_visible("12 trips") and tab.is_visible("Show Japan, 1–5 Dec 2027")
+}
+
+test "changing an example's limit makes it her own, until that's undone" {
+  tab = open_tab("/")
+  tab.click("Edit Schengen")
+  tab.type("Days allowed", "80")
+  tab.click("Save")
+  expect tab.count(css(".example-note")) == 0
+  tab.click("Undo")
+  expect tab.count(css(".example-note")) == 1
+  tab.click("Remove the examples")
+  expect tab.count(role(:tab)) == 0 and tab.is_visible("Add the first traveler")
+}
+
 test "with the last traveler gone, the page asks for one, and Undo brings them back" {
   tab = open_with([ada])
   tab.click("More")
