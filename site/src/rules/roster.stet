@@ -73,10 +73,22 @@ pub spec fn Traveler.is_with(self, before: Traveler, trip: Trip) -> Bool {
     and every other in @trips { other.id != trip.id or other == trip }
 }
 
+// Examples are removed together, so no change may leave a new trip or a new limit in one.
+spec fn Traveler.risks_nothing_since(self, before: Traveler) -> Bool {
+  if @is_example {
+    before.is_example
+      and (every trip in @trips {
+        any earlier in before.trips { earlier.id == trip.id }
+      })
+      and every limit in @limits { before.limits.has(limit) }
+  }
+}
+
 // Replaces the trip that has this id, or else adds it.
 pub fn Traveler.put_trip(edit self, trip: Trip) {
   claim @trip(trip.id) == trip and @other_trips(trip.id) == (old self).other_trips(trip.id)
   claim if (old self).is_sound() { @is_sound() and @is_with(old self, trip) }
+  claim @risks_nothing_since(old self)
 
   if @trips.find_where(other => other.id == trip.id) is some(at) {
     @trips[at] = trip
@@ -121,6 +133,7 @@ pub fn Traveler.replace_limit(edit self, seen: Limit?, limit: Limit) {
   claim if (old self).is_sound() { @is_sound() }
   claim identical(self, Traveler { ..old self, limits: @limits })
   claim every other in old @limits { other.id == limit.id or @limits.has(other) }
+  claim @risks_nothing_since(old self)
 
   if @limit(limit.id) != seen { fail Overtaken {} }
   if @limits.find_where(other => other.id == limit.id) is some(at) {
