@@ -64,10 +64,7 @@ view ExampleNote() {
       <b>"One trip can spoil another months later."</b>
       " Drag a trip, or either end of it, and watch the strips. This traveler and their limits are examples."
     </span>
-    <button
-      class="link"
-      on.click={desk.change(roster => roster.travelers.retain(it => not it.is_example))}
-    >
+    <button class="link" on.click={desk.change(roster => roster.remove_examples())}>
       "Remove the examples"
     </button>
   </p>

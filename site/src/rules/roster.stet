@@ -65,9 +65,11 @@ pub fn Traveler.trip(self, id: Int) -> Trip? {
 // What a trip is judged against, whether it's new, or is being moved or lengthened.
 pub spec fn Traveler.other_trips(self, id: Int) -> [Trip] { @trips.filter(trip => trip.id != id) }
 
-// Whether this is `before` with `trip` in place of any that had its id, and no other change.
+// Whether this is `before` with `trip` in place of any that had its id, and no other change,
+// except that an example stops being one if the trip is new.
 pub spec fn Traveler.is_with(self, before: Traveler, trip: Trip) -> Bool {
-  identical(self, Traveler { ..before, trips: @trips })
+  identical(self, Traveler { ..before, trips: @trips, is_example: @is_example })
+    and @is_example == (before.is_example and before.trip(trip.id) is not none)
     and @trips.has(trip)
     and @other_trips(trip.id) == before.other_trips(trip.id)
     and every other in @trips { other.id != trip.id or other == trip }
@@ -94,6 +96,7 @@ pub fn Traveler.put_trip(edit self, trip: Trip) {
     @trips[at] = trip
   } else {
     @trips.push(trip)
+    @is_example = false
   }
 }
 
@@ -131,11 +134,13 @@ pub fn Traveler.replace_limit(edit self, seen: Limit?, limit: Limit) {
   claim succeeds == ((old self).limit(limit.id) == seen)
   claim if fails { identical(self, old self) } else { @limits.has(limit) }
   claim if (old self).is_sound() { @is_sound() }
-  claim identical(self, Traveler { ..old self, limits: @limits })
+  claim identical(self, Traveler { ..old self, limits: @limits, is_example: @is_example })
+  claim if succeeds { @is_example == (old @is_example and limit == seen) }
   claim every other in old @limits { other.id == limit.id or @limits.has(other) }
   claim @risks_nothing_since(old self)
 
   if @limit(limit.id) != seen { fail Overtaken {} }
+  if limit != seen { @is_example = false }
   if @limits.find_where(other => other.id == limit.id) is some(at) {
     @limits[at] = limit
   } else {
@@ -171,6 +176,12 @@ pub fn Traveler.itinerary_without(self, id: Int) -> Itinerary {
   claim result.limits == @limits and result.trips == @other_trips(id)
 
   Itinerary(@limits, @trips.filter(trip => trip.id != id))
+}
+
+pub fn Roster.remove_examples(edit self) {
+  claim @travelers == (old @travelers).filter(traveler => not traveler.is_example)
+
+  @travelers.retain(traveler => not traveler.is_example)
 }
 
 // Does nothing if there's no such traveler, since another tab may have removed them.
