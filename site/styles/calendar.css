@@ -57,13 +57,14 @@
 
   & .month-line { border-left: 1px solid var(--rule) }
   & .past { height: 100%; background: color-mix(in srgb, var(--paper) 60%, transparent) }
-  & .today-line { position: absolute; top: 1.6rem; bottom: 0; border-left: 1.5px solid var(--foreground) }
+  & .today-line { position: absolute; top: 2.4rem; bottom: 0; border-left: 1.5px solid var(--foreground) }
 }
 
 .ruler { border-bottom: 1px solid var(--rule) }
 
+/* The month, the year and today's flag each have a line, so that none can cover another. */
 .months {
-  height: 2.75rem;
+  height: 3.5rem;
   cursor: grab;
   touch-action: pan-y;
 
@@ -74,8 +75,9 @@
 
 .years { font-family: var(--font-heading); font-size: 1.05rem; font-weight: 600 }
 
-@container (width < 24px) {
-  .month b { opacity: 0 }
+/* A name that's wider than its month would run into the next. */
+@container (width < 1.9em) {
+  .month b { visibility: hidden }
 }
 
 .monday, .today-flag { position: absolute; bottom: 0.15rem; font-size: 0.68rem; line-height: 1.1rem }
@@ -93,5 +95,7 @@
   .calendar { --label-width: 2.9rem; --row-height: 2.25rem }
   .legend { display: none }
   .lane-label { padding-inline: 0.5rem 0 }
-  .ruler .lane-label { visibility: hidden }
+  .years { font-size: 0.75rem; line-height: 1.2 }
+  .months .month { padding-left: 0.1rem; font-size: 0.68rem }
+  .months .month small { font-size: inherit }
 }

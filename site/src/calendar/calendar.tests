@@ -1,4 +1,4 @@
-import test_tabs { css }
+import test_tabs { css, open_blank_tab, wait }
 import ../fixtures { ada, ada_over, open_with }
 
 with test_tabs
@@ -44,4 +44,24 @@ test "the months follow a drag, and a sideways wheel" {
   expect (tab.bounding_box(june).x - (before - 100.0)).abs() < 3.0
   tab.scroll_by(css(".lanes"), -200.0, 0.0)
   expect tab.bounding_box(june).x > before
+}
+
+test "a phone shows the months and the year, whether the page opened on it or was narrowed" {
+  tab = open_with([ada])
+  tab.resize(390, 800)
+  expect tab.texts(css(".month b")).join(" ") == "Dec Jan Feb Mar Apr May Jun Jul Aug Sep Oct"
+  expect tab.texts(css(".years")) == ["2026–2027"]
+  tab.reload()
+  expect tab.texts(css(".month b")).join(" ") == "Jan Feb Mar Apr May Jun"
+  expect tab.texts(css(".years")) == ["2027"]
+}
+
+test "in January, today's flag is clear of the month and the year" {
+  tab = open_blank_tab()
+  wait(310 * 24h)
+  tab.visit("/")
+  tab.resize(each(390, 1440), 800)
+  flag = tab.bounding_box(css(".today-flag"))
+  expect tab.texts(css(".month small")) == ["2028"]
+  expect not tab.bounding_boxes(css(".month b, .month small")).any(box => box.overlaps(flag))
 }
