@@ -3,6 +3,7 @@
 import json
 import test_tabs { BrowserTab, css, open_blank_tab }
 import ./rules/helpers { confirmed, day, schengen, tentative, uk_tax }
+import ./rules/limits { Limit }
 import ./rules/roster { Roster, Traveler }
 import ./rules/trips { Trip }
 import ./words
@@ -35,8 +36,11 @@ pub fn open_with(travelers: List<Traveler>) -> BrowserTab {
 }
 
 // Opens the page on a traveler who is under Schengen's limit alone, with the first trip in hand.
-pub fn open_holding(trips: [Trip]) -> BrowserTab {
-  tab = open_with([Traveler { ..ada, limits: [schengen], trips }])
+pub fn open_holding(trips: [Trip]) -> BrowserTab { open_under([schengen], trips) }
+
+// The same, under these limits.
+pub fn open_under(limits: [Limit], trips: [Trip]) -> BrowserTab {
+  tab = open_with([Traveler { ..ada, limits, trips }])
   tab.click("Show {words.trip_name(trips[0])}")
   tab
 }

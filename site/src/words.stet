@@ -41,6 +41,7 @@ fn period(kind: Period) -> Text {
     :rolling(length) => "in any {length}"
     :yearly(start) if start.month == 1 and start.day == 1 => "a calendar year"
     :yearly(start) => "a year from {start.day} {short_month(start.month)}"
+    :each_visit => "a visit"
   }
 }
 

@@ -81,10 +81,7 @@ view Chart(ledger: Ledger) {
 
   // How many days the picture is high.
   live scale = F64(max(ledger.limit.allowance, 5))
-  live period = Stay {
-    arrive: nearest_day(ledger.limit.period.start(probe.day)),
-    depart: probe.day,
-  }
+  live period = Stay { arrive: nearest_day(ledger.period_start(probe.day)), depart: probe.day }
 
   // How far down the strip a level is, as a percentage. strips.css puts the picture from 10 to 74.
   fn depth(left: Int) -> F64 { (10.0 + 64.0 * (1.0 - F64(left) / @scale)).clamp(0.0, 74.0) }

@@ -20,6 +20,10 @@ pub view Help() {
           "Crossing between two of a limit's countries is neither an arrival nor a departure, so that day always counts."
         </li>
         <li>
+          <b>"Each visit"</b>
+          " limits one visit at a time. Trips in the limit's countries that share a day are one visit, and a night anywhere else ends it. Between visits, the whole allowance is left."
+        </li>
+        <li>
           "A strip shows what's left at the end of each day. The line along its foot is the period that its figure looks back over."
         </li>
         <li>

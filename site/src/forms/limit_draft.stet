@@ -5,9 +5,9 @@ import ../rules/limits { Allowance, Limit, Period, PeriodLength, Region, YearSta
 import ../rules/trips { Country }
 import ./mistake { Mistake }
 
-pub type PeriodKind = rolling | yearly
+pub type PeriodKind = rolling | yearly | each_visit
 
-// It keeps both kinds of period, so that switching between them loses nothing.
+// It keeps every kind of period, so that switching between them loses nothing.
 pub data Draft {
   name: Text = "",
   is_anywhere: Bool = false,
@@ -38,6 +38,7 @@ pub fn draft_of(limit: Limit) -> Draft {
   match limit.period {
     :rolling(length) => draft.length = length
     :yearly(start) => (draft.kind, draft.month, draft.day) = (:yearly, start.month, start.day)
+    :each_visit => draft.kind = :each_visit
   }
 
   draft
@@ -69,18 +70,23 @@ pub fn Draft.limit(self, id: Int) -> Limit {
       and match result.period {
         :rolling(length) => @kind == :rolling and length == @length
         :yearly(start) => @kind == :yearly and start.month == @month and start.day == @day
+        :each_visit => @kind == :each_visit
       }
   }
 
   name = unicode.trim(@name)
   if name.is_empty() { fail Mistake { advice: "Give the limit a name." } }
   region = @region()
+  if @kind == :each_visit and @allowance is some(days) and days >= longest_period {
+    fail Mistake { advice: "Allow from 0 to {(longest_period - 1).with_commas()} days a visit." }
+  }
+
   allowance = Allowance.of(@allowance else -1)
     else fail Mistake { advice: "Enter how many days are allowed." }
   period = @period()
 
   // The two numbers have probably been swapped, and the limit would then pass every trip.
-  if allowance >= period.length() {
+  if period != :each_visit and allowance >= period.length() {
     fail Mistake { advice: "Allow fewer days than the period has, or no trip could ever go over." }
   }
 
@@ -117,5 +123,6 @@ fn Draft.period(self) -> Period {
         else fail Mistake { advice: "Start the year on a date that every year has." }
       :yearly(start)
     }
+    :each_visit => :each_visit
   }
 }

@@ -1,7 +1,12 @@
-import ../rules/helpers { schengen, uk_tax }
+import ../rules/helpers { gulf, schengen, uk_tax }
 
 test "a limit that's opened and saved is unchanged" {
-  limit = each(schengen, uk_tax, Limit { ..uk_tax, region: :anywhere, counts_arrival: false })
+  limit = each(
+    schengen,
+    uk_tax,
+    Limit { ..uk_tax, region: :anywhere, counts_arrival: false },
+    Limit { ..gulf, allowance: 3652 },
+  )
   expect draft_of(limit).limit(limit.id) == limit
 }
 
@@ -18,6 +23,7 @@ test "each mistake has its own advice" {
     (Draft { ..rolling, allowance: none }, "Enter how many days are allowed."),
     (Draft { ..rolling, allowance: -3 }, "Enter how many days are allowed."),
     (Draft { ..rolling, length: 3654 }, "Enter a period of 1 to 3,653 days."),
+    (Draft { ..draft_of(gulf), allowance: 3653 }, "Allow from 0 to 3,652 days a visit."),
     (Draft { ..yearly, month: 2, day: 29 }, "Start the year on a date that every year has."),
     (Draft { ..yearly, month: 4, day: 31 }, "Start the year on a date that every year has."),
     (

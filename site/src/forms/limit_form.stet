@@ -112,11 +112,12 @@ view HowLong(edit draft: Draft) {
       <select aria-label="Kind of period" value={edit @draft.kind}>
         <option value="rolling">"in any"</option>
         <option value="yearly">"a year from"</option>
+        <option value="each_visit">"each visit"</option>
       </select>
       if @draft.kind == :rolling {
         <input inputmode="numeric" aria-label="Days in the period" value={edit @draft.length}/>
         "days"
-      } else {
+      } else if @draft.kind == :yearly {
         <input inputmode="numeric" aria-label="First day of the year" value={edit @draft.day}/>
         <select aria-label="First month of the year" value={edit @draft.month}>
           for month in 1..=12 {

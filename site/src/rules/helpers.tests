@@ -24,6 +24,15 @@ pub const uk_tax = Limit {
   counts_departure: false,
 }
 
+pub const gulf = Limit {
+  ..schengen,
+  id: 3,
+  name: "Gulf",
+  region: :countries(["AE", "QA"]),
+  allowance: 30,
+  period: :each_visit,
+}
+
 pub fn day(text: Str) -> Day {
   day_of(Date.parse(text) else panic("that isn't a date")) else panic("that's off the calendar")
 }

@@ -1,13 +1,22 @@
 // One limit's account of some trips: which days count, and how much is used on any date.
 import ./days { Day }
 import ./limits { Limit }
-import ./meaning { counts_add_up, days_counted, days_used, excess, is_counted }
+import ./meaning {
+  counts_add_up, days_counted, days_used, excess, is_counted, period_start, visit_start,
+}
 import ./presence { Presence }
 import ./totals { Totals }
 import ./trips { Trip }
+import ./visits { Visits }
 
-pub type Ledger { pub readonly limit: Limit, pub readonly trips: List<Trip>, totals: Totals }
+pub type Ledger {
+  pub readonly limit: Limit,
+  pub readonly trips: List<Trip>,
+  totals: Totals,
+  visits: Visits,
+}
   claim every day: Int { @totals.before(day) == days_counted(@limit, @trips, 0, day) }
+  claim every day: Day { @visits.start(day) == visit_start(@limit, @trips, day) }
 
 pub fn Ledger.new(limit: Limit, trips: [Trip]) -> Ledger {
   claim result.limit == limit and result.trips == trips
@@ -15,7 +24,7 @@ pub fn Ledger.new(limit: Limit, trips: [Trip]) -> Ledger {
   first = trips.map(trip => trip.stay.arrive).min() else 0
   last = trips.map(trip => trip.stay.depart).max() else 0
   prove first <= last
-  var totals = Totals(first)
+  var totals = Totals(first), visits = Visits(first)
   prove every until: Int {
     if until <= first { days_counted(limit, trips, 0, until) == 0 }
   }
@@ -26,7 +35,13 @@ pub fn Ledger.new(limit: Limit, trips: [Trip]) -> Ledger {
       totals.before(until) == days_counted(limit, trips, 0, min(until, day))
     }
 
-    totals.add_day(Presence(limit, trips, day).is_counted(limit))
+    invariant visits.end() == day and every other: Day {
+      visits.start(other) == if other < day { visit_start(limit, trips, other) } else { other }
+    }
+
+    presence = Presence(limit, trips, day)
+    totals.add_day(presence.is_counted(limit))
+    visits.add_day(day, presence.woke_there)
   }
 
   // No day counts after the last departure, so the totals are right for all later dates too.
@@ -42,7 +57,7 @@ pub fn Ledger.new(limit: Limit, trips: [Trip]) -> Ledger {
     totals.before(until) == days_counted(limit, trips, 0, min(until, last + 1))
   }
 
-  Ledger { limit, trips, totals }
+  Ledger { limit, trips, totals, visits }
 }
 
 // How many days count from `from` up to `until`, which is left out.
@@ -59,11 +74,18 @@ pub fn Ledger.counts(self, day: Day) -> Bool {
   @between(day, day + 1) == 1
 }
 
+// The first day of the period that `day` is judged in.
+pub fn Ledger.period_start(self, day: Day) -> Int {
+  claim result == period_start(@limit, @trips, day)
+
+  @limit.period.start(day) else @visits.start(day)
+}
+
 // The allowance that's left at the end of `day`, which is negative if it has been overspent.
 pub fn Ledger.left(self, day: Day) -> Int {
   claim result == @limit.allowance - days_used(@limit, @trips, day)
 
-  @limit.allowance - @between(@limit.period.start(day), day + 1)
+  @limit.allowance - @between(@period_start(day), day + 1)
 }
 
 pub fn Ledger.excess(self, day: Day) -> Int {

@@ -1,4 +1,4 @@
-import ./helpers { confirmed, day, schengen, tentative, uk_tax }
+import ./helpers { confirmed, day, gulf, schengen, tentative, uk_tax }
 import ./model { SmallLimit, SmallTrip }
 
 fn used(limit: Limit, trips: [Trip], date: Str) -> Int {
@@ -47,6 +47,23 @@ test "a stay across the start of the year is split between the two years" {
   expect used(uk_tax, trips, "2028-04-06") == 0
 }
 
+test "a visit goes on through a crossing, and a night away ends it" {
+  trips = [
+    confirmed(1, "QA", "2027-04-10", "2027-04-15"),
+    tentative(2, "AE", "2027-04-01", "2027-04-10"),
+    confirmed(3, "AE", "2027-04-16", "2027-04-20"),
+  ]
+  dates = ["2027-03-31", "2027-04-10", "2027-04-15", "2027-04-16", "2027-04-20", "2027-04-21"]
+  expect dates.map(date => used(gulf, trips, date)) == [0, 10, 15, 1, 5, 0]
+  whole_days = Limit { ..gulf, counts_arrival: false, counts_departure: false }
+  expect dates.map(date => used(whole_days, trips, date)) == [0, 9, 13, 0, 3, 0]
+}
+
+test "a visit may last the whole calendar" {
+  trips = [confirmed(1, "QA", "1970-01-01", "2099-12-31")]
+  expect used(gulf, trips, "1970-01-01") == 1 and used(gulf, trips, "2099-12-31") == 47_482
+}
+
 test "with no trips, and at the ends of the calendar" {
   expect used(schengen, [], "2027-01-01") == 0
   trips = [
@@ -63,6 +80,6 @@ test "a ledger agrees with the model" (small_limit: SmallLimit, small_trips: Lis
   counted = model.counted_days(limit, trips)
   for today in model.first_day - 1..model.first_day + 60 {
     expect ledger.counts(today) == counted.has(today)
-    expect ledger.left(today) == model.left(limit, counted, today)
+    expect ledger.left(today) == model.left(limit, trips, counted, today)
   }
 }

@@ -22,7 +22,7 @@ pub fn YearStart.on(month: time.Month, day: Int) -> YearStart? {
   if 1 <= day <= days_every_year(month) { YearStart { month, day } } else { none }
 }
 
-pub type Period = rolling(PeriodLength) | yearly(YearStart)
+pub type Period = rolling(PeriodLength) | yearly(YearStart) | each_visit
 pub type Region = anywhere | countries(List<Country>)
 
 pub data Limit {
@@ -54,33 +54,38 @@ pub fn Limit.can_be_broken(self) -> Bool {
     == (@region != :countries([]) and match @period {
       :rolling(length) => @allowance < length
       :yearly(_) => @allowance < 366
+      :each_visit => @allowance <= 3652
     })
 
   if @region is :countries(countries) and countries.is_empty() { return false }
-  @allowance < @period.length()
+  @allowance < if @period == :each_visit { longest_period } else { @period.length() }
 }
 
-// The first day of the period that `day` is judged in. It may be before the calendar begins.
-pub fn Period.start(self, day: Day) -> Int {
-  claim day - longest_period < result <= day
-  claim if self is :rolling(length) { day - result + 1 == length }
+// The first day of the period that `day` is judged in. It may be before the calendar begins. It's
+// none for a visit, whose first day depends on the trips.
+pub fn Period.start(self, day: Day) -> Int? {
+  claim (result is none) == (self == :each_visit)
+  claim if result is some(first) { day - longest_period < first <= day }
+  claim if self is :rolling(length) and result is some(first) { day - first + 1 == length }
 
   // A year begins on its date, and that date doesn't come round again before `day`.
-  claim if self is :yearly(start) {
-    every other in result..=day { start.falls_on(other) == (other == result) }
+  claim if self is :yearly(start) and result is some(first) {
+    every other in first..=day { start.falls_on(other) == (other == first) }
   }
 
   match self {
     :rolling(length) => day - length + 1
     :yearly(start) => start.latest(day)
+    :each_visit => none
   }
 }
 
-// The most days that one period can have.
+// The most days that one period can have. A visit has no such length, and a search takes it as a
+// year.
 pub fn Period.length(self) -> PeriodLength {
   match self {
     :rolling(length) => length
-    :yearly(_) => 366
+    :yearly(_) | :each_visit => 366
   }
 }
 
@@ -102,5 +107,7 @@ fn YearStart.in_year(self, year: time.Year) -> Int {
 
 pub proof fn periods_move_forward(period: Period, earlier: Day, later: Day) {
   require earlier <= later
-  claim period.start(earlier) <= period.start(later)
+  claim if period.start(earlier) is some(first) and period.start(later) is some(next) {
+    first <= next
+  }
 }

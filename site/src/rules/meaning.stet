@@ -32,8 +32,25 @@ pub spec fn days_counted(limit: Limit, trips: [Trip], from: Int, until: Int) -> 
   range_list(from, until).count(day => is_counted(limit, trips, day))
 }
 
+// The first day of the visit that `day` is part of. Between visits it's `day` itself, which doesn't
+// count, so nothing is used.
+pub spec fn visit_start(limit: Limit, trips: [Trip], day: Day) -> Day {
+  claim result <= day and not sleeps_there(limit, trips, result - 1)
+  claim every night: Int {
+    if result <= night < day { sleeps_there(limit, trips, night) }
+  }
+
+  decreases day
+
+  if sleeps_there(limit, trips, day - 1) { visit_start(limit, trips, day - 1) } else { day }
+}
+
+pub spec fn period_start(limit: Limit, trips: [Trip], day: Day) -> Int {
+  limit.period.start(day) else visit_start(limit, trips, day)
+}
+
 pub spec fn days_used(limit: Limit, trips: [Trip], day: Day) -> Int {
-  days_counted(limit, trips, limit.period.start(day), day + 1)
+  days_counted(limit, trips, period_start(limit, trips, day), day + 1)
 }
 
 // How far over its allowance the limit is on a day that counts toward it.
@@ -67,14 +84,28 @@ pub spec fn is_pushed(limit: Limit, trips: [Trip], trip: Trip, other: Trip) -> B
   any day: Day { pushes_over(limit, trips, trip, other, day) }
 }
 
-// Whether `trip` takes a day from the period that ends on `day`. A day that it shares with a
-// tentative trip is still its own, since that trip may be called off.
+// Whether a day of `trip` may count because of it. A day that it shares with a tentative trip is
+// still its own, since that trip may be called off.
+pub spec fn takes(limit: Limit, trips: [Trip], trip: Trip, day: Day) -> Bool {
+  is_counted(limit, trips + [trip], day)
+    and not is_counted(limit, trips.filter(other => other.is_confirmed), day)
+}
+
+// Whether the night after a day of `trip` ties counted days to a visit that goes on to `day`. That
+// can make the visit too long, though the trip adds no day of its own.
+pub spec fn joins(limit: Limit, trips: [Trip], trip: Trip, night: Day, day: Day) -> Bool {
+  limit.period == :each_visit
+    and night < min(trip.stay.depart, day)
+    and not sleeps_there(limit, trips.filter(other => other.is_confirmed), night)
+    and days_counted(limit, trips + [trip], period_start(limit, trips + [trip], day), night + 1) > 0
+}
+
+// Whether `trip` has a part in what's used of the period that ends on `day`.
 pub spec fn draws_on(limit: Limit, trips: [Trip], trip: Trip, day: Day) -> Bool {
   limit.covers(trip.country) and any taken: Day {
-    limit.period.start(day) <= taken <= day
+    period_start(limit, trips + [trip], day) <= taken <= day
       and trip.stay.has(taken)
-      and is_counted(limit, trips + [trip], taken)
-      and not is_counted(limit, trips.filter(other => other.is_confirmed), taken)
+      and (takes(limit, trips, trip, taken) or joins(limit, trips, trip, taken, day))
   }
 }
 
@@ -145,7 +176,7 @@ spec fn is_long_after(limits: [Limit], day: Int, last: Day) -> Bool {
   last >= day + 366 and every limit in limits {
     match limit.period {
       :rolling(length) => last >= day + length + 366
-      :yearly(_) => last >= day + 366 + 366
+      :yearly(_) | :each_visit => last >= day + 366 + 366
     }
   }
 }
@@ -161,10 +192,14 @@ pub proof fn counts_add_up(limit: Limit, trips: [Trip], from: Int, middle: Int, 
     == days_counted(limit, trips, from, middle) + days_counted(limit, trips, middle, until)
 }
 
-// Counting more of the days up to `day` never leaves it less far over.
+// Counting more of the days and nights up to `day` never leaves it less far over.
 pub proof fn excess_grows(limit: Limit, fewer: [Trip], more: [Trip], day: Day) {
   require every earlier: Int {
     if earlier <= day and is_counted(limit, fewer, earlier) { is_counted(limit, more, earlier) }
+  }
+
+  require every night: Int {
+    if night < day and sleeps_there(limit, fewer, night) { sleeps_there(limit, more, night) }
   }
 
   claim excess(limit, fewer, day) <= excess(limit, more, day)

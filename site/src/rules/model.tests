@@ -12,13 +12,14 @@ pub const first_day = 21_172
 type Offset = Int where 0 <= it <= 30
 type Small = Int where 0 <= it <= 8
 type Place = france | germany | britain
+type Kind = rolling | yearly | each_visit
 
 pub data SmallTrip { place: Place, start: Offset, nights: Small, is_confirmed: Bool }
 
 pub data SmallLimit {
   places: List<Place>,
   allowance: Small,
-  is_yearly: Bool,
+  kind: Kind,
   size: Small,
   counts_arrival: Bool,
   counts_departure: Bool,
@@ -46,10 +47,10 @@ pub fn SmallLimit.limit(self, id: Int) -> Limit {
       :countries(@places.map(place => code(place)))
     },
     allowance: @allowance,
-    period: if @is_yearly {
-      :yearly(YearStart { month: 1, day: @size + 1 })
-    } else {
-      :rolling(2 * @size + 1)
+    period: match @kind {
+      :rolling => :rolling(2 * @size + 1)
+      :yearly => :yearly(YearStart { month: 1, day: @size + 1 })
+      :each_visit => :each_visit
     },
     counts_arrival: @counts_arrival,
     counts_departure: @counts_departure,
@@ -75,11 +76,18 @@ pub fn draw_limit(edit rng: random.Rng, id: Int) -> Limit {
   SmallLimit {
     places: Place.all.filter(_ => rng.below(3) > 0),
     allowance: 4 + rng.below(5),
-    is_yearly: rng.below(4) == 0,
+    kind: if rng.below(4) == 0 { :yearly } else { :rolling },
     size: 5 + rng.below(4),
     counts_arrival: rng.below(2) == 0,
     counts_departure: rng.below(2) == 0,
   }.limit(id)
+}
+
+// The same, with some of a visa's terms.
+pub fn draw_visa(edit rng: random.Rng, id: Int) -> Limit {
+  var limit = draw_limit(edit rng, id)
+  if rng.below(2) == 0 { limit.period = :each_visit }
+  limit
 }
 
 pub fn applies(limit: Limit, trip: Trip) -> Bool {
@@ -87,8 +95,8 @@ pub fn applies(limit: Limit, trip: Trip) -> Bool {
   countries.has(trip.country)
 }
 
-// Joins trips that touch into visits, and then trims the ends that the limit leaves out.
-pub fn counted_days(limit: Limit, trips: [Trip]) -> Set<Int> {
+// Joins trips that touch, and gives the first and last day of each visit.
+fn visits_of(limit: Limit, trips: [Trip]) -> List<(Int, Int)> {
   var visits = List<(Int, Int)>()
   for trip in trips.filter(trip => applies(limit, trip)).sorted_by(trip => trip.stay.arrive) {
     if visits.last() is some((from, to)) and trip.stay.arrive <= to {
@@ -98,8 +106,13 @@ pub fn counted_days(limit: Limit, trips: [Trip]) -> Set<Int> {
     }
   }
 
+  visits
+}
+
+// Trims from each visit the ends that the limit leaves out.
+pub fn counted_days(limit: Limit, trips: [Trip]) -> Set<Int> {
   var days = Set<Int>()
-  for (from, to) in visits {
+  for (from, to) in visits_of(limit, trips) {
     for day in from + Int(not limit.counts_arrival)..=to - Int(not limit.counts_departure) {
       days.add(day)
     }
@@ -109,7 +122,8 @@ pub fn counted_days(limit: Limit, trips: [Trip]) -> Set<Int> {
 }
 
 // Walks back from the day until the period's start.
-pub fn left(limit: Limit, counted: Set<Int>, today: Day) -> Int {
+pub fn left(limit: Limit, trips: [Trip], counted: Set<Int>, today: Day) -> Int {
+  visit = visits_of(limit, trips).first_where(((from, to)) => from <= today <= to)
   var used = 0
   for back in 0..400 {
     if counted.has(today - back) { used += 1 }
@@ -117,6 +131,7 @@ pub fn left(limit: Limit, counted: Set<Int>, today: Day) -> Int {
     is_start = match limit.period {
       :rolling(length) => back + 1 == length
       :yearly(start) => date.month == start.month and date.day == start.day
+      :each_visit => today - back == (visit?.0 else today)
     }
 
     if is_start or today - back < first_day { break }
@@ -131,7 +146,7 @@ fn overruns(limit: Limit, trips: [Trip], trip: Trip) -> List<Int> {
   List.filled_by(trip.stay.depart - trip.stay.arrive + 1, i => {
     today = trip.stay.arrive + i
     if applies(limit, trip) and counted.has(today) {
-      max(0, -left(limit, counted, today))
+      max(0, -left(limit, trips, counted, today))
     } else {
       0
     }
@@ -143,20 +158,36 @@ pub fn is_pushed(limit: Limit, trips: [Trip], added: Trip, other: Trip) -> Bool 
 }
 
 // Whether some day that `other` is over on looks back at a day that only tentative trips, if any,
-// share with `added`.
+// share with `added`, or is in a visit that such a night holds together.
 fn is_counted_against(limit: Limit, trips: [Trip], added: Trip, other: Trip) -> Bool {
   if not applies(limit, added) { return false }
-  settled = counted_days(limit, trips.filter(trip => trip.is_confirmed))
+  (confirmed, all) = (trips.filter(trip => trip.is_confirmed), trips + [added])
+  (settled, counted) = (counted_days(limit, confirmed), counted_days(limit, all))
   var own = Set<Int>()
-  for day in counted_days(limit, trips + [added]) {
+  for day in counted {
     if added.stay.arrive <= day <= added.stay.depart and not settled.has(day) { own.add(day) }
   }
 
   for i, overrun in overruns(limit, trips, other) {
-    if overrun > 0 and left(limit, own, other.stay.arrive + i) < limit.allowance { return true }
+    if overrun == 0 { continue }
+    today = other.stay.arrive + i
+    if left(limit, all, own, today) < limit.allowance { return true }
+    for night in added.stay.arrive..added.stay.depart {
+      if visits_of(limit, confirmed).any(((from, to)) => from <= night < to) { continue }
+      cut = all.flat_map(trip => without_night(trip, night))
+      if left(limit, cut, counted, today) != left(limit, all, counted, today) { return true }
+    }
   }
 
   false
+}
+
+fn without_night(trip: Trip, night: Day) -> List<Trip> {
+  if night < trip.stay.arrive or night >= trip.stay.depart { return [trip] }
+  [
+    Trip { ..trip, stay: Stay { ..trip.stay, depart: night } },
+    Trip { ..trip, stay: Stay { ..trip.stay, arrive: night + 1 } },
+  ]
 }
 
 pub fn fits(limits: [Limit], trips: [Trip], added: Trip) -> Bool {

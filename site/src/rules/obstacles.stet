@@ -116,21 +116,29 @@ fn day_counted_against(trial: Trial, other: Trip) -> Day? {
   from = max(other.stay.arrive, trial.trip.stay.arrive)
   if from > other.stay.depart or not trial.ledger.limit.covers(other.country) { return none }
   for day in from..other.stay.depart + 1 {
-    if trial.ledger.excess(day) > 0 and takes_a_day(trial, day) { return day }
+    if trial.ledger.excess(day) > 0 and has_a_part(trial, day) { return day }
   }
 
   none
 }
 
-fn takes_a_day(trial: Trial, day: Day) -> Bool {
+fn has_a_part(trial: Trial, day: Day) -> Bool {
   claim result == draws_on(trial.ledger.limit, trial.ledger.trips, trial.trip, day)
 
   (limit, stay) = (trial.ledger.limit, trial.trip.stay)
-  (first, last) = (max(stay.arrive, limit.period.start(day)), min(stay.depart, day))
+  start = trial.period_start(day)
+  (first, last) = (max(stay.arrive, start), min(stay.depart, day))
   if first > last or not limit.covers(trial.trip.country) { return false }
   confirmed = trial.ledger.trips.filter(other => other.is_confirmed)
   for taken in first..last + 1 {
     if trial.counts(taken) and not Presence(limit, confirmed, taken).is_counted(limit) {
+      return true
+    }
+
+    if limit.period == :each_visit
+        and taken < last
+        and trial.between(start, taken + 1) > 0
+        and not Presence(limit, confirmed, taken).sleeps_there {
       return true
     }
   }

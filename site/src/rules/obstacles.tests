@@ -1,5 +1,5 @@
 import random
-import ./helpers { confirmed, day, schengen, tentative, uk_tax }
+import ./helpers { confirmed, day, gulf, schengen, tentative, uk_tax }
 import ./model { SmallLimit, SmallTrip }
 
 // Sixty days, which leave thirty for the months before.
@@ -40,6 +40,15 @@ test "a day that's shared with another trip is only free if that trip is confirm
   ) == Obstacle.counts_against(summer, schengen)
 }
 
+test "a night that joins two confirmed trips isn't offered, even if a tentative one has it too" {
+  (dubai, doha) =
+    (confirmed(1, "AE", "2027-04-01", "2027-04-20"), confirmed(2, "QA", "2027-04-21", "2027-05-10"))
+  night = tentative(3, "AE", "2027-04-20", "2027-04-21")
+  expect first_obstacle(Itinerary([gulf], [dubai, doha]), night) == Obstacle.pushes(doha, gulf)
+  expect first_obstacle(Itinerary([gulf], [dubai, doha, Trip { ..night, id: 4 }]), night)
+    == Obstacle.counts_against(doha, gulf)
+}
+
 test "a trip can go over itself, or run into a confirmed one" {
   itinerary = Itinerary([schengen], [summer])
   expect first_obstacle(itinerary, tentative(2, "FR", "2027-08-01", "2027-08-31"))
@@ -67,7 +76,12 @@ test "obstacles agree with the model" (
 
 test "a stay that fits pushes no confirmed trip over, whichever tentative ones are called off" {
   var rng = random.new(each(0..40))
-  limit = model.draw_limit(edit rng, 0)
+  limit = if each(false, true) {
+    model.draw_visa(edit rng, 0)
+  } else {
+    model.draw_limit(edit rng, 0)
+  }
+
   trips = List.filled_by(4, id => model.draw_trip(edit rng, id))
   itinerary = Itinerary([limit], trips)
   for trip in List.filled_by(40, _ => model.draw_trip(edit rng, 9)) {

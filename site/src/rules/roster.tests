@@ -1,4 +1,4 @@
-import ./helpers { confirmed, schengen, uk_tax }
+import ./helpers { confirmed, gulf, schengen, uk_tax }
 
 const paris = confirmed(1, "FR", "2027-03-01", "2027-03-05")
 const rome = confirmed(2, "IT", "2027-04-01", "2027-04-05")
@@ -46,7 +46,15 @@ test "a limit is read if it allows no days, or all but one" {
     Limit { ..schengen, allowance: 0 },
     Limit { ..schengen, allowance: 179, region: :anywhere },
     Limit { ..uk_tax, allowance: 365 },
+    Limit { ..gulf, allowance: 0 },
+    Limit { ..gulf, allowance: 3652 },
   )
   roster = Roster { travelers: [Traveler { ..ada, limits: [limit] }] }
   expect read_roster(json.encode(roster)) == roster
+}
+
+test "a limit whose terms make no sense isn't read" {
+  limit = Limit { ..gulf, allowance: 3653 }
+  expect read_roster(json.encode(Roster { travelers: [Traveler { ..ada, limits: [limit] }] }))
+    is none
 }

@@ -3,7 +3,7 @@ import ./days { Day, last_day }
 import ./limits { Limit, periods_move_forward }
 import ./meaning {
   days_counted, days_used, excess, excess_grows, fits, is_counted, is_over, is_pushed, is_within,
-  pushes_over, spares,
+  period_start, pushes_over, spares,
 }
 import ./trips { Trip }
 
@@ -122,7 +122,7 @@ proof fn stays_spared(
   // Then the stay takes no day from that period, other than those that confirmed trips have taken.
   if is_over(limit, trips, other, day) {
     prove every taken: Int {
-      if limit.period.start(day) <= taken <= day {
+      if period_start(limit, kept + [trip], day) <= taken <= day {
         is_counted(limit, kept + [trip], taken) == is_counted(limit, kept, taken)
       }
     }

@@ -2,7 +2,7 @@
 // a drag, so this works out only the days that the trip adds, and leaves the ledger as it is.
 import ./days { Day }
 import ./ledger { Ledger }
-import ./meaning { counts_add_up, days_counted, excess, is_counted }
+import ./meaning { counts_add_up, days_counted, excess, is_counted, period_start }
 import ./presence { Presence }
 import ./totals { Totals }
 import ./trips { Trip }
@@ -52,7 +52,7 @@ fn counts_with(ledger: Ledger, trip: Trip, day: Day) -> Bool {
   presence.is_counted(ledger.limit)
 }
 
-fn Trial.between(self, from: Int, until: Int) -> Int {
+pub fn Trial.between(self, from: Int, until: Int) -> Int {
   require from <= until
   claim result == days_counted(@ledger.limit, @ledger.trips + [@trip], from, until)
 
@@ -65,9 +65,20 @@ pub fn Trial.counts(self, day: Day) -> Bool {
   @between(day, day + 1) == 1
 }
 
+pub fn Trial.period_start(self, day: Day) -> Int {
+  claim result == period_start(@ledger.limit, @ledger.trips + [@trip], day)
+
+  start = @ledger.period_start(day)
+  joins_the_visit = @ledger.limit.period == :each_visit
+    and @trip.stay.arrive < day
+    and start <= @trip.stay.depart
+    and @ledger.limit.covers(@trip.country)
+  if joins_the_visit { @ledger.period_start(@trip.stay.arrive) } else { start }
+}
+
 pub fn Trial.excess(self, day: Day) -> Int {
   claim result == excess(@ledger.limit, @ledger.trips + [@trip], day)
 
   if not @counts(day) { return 0 }
-  max(0, @between(@ledger.limit.period.start(day), day + 1) - @ledger.limit.allowance)
+  max(0, @between(@period_start(day), day + 1) - @ledger.limit.allowance)
 }
