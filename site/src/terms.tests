@@ -1,13 +1,21 @@
 // A visa's terms on the page, from the limit's form to the strips and the offers.
 import test_tabs { BrowserTab, css }
 import ./fixtures { drag, open_under }
-import ./rules/helpers { confirmed, gulf, schengen, tentative }
+import ./rules/helpers { confirmed, day, gulf, schengen, tentative }
 import ./rules/limits { Limit, YearStart }
 
 with test_tabs
 
 const calendar_year = Limit { ..schengen, id: 5, period: :yearly(YearStart { month: 1, day: 1 }) }
 const qatar = confirmed(2, "QA", "2027-04-20", "2027-05-09")
+
+const india = Limit {
+  ..schengen,
+  id: 4,
+  name: "India visa",
+  region: :countries(["IN"]),
+  leave_by: day("2027-06-30"),
+}
 
 fn said(tab: BrowserTab, selector: Str) -> List<Text> { tab.texts(css(selector)) }
 
@@ -61,4 +69,61 @@ test "a return doesn't join a visit that it would make too long, and a free day 
   tab.click("Save")
   tab.click("Show United Arab Emirates, 1–4 Apr 2027")
   expect said(tab, ".longest .figure") == ["31 days, to 1 May 2027"]
+}
+
+test "a trip is over after Leave by, even on a free day, and no later stay is offered" {
+  limit = Limit { ..india, counts_departure: false, leave_by: none }
+  tab = open_under([limit], [tentative(1, "IN", "2027-06-20", "2027-07-05")])
+  tab.click("Edit India visa")
+  tab.type("Leave by", "2027-06-30")
+  tab.click("Save")
+  expect said(tab, ".verdict li") == ["Over India visa on 5 days, from 1 Jul 2027"]
+  expect said(tab, ".longest p")
+    == ["11 days, to 30 Jun 2027", "One more day would be after India visa expires."]
+  expect said(tab, ".better p") == ["No room by 17 Dec 2028", "India visa expires on 30 Jun 2027."]
+  expect said(tab, ".return :is(.figure, .expiry, button)")
+    == ["No room by 2 Jan 2029", "India visa expires on 30 Jun 2027."]
+  expect readings_on(tab, "2027-06-30") == ["79 left"]
+  expect readings_on(tab, "2027-07-01") == ["Expired"]
+  expect said(tab, ".expired") == ["Expired after 30 Jun 2027"]
+  july = tab.bounding_box(css(".month", showing: "Jul"))
+  expect (tab.bounding_box(css(".expired.marked")).x - july.x).abs() < 0.5
+}
+
+test "a trip that waits on a renewal isn't pushed by being late, and has room left for it" {
+  tab = open_under(
+    [india],
+    [
+      tentative(1, "IN", "2027-04-01", "2027-04-10"),
+      confirmed(2, "IN", "2027-07-01", "2027-09-08"),
+    ],
+  )
+  expect said(tab, ".trip-table .status") == ["Within", "70 days over India visa"]
+  expect said(tab, ".pushed p, .longest .figure") == ["None", "20 days, to 20 Apr 2027"]
+  tab.click("Edit India visa")
+  tab.type("Leave by", "2027-12-31")
+  tab.click("Save")
+  expect said(tab, ".trip-table .status") == ["Within", "Within"]
+  expect said(tab, ".pushed p, .longest .figure") == ["None", "20 days, to 20 Apr 2027"]
+}
+
+test "a search that finds nothing gives the date of each of the country's limits, and no others" {
+  work = Limit { ..calendar_year, name: "Work", region: :anywhere, leave_by: day("2028-01-31") }
+  limits: List<Limit> = [india, Limit { ..gulf, leave_by: day("2027-05-01") }, work]
+  tab = open_under(limits, [tentative(1, "IN", "2027-06-01", "2027-06-10")])
+  expect said(tab, ".expiry").is_empty()
+  tab.type("Days of the return", "21")
+  expect said(tab, ".expiry")
+    == ["India visa expires on 30 Jun 2027.", "Work expires on 31 Jan 2028."]
+}
+
+test "Leave by can be cleared" {
+  tab = open_under([india], [confirmed(1, "IN", "2027-07-01", "2027-07-10")])
+  expect said(tab, ".longest p")
+    == ["No stay fits", "Even a day trip would be after India visa expires."]
+  tab.click("Edit India visa")
+  expect tab.value("Leave by") == "2027-06-30"
+  tab.type("Leave by", "")
+  tab.click("Save")
+  expect said(tab, ".longest .figure, .expired") == ["90 days, to 28 Sep 2027"]
 }

@@ -67,6 +67,7 @@ pub fn longest(offer: Longest) -> Text {
 pub fn obstacle(found: Obstacle) -> Text {
   match found {
     :clash(other) => "run into {trip_name(other)}"
+    :expires(limit) => "be after {limit.name} expires"
     :goes_over(limit) => "go over {limit.name}"
     :pushes(other, limit) => "push {trip_name(other)} over {limit.name}"
     :counts_against(other, limit) =>

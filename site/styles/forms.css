@@ -8,6 +8,7 @@
   & li + li { margin-top: 0.4rem }
   & footer .aside { margin-right: auto }
   & .travel-days { color: var(--muted-foreground) }
+  & .note { align-self: end; color: var(--muted-foreground) }
   & .sentence { display: flex; flex-wrap: wrap; align-items: center; gap: 0.5rem }
   & .sentence input { width: 3.75rem; text-align: center }
   & .sentence select { width: auto }

@@ -80,6 +80,20 @@
 
 .over-band { min-width: 2px; background: color-mix(in srgb, var(--over) 28%, transparent) }
 
+/* The days after Leave by. The level goes on beneath, since they still use allowance. */
+.expired {
+  display: flex;
+  align-items: end;
+  padding-bottom: 0.2rem;
+  background: repeating-linear-gradient(135deg, color-mix(in srgb, var(--over) 16%, transparent) 0 1px, transparent 1px 7px);
+  color: var(--over);
+  font-size: 0.68rem;
+  white-space: nowrap;
+
+  &.marked { border-left: 2px solid }
+  & span { overflow: hidden; padding-left: 0.3rem; text-overflow: ellipsis }
+}
+
 /* The days that the figure in the label looks back over. */
 .period {
   border-right: 1.5px dashed var(--hue);

@@ -54,6 +54,7 @@ view DateField() {
 
 view Label(ledger: Ledger) {
   live left = ledger.left(probe.day)
+  live has_expired = ledger.limit.has_expired(probe.day)
 
   <div class="lane-label">
     <button
@@ -64,9 +65,12 @@ view Label(ledger: Ledger) {
       <span><b>{ledger.limit.name}</b><Icon name={icons.pencil}/></span>
       <small>{words.rule(ledger.limit)}</small>
       if words.free_days(ledger.limit) is some(note) { <small>{note}</small> }
+      if ledger.limit.leave_by is some(last) { <small>"Leave by {words.full_date(last)}"</small> }
     </button>
-    <p class="reading" class.overspent={@left < 0}>
-      <strong>{words.balance(@left)}</strong>
+    <p class="reading" class.overspent={@has_expired or @left < 0}>
+      <strong>
+        if @has_expired { "Expired" } else { {words.balance(@left)} }
+      </strong>
       <small>" on {words.full_date(probe.day)}"</small>
     </p>
   </div>
@@ -110,6 +114,15 @@ view Chart(ledger: Ledger) {
       }
       <path class="level" d={steps(@heights)}/>
     </svg>
+    if ledger.limit.leave_by is some(last) and last < @days.depart {
+      <Span
+        days={Stay { ..@days, arrive: max(last + 1, @days.arrive) }}
+        class="expired"
+        class.marked={last + 1 >= @days.arrive}
+      >
+        <span>"Expired after {words.full_date(last)}"</span>
+      </Span>
+    }
     <Span days={@period} class="period"/>
     for low in low_points(ledger, @days) {
       <span

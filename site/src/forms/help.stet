@@ -24,6 +24,10 @@ pub view Help() {
           " limits one visit at a time. Trips in the limit's countries that share a day are one visit, and a night anywhere else ends it. Between visits, the whole allowance is left."
         </li>
         <li>
+          <b>"Leave by"</b>
+          " is for a visa that expires. A trip is over on every day after it, even a free day of travel. Those days still use allowance, so offers leave room for a confirmed trip that's waiting on a renewal."
+        </li>
+        <li>
           "A strip shows what's left at the end of each day. The line along its foot is the period that its figure looks back over."
         </li>
         <li>

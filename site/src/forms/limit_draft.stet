@@ -1,6 +1,7 @@
 // A limit as it's being typed, and what it takes to make a real one of it.
-import time
+import time { Date }
 import unicode
+import ../rules/days { Day, date_of, day_of }
 import ../rules/limits { Allowance, Limit, Period, PeriodLength, Region, YearStart, longest_period }
 import ../rules/trips { Country }
 import ./mistake { Mistake }
@@ -20,6 +21,7 @@ pub data Draft {
   day: Int? = 1,
   counts_arrival: Bool = true,
   counts_departure: Bool = true,
+  leave_by: Date? = none,
 }
 
 pub fn draft_of(limit: Limit) -> Draft {
@@ -28,6 +30,7 @@ pub fn draft_of(limit: Limit) -> Draft {
     allowance: limit.allowance,
     counts_arrival: limit.counts_arrival,
     counts_departure: limit.counts_departure,
+    leave_by: limit.leave_by.map(day => date_of(day)),
   }
 
   match limit.region {
@@ -66,6 +69,7 @@ pub fn Draft.limit(self, id: Int) -> Limit {
       and result.allowance == @allowance
       and result.counts_arrival == @counts_arrival
       and result.counts_departure == @counts_departure
+      and result.leave_by.map(day => date_of(day)) == @leave_by
       and result.region == (if @is_anywhere { Region.anywhere } else { :countries(@countries) })
       and match result.period {
         :rolling(length) => @kind == :rolling and length == @length
@@ -98,7 +102,13 @@ pub fn Draft.limit(self, id: Int) -> Limit {
     period,
     counts_arrival: @counts_arrival,
     counts_departure: @counts_departure,
+    leave_by: @last_day(),
   }
+}
+
+fn Draft.last_day(self) -> Day? {
+  date = try @leave_by
+  day_of(date) else fail Mistake { advice: "Leave by has to be from 1970 to 2099." }
 }
 
 fn Draft.region(self) -> Region {

@@ -5,7 +5,7 @@ test "a limit that's opened and saved is unchanged" {
     schengen,
     uk_tax,
     Limit { ..uk_tax, region: :anywhere, counts_arrival: false },
-    Limit { ..gulf, allowance: 3652 },
+    Limit { ..gulf, allowance: 3652, leave_by: 0 },
   )
   expect draft_of(limit).limit(limit.id) == limit
 }
@@ -24,6 +24,10 @@ test "each mistake has its own advice" {
     (Draft { ..rolling, allowance: -3 }, "Enter how many days are allowed."),
     (Draft { ..rolling, length: 3654 }, "Enter a period of 1 to 3,653 days."),
     (Draft { ..draft_of(gulf), allowance: 3653 }, "Allow from 0 to 3,652 days a visit."),
+    (
+      Draft { ..rolling, leave_by: Date.parse("2100-01-01") },
+      "Leave by has to be from 1970 to 2099.",
+    ),
     (Draft { ..yearly, month: 2, day: 29 }, "Start the year on a date that every year has."),
     (Draft { ..yearly, month: 4, day: 31 }, "Start the year on a date that every year has."),
     (

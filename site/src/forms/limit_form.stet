@@ -61,6 +61,10 @@ pub view LimitForm(original: Limit?) {
         {words.travel_days(@draft.counts_arrival, @draft.counts_departure)}
       </small>
     </fieldset>
+    <div class="pair">
+      <label>"Leave by" <input type="date" value={edit @draft.leave_by}/></label>
+      <small class="note">"For a visa that expires. Leave it blank otherwise."</small>
+    </div>
   </Frame>
 }
 

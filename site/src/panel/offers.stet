@@ -32,7 +32,7 @@ pub view LongestStay(trip: Trip, longest: Longest) {
   </section>
 }
 
-pub view BetterDates(opening: Opening) {
+pub view BetterDates(trip: Trip, opening: Opening) {
   <section class="better">
     <h3>"Next room for the whole trip"</h3>
     match opening {
@@ -40,7 +40,10 @@ pub view BetterDates(opening: Opening) {
         <p class="figure">{words.dates(stay)}</p>
         <button class="small" on.click={hand.move_to(stay)}>"Move it there"</button>
       }
-      :none_by(_) => <p class="figure">{words.opening(opening)}</p>
+      :none_by(_) => {
+        <p class="figure">{words.opening(opening)}</p>
+        <Expiries trip={trip}/>
+      }
     }
   </section>
 }
@@ -68,10 +71,20 @@ pub view EarliestReturn(trip: Trip, soonest: Return, wanted: Return) {
       <b>{words.opening(wanted.opening)}</b>
     </p>
     <p class="why refused">"Enter from 1 to {longest_period.with_commas()} days."</p>
+    if soonest.opening is :none_by(_) or wanted.opening is :none_by(_) { <Expiries trip={trip}/> }
     if wanted.opening is :at(stay) {
       <button class="small" on.click={hand.pencil_in(stay)}>"Pencil in {words.dates(stay)}"</button>
     }
   </section>
+}
+
+// What may be the reason that a search found nothing.
+view Expiries(trip: Trip) {
+  for limit in hand.saved.limits {
+    if limit.covers(trip.country) and limit.leave_by is some(last) {
+      <p class="why expiry">"{limit.name} expires on {words.full_date(last)}."</p>
+    }
+  }
 }
 
 // A visit may only fit because it shares a day with another trip, and then the days after it won't.

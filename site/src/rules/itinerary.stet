@@ -59,7 +59,7 @@ fn days_over(ledger: Ledger, trip: Trip) -> List<Day> {
   var days = List<Day>()
   if not ledger.limit.covers(trip.country) { return days }
   for day in trip.stay.arrive..trip.stay.depart + 1 {
-    if ledger.excess(day) > 0 { days.push(day) }
+    if ledger.excess(day) > 0 or ledger.limit.has_expired(day) { days.push(day) }
   }
 
   days

@@ -1,4 +1,5 @@
 import ./helpers { confirmed, day, schengen, tentative, uk_tax }
+import ./model { SmallLimit, SmallTrip }
 
 test "ninety days are within the limit, and the ninety-first is over" {
   ninety = confirmed(1, "FR", "2027-01-01", "2027-03-31")
@@ -32,4 +33,16 @@ test "a trip clashes with those that it overlaps, and not with itself" {
   rome = tentative(2, "IT", "2027-01-09", "2027-01-12")
   london = tentative(3, "GB", "2027-01-10", "2027-01-11")
   expect Itinerary([], [paris, rome, london]).clashes(paris) == [rome]
+}
+
+test "the days that a trip is over are the model's" (
+  small_limit: SmallLimit,
+  small_trips: List<SmallTrip>,
+) {
+  (limit, trips) = (small_limit.limit(0), model.trips_of(small_trips))
+  itinerary = Itinerary([limit], trips)
+  for trip in trips {
+    expect itinerary.breaches(trip).flat_map(breach => breach.days)
+      == model.days_over(limit, trips, trip)
+  }
 }

@@ -33,6 +33,7 @@ pub data Limit {
   period: Period,
   counts_arrival: Bool,
   counts_departure: Bool,
+  leave_by: Day? = none,
 }
 
 pub fn Limit.covers(self, country: Str) -> Bool {
@@ -45,6 +46,12 @@ pub fn Limit.covers(self, country: Str) -> Bool {
     :anywhere => true
     :countries(countries) => countries.any(member => member == country)
   }
+}
+
+pub fn Limit.has_expired(self, day: Int) -> Bool {
+  claim result == not (@leave_by is none or @leave_by is some(last) and day <= last)
+
+  @leave_by is some(last) and day > last
 }
 
 // Whether the limit applies somewhere, and allows fewer days than its period has. Any other would

@@ -62,8 +62,17 @@ pub spec fn excess(limit: Limit, trips: [Trip], day: Day) -> Int {
   }
 }
 
-pub spec fn is_over(limit: Limit, trips: [Trip], trip: Trip, day: Day) -> Bool {
+pub spec fn is_overspent(limit: Limit, trips: [Trip], trip: Trip, day: Day) -> Bool {
   limit.covers(trip.country) and trip.stay.has(day) and excess(limit, trips, day) > 0
+}
+
+// A day after Leave by needn't be one that counts.
+pub spec fn is_late(limit: Limit, trip: Trip, day: Day) -> Bool {
+  limit.covers(trip.country) and trip.stay.has(day) and limit.has_expired(day)
+}
+
+pub spec fn is_over(limit: Limit, trips: [Trip], trip: Trip, day: Day) -> Bool {
+  is_overspent(limit, trips, trip, day) or is_late(limit, trip, day)
 }
 
 // Every day of the stay is checked, and not just its last.
@@ -73,7 +82,8 @@ pub spec fn is_within(limits: [Limit], trips: [Trip], trip: Trip) -> Bool {
   }
 }
 
-// Whether adding `trip` puts `other` over the limit on this day, or further over than it was.
+// Whether adding `trip` puts `other` over the allowance on this day, or further over than it was.
+// Leave by has no part in that, since the visa may be renewed.
 pub spec fn pushes_over(limit: Limit, trips: [Trip], trip: Trip, other: Trip, day: Day) -> Bool {
   limit.covers(other.country)
     and other.stay.has(day)
@@ -109,9 +119,9 @@ pub spec fn draws_on(limit: Limit, trips: [Trip], trip: Trip, day: Day) -> Bool 
   }
 }
 
-// Whether `other` is already over the limit on this day, and `trip` would have a part in that.
+// Whether `other` is already over the allowance on this day, and `trip` would have a part in that.
 pub spec fn counts_against(limit: Limit, trips: [Trip], trip: Trip, other: Trip, day: Day) -> Bool {
-  is_over(limit, trips, other, day) and draws_on(limit, trips, trip, day)
+  is_overspent(limit, trips, other, day) and draws_on(limit, trips, trip, day)
 }
 
 pub spec fn spares(limit: Limit, trips: [Trip], trip: Trip, other: Trip, day: Day) -> Bool {

@@ -23,6 +23,7 @@ pub data SmallLimit {
   size: Small,
   counts_arrival: Bool,
   counts_departure: Bool,
+  leave_by: Offset?,
 }
 
 table code(place: Place) -> Text {
@@ -54,6 +55,7 @@ pub fn SmallLimit.limit(self, id: Int) -> Limit {
     },
     counts_arrival: @counts_arrival,
     counts_departure: @counts_departure,
+    leave_by: @leave_by.map(offset => Day(first_day + 8 + offset)),
   }
 }
 
@@ -80,6 +82,7 @@ pub fn draw_limit(edit rng: random.Rng, id: Int) -> Limit {
     size: 5 + rng.below(4),
     counts_arrival: rng.below(2) == 0,
     counts_departure: rng.below(2) == 0,
+    leave_by: none,
   }.limit(id)
 }
 
@@ -87,6 +90,7 @@ pub fn draw_limit(edit rng: random.Rng, id: Int) -> Limit {
 pub fn draw_visa(edit rng: random.Rng, id: Int) -> Limit {
   var limit = draw_limit(edit rng, id)
   if rng.below(2) == 0 { limit.period = :each_visit }
+  if rng.below(3) == 0 { limit.leave_by = first_day + 15 + rng.below(30) }
   limit
 }
 
@@ -140,7 +144,7 @@ pub fn left(limit: Limit, trips: [Trip], counted: Set<Int>, today: Day) -> Int {
   limit.allowance - used
 }
 
-// How far over the limit each day of `trip` is.
+// How far over the allowance each day of `trip` is.
 fn overruns(limit: Limit, trips: [Trip], trip: Trip) -> List<Int> {
   counted = counted_days(limit, trips)
   List.filled_by(trip.stay.depart - trip.stay.arrive + 1, i => {
@@ -151,6 +155,17 @@ fn overruns(limit: Limit, trips: [Trip], trip: Trip) -> List<Int> {
       0
     }
   })
+}
+
+pub fn days_over(limit: Limit, trips: [Trip], trip: Trip) -> List<Day> {
+  var days = List<Day>()
+  for i, overrun in overruns(limit, trips, trip) {
+    today = trip.stay.arrive + i
+    is_late = applies(limit, trip) and today > (limit.leave_by else today)
+    if overrun > 0 or is_late { days.push(today) }
+  }
+
+  days
 }
 
 pub fn is_pushed(limit: Limit, trips: [Trip], added: Trip, other: Trip) -> Bool {
@@ -196,7 +211,7 @@ pub fn fits(limits: [Limit], trips: [Trip], added: Trip) -> Bool {
     trip => trip.stay.depart <= added.stay.arrive or added.stay.depart <= trip.stay.arrive
   )
   is_free and limits.all(limit => {
-    overruns(limit, trips + [added], added).sum() == 0
+    days_over(limit, trips + [added], added).is_empty()
       and not confirmed.any(other => is_pushed(limit, trips, added, other))
       and not confirmed.any(other => is_counted_against(limit, trips, added, other))
   })

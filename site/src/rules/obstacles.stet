@@ -4,8 +4,8 @@ import ./itinerary { Itinerary }
 import ./ledger { Ledger }
 import ./limits { Limit }
 import ./meaning {
-  counts_against, draws_on, excess, excess_grows, fits, is_clear, is_over, is_pushed, pushes_over,
-  respects, spares,
+  counts_against, draws_on, excess, excess_grows, fits, is_clear, is_late, is_overspent, is_pushed,
+  pushes_over, respects, spares,
 }
 import ./presence { Presence }
 import ./trial { Trial }
@@ -13,6 +13,7 @@ import ./trips { Goal, Trip }
 
 pub type Obstacle =
   | clash(other: Trip)
+  | expires(limit: Limit)
   | goes_over(limit: Limit)
   | pushes(other: Trip, limit: Limit)
   | counts_against(other: Trip, limit: Limit)
@@ -21,8 +22,9 @@ pub type Obstacle =
 pub spec fn Obstacle.blocks(self, limits: [Limit], trips: [Trip], trip: Trip) -> Bool {
   match self {
     :clash(other) => trips.has(other) and other.is_confirmed and other.stay.clashes_with(trip.stay)
+    :expires(limit) => limits.has(limit) and any day: Day { is_late(limit, trip, day) }
     :goes_over(limit) => limits.has(limit)
-      and any day: Day { is_over(limit, trips + [trip], trip, day) }
+      and any day: Day { is_overspent(limit, trips + [trip], trip, day) }
     :pushes(other, limit) => limits.has(limit)
       and trips.has(other)
       and other.is_confirmed
@@ -74,6 +76,7 @@ fn obstacle_under(ledger: Ledger, trip: Trip) -> Obstacle? {
     return none
   }
 
+  if ledger.limit.has_expired(trip.stay.depart) { return :expires(ledger.limit) }
   trial = Trial(ledger, trip)
   for day in trip.stay.arrive..trip.stay.depart + 1 {
     if trial.excess(day) > 0 { return :goes_over(ledger.limit) }

@@ -30,6 +30,8 @@ test "saved text that makes no sense isn't read" {
     (`"allowance":90`, `"allowance":180`),
     (`"allowance":45`, `"allowance":366`),
     (`["GB"]`, `[]`),
+    (`"allowance":45`, `"allowance":45,"leave_by":47482`),
+    (`"allowance":45`, `"allowance":45,"leave_by":-1`),
     (`"month":4,"day":6`, `"month":2,"day":29`),
   )
   saved = json.encode(Roster { travelers: [ada] })

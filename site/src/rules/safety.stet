@@ -2,8 +2,8 @@
 import ./days { Day, last_day }
 import ./limits { Limit, periods_move_forward }
 import ./meaning {
-  days_counted, days_used, excess, excess_grows, fits, is_counted, is_over, is_pushed, is_within,
-  period_start, pushes_over, spares,
+  days_counted, days_used, excess, excess_grows, fits, is_counted, is_over, is_overspent, is_pushed,
+  is_within, period_start, pushes_over, spares,
 }
 import ./trips { Trip }
 
@@ -120,7 +120,7 @@ proof fn stays_spared(
   excess_grows(limit, kept + [trip], trips + [trip], day)
 
   // Then the stay takes no day from that period, other than those that confirmed trips have taken.
-  if is_over(limit, trips, other, day) {
+  if is_overspent(limit, trips, other, day) {
     prove every taken: Int {
       if period_start(limit, kept + [trip], day) <= taken <= day {
         is_counted(limit, kept + [trip], taken) == is_counted(limit, kept, taken)
