@@ -1,4 +1,4 @@
-import ./helpers { confirmed, day, schengen, stay, tentative, uk_tax }
+import ./helpers { confirmed, day, permit, schengen, stay, tentative, uk_tax }
 import ./limits { Limit }
 
 const winter = confirmed(1, "FR", "2027-01-01", "2027-03-31")
@@ -53,4 +53,19 @@ test "a return is found even if it has to wait ten years, after a trip that's li
   itinerary = Itinerary([uk_tax, decade, schengen], [later, spring])
   expect earliest_return(itinerary, spring, 5, 0) == :at(stay("2041-02-28", "2041-03-04"))
   expect earliest_return(itinerary, spring, 6, 0) == :none_by(day("2042-03-05"))
+}
+
+test "a permit makes room after Leave by, and leaves the shortest visit as it was" {
+  limit = Limit {
+    ..uk_tax,
+    leave_by: day("2027-06-30"),
+    permits: [permit("GB", "2027-05-01", "2027-07-10"), permit("GB", "2027-09-01", "2027-09-30")],
+  }
+
+  london = confirmed(1, "GB", "2027-06-01", "2027-07-09")
+  expect longest_stay(Itinerary([limit], []), london)
+    == Longest { stay: stay("2027-06-01", "2027-07-10"), obstacle: :expires(limit) }
+  itinerary = Itinerary([limit], [london])
+  expect shortest_visit(itinerary, london) == 2
+  expect earliest_return(itinerary, london, 2, 0) == :at(stay("2027-09-01", "2027-09-02"))
 }

@@ -1,6 +1,6 @@
 import time { Date }
 import ./days { Day, Stay, day_of }
-import ./limits { Limit, YearStart }
+import ./limits { Limit, Permit, YearStart }
 import ./trips { Country, Trip }
 
 pub const schengen = Limit {
@@ -38,6 +38,10 @@ pub fn day(text: Str) -> Day {
 }
 
 pub fn stay(arrive: Str, depart: Str) -> Stay { Stay { arrive: day(arrive), depart: day(depart) } }
+
+pub fn permit(country: Country, first: Str, last: Str) -> Permit {
+  Permit { country, first: day(first), last: day(last) }
+}
 
 pub fn confirmed(id: Int, country: Country, arrive: Str, depart: Str) -> Trip {
   Trip { id, country, stay: stay(arrive, depart), is_confirmed: true }

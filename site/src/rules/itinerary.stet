@@ -59,6 +59,7 @@ fn days_over(ledger: Ledger, trip: Trip) -> List<Day> {
   var days = List<Day>()
   if not ledger.limit.covers(trip.country) { return days }
   for day in trip.stay.arrive..trip.stay.depart + 1 {
+    if ledger.limit.has_permit(trip.country, day) { continue }
     if ledger.excess(day) > 0 or ledger.limit.has_expired(day) { days.push(day) }
   }
 
@@ -76,4 +77,17 @@ pub fn Itinerary.clashes(self, trip: Trip) -> List<Trip> {
   }
 
   @trips.filter(other => other.id != trip.id and other.stay.clashes_with(trip.stay))
+}
+
+// How many of a trip's days have a permit under this limit, however many permits share them.
+pub fn days_under_permit(limit: Limit, trip: Trip) -> Int {
+  claim result == range_list(trip.stay.arrive, trip.stay.depart + 1)
+    .count(day => limit.has_permit(trip.country, day))
+
+  var count = 0
+  for day in trip.stay.arrive..trip.stay.depart + 1 {
+    if limit.has_permit(trip.country, day) { count += 1 }
+  }
+
+  count
 }

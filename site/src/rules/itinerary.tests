@@ -1,4 +1,4 @@
-import ./helpers { confirmed, day, schengen, tentative, uk_tax }
+import ./helpers { confirmed, day, permit, schengen, tentative, uk_tax }
 import ./model { SmallLimit, SmallTrip }
 
 test "ninety days are within the limit, and the ninety-first is over" {
@@ -26,6 +26,22 @@ test "a trip answers to every limit that covers it, and to no other" {
   expect itinerary.breaches(paris).map(breach => (breach.limit.id, breach.days.size))
     == [(1, 2), (3, 62)]
   expect itinerary.breaches(london).is_empty()
+}
+
+test "a trip under a permit isn't over, even after Leave by or on a day that another trip is" {
+  limit = Limit {
+    ..schengen,
+    allowance: 2,
+    leave_by: day("2027-04-08"),
+    permits: [permit("IT", "2027-04-03", "2027-04-10"), permit("IT", "2027-04-01", "2027-04-05")],
+  }
+
+  (paris, rome) =
+    (confirmed(1, "FR", "2027-04-01", "2027-04-03"), confirmed(2, "IT", "2027-04-03", "2027-04-11"))
+  itinerary = Itinerary([limit], [paris, rome])
+  expect itinerary.breaches(paris) == [Breach { limit, days: [day("2027-04-03")] }]
+  expect itinerary.breaches(rome) == [Breach { limit, days: [day("2027-04-11")] }]
+  expect days_under_permit(limit, rome) == 8 and days_under_permit(limit, paris) == 0
 }
 
 test "a trip clashes with those that it overlaps, and not with itself" {

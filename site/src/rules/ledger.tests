@@ -1,4 +1,4 @@
-import ./helpers { confirmed, day, gulf, schengen, tentative, uk_tax }
+import ./helpers { confirmed, day, gulf, permit, schengen, tentative, uk_tax }
 import ./model { SmallLimit, SmallTrip }
 
 fn used(limit: Limit, trips: [Trip], date: Str) -> Int {
@@ -57,6 +57,20 @@ test "a visit goes on through a crossing, and a night away ends it" {
   expect dates.map(date => used(gulf, trips, date)) == [0, 10, 15, 1, 5, 0]
   whole_days = Limit { ..gulf, counts_arrival: false, counts_departure: false }
   expect dates.map(date => used(whole_days, trips, date)) == [0, 9, 13, 0, 3, 0]
+}
+
+test "a permit leaves out its own country's days, and doesn't end a visit" {
+  limit = Limit {
+    ..gulf,
+    permits: [permit("QA", "2027-04-03", "2027-04-12"), permit("QA", "2027-04-08", "2027-04-14")],
+  }
+
+  trips = [
+    confirmed(1, "AE", "2027-04-01", "2027-04-05"),
+    confirmed(2, "QA", "2027-04-05", "2027-04-16"),
+  ]
+  expect ["2027-04-05", "2027-04-14", "2027-04-16"].map(date => used(limit, trips, date))
+    == [5, 5, 7]
 }
 
 test "a visit may last the whole calendar" {

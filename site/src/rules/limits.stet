@@ -1,7 +1,7 @@
 // What a limit is: where it applies, how many days it allows, and over what period.
 import time { Date }
-import ./days { Day, date_of }
-import ./trips { Country }
+import ./days { Day, Stay, date_of }
+import ./trips { Country, Trip }
 
 // Ten years, which keeps the search for an earliest return quick.
 pub const longest_period = 3653
@@ -25,6 +25,10 @@ pub fn YearStart.on(month: time.Month, day: Int) -> YearStart? {
 pub type Period = rolling(PeriodLength) | yearly(YearStart) | each_visit
 pub type Region = anywhere | countries(List<Country>)
 
+pub data Permit { country: Country, first: Day, last: Day } where first <= last
+
+pub fn Permit.days(self) -> Stay { Stay { arrive: @first, depart: @last } }
+
 pub data Limit {
   key id: Int,
   name: Text,
@@ -34,6 +38,7 @@ pub data Limit {
   counts_arrival: Bool,
   counts_departure: Bool,
   leave_by: Day? = none,
+  permits: List<Permit> = [],
 }
 
 pub fn Limit.covers(self, country: Str) -> Bool {
@@ -46,6 +51,20 @@ pub fn Limit.covers(self, country: Str) -> Bool {
     :anywhere => true
     :countries(countries) => countries.any(member => member == country)
   }
+}
+
+pub fn Limit.has_permit(self, country: Str, day: Int) -> Bool {
+  claim result == any permit in @permits { permit.country == country and permit.days().has(day) }
+
+  @permits.any(permit => permit.first <= day <= permit.last and permit.country == country)
+}
+
+// Whether the trip has to keep to the limit on this day.
+pub fn Limit.binds(self, trip: Trip, day: Int) -> Bool {
+  claim result
+    == (@covers(trip.country) and trip.stay.has(day) and not @has_permit(trip.country, day))
+
+  trip.stay.has(day) and @covers(trip.country) and not @has_permit(trip.country, day)
 }
 
 pub fn Limit.has_expired(self, day: Int) -> Bool {
@@ -66,6 +85,13 @@ pub fn Limit.can_be_broken(self) -> Bool {
 
   if @region is :countries(countries) and countries.is_empty() { return false }
   @allowance < if @period == :each_visit { longest_period } else { @period.length() }
+}
+
+// Whether the limit may be saved.
+pub fn Limit.is_sound(self) -> Bool {
+  claim result == (@can_be_broken() and every permit in @permits { @covers(permit.country) })
+
+  @can_be_broken() and @permits.all(permit => @covers(permit.country))
 }
 
 // The first day of the period that `day` is judged in. It may be before the calendar begins. It's

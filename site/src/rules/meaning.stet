@@ -19,12 +19,21 @@ pub spec fn sleeps_there(limit: Limit, trips: [Trip], day: Int) -> Bool {
 
 // Arriving and departing are about the whole group of countries. So the day of a crossing from one
 // of them to another is neither, and it always counts.
-pub spec fn is_counted(limit: Limit, trips: [Trip], day: Int) -> Bool {
+pub spec fn counts_without_permits(limit: Limit, trips: [Trip], day: Int) -> Bool {
   is_arrival = not sleeps_there(limit, trips, day - 1)
   is_departure = not sleeps_there(limit, trips, day)
   is_there(limit, trips, day)
     and (limit.counts_arrival or not is_arrival)
     and (limit.counts_departure or not is_departure)
+}
+
+// Whether the traveler is in any of the limit's countries without a permit for it.
+pub spec fn is_bound(limit: Limit, trips: [Trip], day: Int) -> Bool {
+  any trip in trips { limit.binds(trip, day) }
+}
+
+pub spec fn is_counted(limit: Limit, trips: [Trip], day: Int) -> Bool {
+  counts_without_permits(limit, trips, day) and is_bound(limit, trips, day)
 }
 
 // This goes through the days and not the trips, which is why no day can count twice.
@@ -63,12 +72,12 @@ pub spec fn excess(limit: Limit, trips: [Trip], day: Day) -> Int {
 }
 
 pub spec fn is_overspent(limit: Limit, trips: [Trip], trip: Trip, day: Day) -> Bool {
-  limit.covers(trip.country) and trip.stay.has(day) and excess(limit, trips, day) > 0
+  limit.binds(trip, day) and excess(limit, trips, day) > 0
 }
 
 // A day after Leave by needn't be one that counts.
 pub spec fn is_late(limit: Limit, trip: Trip, day: Day) -> Bool {
-  limit.covers(trip.country) and trip.stay.has(day) and limit.has_expired(day)
+  limit.binds(trip, day) and limit.has_expired(day)
 }
 
 pub spec fn is_over(limit: Limit, trips: [Trip], trip: Trip, day: Day) -> Bool {
@@ -85,9 +94,7 @@ pub spec fn is_within(limits: [Limit], trips: [Trip], trip: Trip) -> Bool {
 // Whether adding `trip` puts `other` over the allowance on this day, or further over than it was.
 // Leave by has no part in that, since the visa may be renewed.
 pub spec fn pushes_over(limit: Limit, trips: [Trip], trip: Trip, other: Trip, day: Day) -> Bool {
-  limit.covers(other.country)
-    and other.stay.has(day)
-    and excess(limit, trips + [trip], day) > excess(limit, trips, day)
+  limit.binds(other, day) and excess(limit, trips + [trip], day) > excess(limit, trips, day)
 }
 
 pub spec fn is_pushed(limit: Limit, trips: [Trip], trip: Trip, other: Trip) -> Bool {
@@ -95,10 +102,15 @@ pub spec fn is_pushed(limit: Limit, trips: [Trip], trip: Trip, other: Trip) -> B
 }
 
 // Whether a day of `trip` may count because of it. A day that it shares with a tentative trip is
-// still its own, since that trip may be called off.
+// still its own, since that trip may be called off. Under its own permit, all that it can do is
+// turn another trip's free day of travel into a crossing.
 pub spec fn takes(limit: Limit, trips: [Trip], trip: Trip, day: Day) -> Bool {
+  confirmed = trips.filter(other => other.is_confirmed)
   is_counted(limit, trips + [trip], day)
-    and not is_counted(limit, trips.filter(other => other.is_confirmed), day)
+    and not is_counted(limit, confirmed, day)
+    and (limit.binds(trip, day) or any other in trips {
+      limit.binds(other, day) and not is_counted(limit, confirmed + [other], day)
+    })
 }
 
 // Whether the night after a day of `trip` ties counted days to a visit that goes on to `day`. That
@@ -191,9 +203,10 @@ spec fn is_long_after(limits: [Limit], day: Int, last: Day) -> Bool {
   }
 }
 
-// Whether any day of a trip would count toward the limit, if it were the only trip.
+// Whether any day of a trip would count toward the limit, if it were the only trip and had no
+// permit.
 pub spec fn is_noticed(limit: Limit, trip: Trip) -> Bool {
-  any day: Day { is_counted(limit, [trip], day) }
+  any day: Day { counts_without_permits(limit, [trip], day) }
 }
 
 pub proof fn counts_add_up(limit: Limit, trips: [Trip], from: Int, middle: Int, until: Int) {
@@ -223,6 +236,6 @@ pub proof fn long_visits_are_noticed(limit: Limit, trip: Trip) {
 
   if trip.stay.length() > free_days {
     first: Day = trip.stay.arrive + Int(not limit.counts_arrival)
-    prove is_counted(limit, [trip], first)
+    prove counts_without_permits(limit, [trip], first)
   }
 }

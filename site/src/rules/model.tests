@@ -3,7 +3,7 @@
 import random
 import time { Date }
 import ./days { Day, Stay }
-import ./limits { Limit, YearStart }
+import ./limits { Limit, Permit, YearStart }
 import ./trips { Goal, Trip }
 
 // December 20, 2027, so that a small world has a new year in it.
@@ -16,6 +16,8 @@ type Kind = rolling | yearly | each_visit
 
 pub data SmallTrip { place: Place, start: Offset, nights: Small, is_confirmed: Bool }
 
+data SmallPermit { place: Place, start: Offset, size: Small }
+
 pub data SmallLimit {
   places: List<Place>,
   allowance: Small,
@@ -24,6 +26,7 @@ pub data SmallLimit {
   counts_arrival: Bool,
   counts_departure: Bool,
   leave_by: Offset?,
+  permits: List<SmallPermit>,
 }
 
 table code(place: Place) -> Text {
@@ -56,6 +59,13 @@ pub fn SmallLimit.limit(self, id: Int) -> Limit {
     counts_arrival: @counts_arrival,
     counts_departure: @counts_departure,
     leave_by: @leave_by.map(offset => Day(first_day + 8 + offset)),
+    permits: @permits
+      .filter(permit => @places.is_empty() or @places.has(permit.place))
+      .map(permit => Permit {
+        country: code(permit.place),
+        first: first_day + permit.start,
+        last: first_day + permit.start + 2 * permit.size,
+      }),
   }
 }
 
@@ -83,6 +93,7 @@ pub fn draw_limit(edit rng: random.Rng, id: Int) -> Limit {
     counts_arrival: rng.below(2) == 0,
     counts_departure: rng.below(2) == 0,
     leave_by: none,
+    permits: [],
   }.limit(id)
 }
 
@@ -91,12 +102,30 @@ pub fn draw_visa(edit rng: random.Rng, id: Int) -> Limit {
   var limit = draw_limit(edit rng, id)
   if rng.below(2) == 0 { limit.period = :each_visit }
   if rng.below(3) == 0 { limit.leave_by = first_day + 15 + rng.below(30) }
+  for place in Place.all {
+    first: Day = first_day + rng.below(31)
+    if limit.covers(code(place)) and rng.below(2) == 0 {
+      limit.permits.push(Permit { country: code(place), first, last: first + rng.below(17) })
+    }
+  }
+
   limit
 }
 
 pub fn applies(limit: Limit, trip: Trip) -> Bool {
   :countries(countries) = limit.region else return true
   countries.has(trip.country)
+}
+
+// The days of a trip that the limit has a say in, once each permit's are struck out.
+fn open_days(limit: Limit, trip: Trip) -> List<Int> {
+  if not applies(limit, trip) { return [] }
+  var days = List.filled_by(trip.stay.depart - trip.stay.arrive + 1, i => trip.stay.arrive + i)
+  for permit in limit.permits.filter(permit => permit.country == trip.country) {
+    days.retain(day => day < permit.first or day > permit.last)
+  }
+
+  days
 }
 
 // Joins trips that touch, and gives the first and last day of each visit.
@@ -113,12 +142,13 @@ fn visits_of(limit: Limit, trips: [Trip]) -> List<(Int, Int)> {
   visits
 }
 
-// Trims from each visit the ends that the limit leaves out.
+// Trims from each visit the ends that the limit leaves out, and the days that permits cover.
 pub fn counted_days(limit: Limit, trips: [Trip]) -> Set<Int> {
+  open = Set.of(trips.flat_map(trip => open_days(limit, trip)))
   var days = Set<Int>()
   for (from, to) in visits_of(limit, trips) {
     for day in from + Int(not limit.counts_arrival)..=to - Int(not limit.counts_departure) {
-      days.add(day)
+      if open.has(day) { days.add(day) }
     }
   }
 
@@ -146,10 +176,10 @@ pub fn left(limit: Limit, trips: [Trip], counted: Set<Int>, today: Day) -> Int {
 
 // How far over the allowance each day of `trip` is.
 fn overruns(limit: Limit, trips: [Trip], trip: Trip) -> List<Int> {
-  counted = counted_days(limit, trips)
+  (counted, open) = (counted_days(limit, trips), open_days(limit, trip))
   List.filled_by(trip.stay.depart - trip.stay.arrive + 1, i => {
     today = trip.stay.arrive + i
-    if applies(limit, trip) and counted.has(today) {
+    if open.has(today) and counted.has(today) {
       max(0, -left(limit, trips, counted, today))
     } else {
       0
@@ -161,7 +191,7 @@ pub fn days_over(limit: Limit, trips: [Trip], trip: Trip) -> List<Day> {
   var days = List<Day>()
   for i, overrun in overruns(limit, trips, trip) {
     today = trip.stay.arrive + i
-    is_late = applies(limit, trip) and today > (limit.leave_by else today)
+    is_late = today > (limit.leave_by else today) and open_days(limit, trip).has(today)
     if overrun > 0 or is_late { days.push(today) }
   }
 
@@ -178,10 +208,17 @@ fn is_counted_against(limit: Limit, trips: [Trip], added: Trip, other: Trip) -> 
   if not applies(limit, added) { return false }
   (confirmed, all) = (trips.filter(trip => trip.is_confirmed), trips + [added])
   (settled, counted) = (counted_days(limit, confirmed), counted_days(limit, all))
-  var own = Set<Int>()
-  for day in counted {
-    if added.stay.arrive <= day <= added.stay.depart and not settled.has(day) { own.add(day) }
+
+  // Under a permit, it can only spoil a day that some other trip would have had free.
+  var at_risk = open_days(limit, added)
+  for trip in trips {
+    alone = counted_days(limit, confirmed + [trip])
+    at_risk.append(open_days(limit, trip).filter(day => not alone.has(day)))
   }
+
+  own = Set.of(at_risk.filter(day => {
+    added.stay.arrive <= day <= added.stay.depart and counted.has(day) and not settled.has(day)
+  }))
 
   for i, overrun in overruns(limit, trips, other) {
     if overrun == 0 { continue }

@@ -5,7 +5,7 @@ import ./ledger { Ledger }
 import ./limits { Limit }
 import ./meaning {
   counts_against, draws_on, excess, excess_grows, fits, is_clear, is_late, is_overspent, is_pushed,
-  pushes_over, respects, spares,
+  pushes_over, respects, spares, takes,
 }
 import ./presence { Presence }
 import ./trial { Trial }
@@ -76,10 +76,10 @@ fn obstacle_under(ledger: Ledger, trip: Trip) -> Obstacle? {
     return none
   }
 
-  if ledger.limit.has_expired(trip.stay.depart) { return :expires(ledger.limit) }
+  if runs_late(ledger.limit, trip) { return :expires(ledger.limit) }
   trial = Trial(ledger, trip)
   for day in trip.stay.arrive..trip.stay.depart + 1 {
-    if trial.excess(day) > 0 { return :goes_over(ledger.limit) }
+    if trial.excess(day) > 0 and ledger.limit.binds(trip, day) { return :goes_over(ledger.limit) }
   }
 
   for other in ledger.trips {
@@ -87,6 +87,18 @@ fn obstacle_under(ledger: Ledger, trip: Trip) -> Obstacle? {
   }
 
   none
+}
+
+fn runs_late(limit: Limit, trip: Trip) -> Bool {
+  claim result == any day: Day { is_late(limit, trip, day) }
+
+  last = limit.leave_by else return false
+  if last >= trip.stay.depart { return false }
+  for day in max(trip.stay.arrive, last + 1)..trip.stay.depart + 1 {
+    if limit.binds(trip, day) { return true }
+  }
+
+  false
 }
 
 fn harm_to(trial: Trial, other: Trip) -> Obstacle? {
@@ -119,7 +131,11 @@ fn day_counted_against(trial: Trial, other: Trip) -> Day? {
   from = max(other.stay.arrive, trial.trip.stay.arrive)
   if from > other.stay.depart or not trial.ledger.limit.covers(other.country) { return none }
   for day in from..other.stay.depart + 1 {
-    if trial.ledger.excess(day) > 0 and has_a_part(trial, day) { return day }
+    if trial.ledger.excess(day) > 0
+        and trial.ledger.limit.binds(other, day)
+        and has_a_part(trial, day) {
+      return day
+    }
   }
 
   none
@@ -134,16 +150,31 @@ fn has_a_part(trial: Trial, day: Day) -> Bool {
   if first > last or not limit.covers(trial.trip.country) { return false }
   confirmed = trial.ledger.trips.filter(other => other.is_confirmed)
   for taken in first..last + 1 {
-    if trial.counts(taken) and not Presence(limit, confirmed, taken).is_counted(limit) {
-      return true
-    }
-
+    if takes_day(trial, confirmed, taken) { return true }
     if limit.period == :each_visit
         and taken < last
         and trial.between(start, taken + 1) > 0
         and not Presence(limit, confirmed, taken).sleeps_there {
       return true
     }
+  }
+
+  false
+}
+
+fn takes_day(trial: Trial, confirmed: [Trip], day: Day) -> Bool {
+  proved require confirmed == trial.ledger.trips.filter(other => other.is_confirmed)
+  claim result == takes(trial.ledger.limit, trial.ledger.trips, trial.trip, day)
+
+  if not trial.counts(day) { return false }
+  limit = trial.ledger.limit
+  settled = Presence(limit, confirmed, day)
+  if settled.is_counted(limit) { return false }
+  if limit.binds(trial.trip, day) { return true }
+  for other in trial.ledger.trips {
+    var presence = copy settled
+    presence.add(limit, other, day)
+    if limit.binds(other, day) and not presence.is_counted(limit) { return true }
   }
 
   false
@@ -170,7 +201,9 @@ fn days_pushed(trial: Trial, other: Trip) -> List<Day> {
   from = max(other.stay.arrive, trial.trip.stay.arrive)
   if from > other.stay.depart or not trial.ledger.limit.covers(other.country) { return days }
   for day in from..other.stay.depart + 1 {
-    if trial.excess(day) > trial.ledger.excess(day) { days.push(day) }
+    if trial.excess(day) > trial.ledger.excess(day) and trial.ledger.limit.binds(other, day) {
+      days.push(day)
+    }
   }
 
   days

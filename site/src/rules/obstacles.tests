@@ -1,5 +1,5 @@
 import random
-import ./helpers { confirmed, day, gulf, schengen, tentative, uk_tax }
+import ./helpers { confirmed, day, gulf, permit, schengen, tentative, uk_tax }
 import ./model { SmallLimit, SmallTrip }
 
 // Sixty days, which leave thirty for the months before.
@@ -47,6 +47,34 @@ test "a night that joins two confirmed trips isn't offered, even if a tentative 
   expect first_obstacle(Itinerary([gulf], [dubai, doha]), night) == Obstacle.pushes(doha, gulf)
   expect first_obstacle(Itinerary([gulf], [dubai, doha, Trip { ..night, id: 4 }]), night)
     == Obstacle.counts_against(doha, gulf)
+}
+
+test "a stay under a permit counts against a trip only where it could spoil a free day of travel" {
+  limit = Limit {
+    ..schengen,
+    counts_departure: false,
+    permits: [permit("DE", "2027-03-01", "2027-05-31")],
+  }
+
+  trips = [
+    summer,
+    tentative(2, "FR", "2027-03-01", "2027-04-30"),
+    tentative(3, "IT", "2027-04-30", "2027-05-10"),
+  ]
+  itinerary = Itinerary([limit], trips)
+  expect first_obstacle(itinerary, tentative(4, "DE", "2027-03-10", "2027-04-29")) is none
+  expect first_obstacle(itinerary, tentative(4, "DE", "2027-04-30", "2027-05-05"))
+    == Obstacle.counts_against(summer, limit)
+}
+
+test "a stay under a permit can't join two visits into one that's too long" {
+  limit = Limit { ..gulf, permits: [permit("AE", "2027-04-20", "2027-05-31")] }
+  (spring, later) =
+    (confirmed(1, "QA", "2027-04-01", "2027-04-20"), confirmed(2, "QA", "2027-06-01", "2027-06-20"))
+  itinerary = Itinerary([limit], [spring, later])
+  expect first_obstacle(itinerary, tentative(3, "AE", "2027-04-20", "2027-05-31")) is none
+  expect first_obstacle(itinerary, tentative(3, "AE", "2027-04-20", "2027-06-01"))
+    == Obstacle.pushes(later, limit)
 }
 
 test "a trip can go over itself, or run into a confirmed one" {

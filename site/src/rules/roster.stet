@@ -19,7 +19,7 @@ pub Roster is Json
 pub spec fn Traveler.is_sound(self) -> Bool {
   has_no_repeats(@trips.map(trip => trip.id))
     and has_no_repeats(@limits.map(limit => limit.id))
-    and every limit in @limits { limit.can_be_broken() }
+    and every limit in @limits { limit.is_sound() }
 }
 
 spec fn Roster.is_sound(self) -> Bool {
@@ -43,7 +43,7 @@ pub fn read_roster(text: Str) -> Roster? {
   for traveler in roster.travelers {
     if not are_distinct(traveler.limits.map(limit => limit.id)) { return none }
     if not are_distinct(traveler.trips.map(trip => trip.id)) { return none }
-    if not traveler.limits.all(limit => limit.can_be_broken()) { return none }
+    if not traveler.limits.all(limit => limit.is_sound()) { return none }
   }
 
   roster
@@ -130,7 +130,7 @@ pub fn Traveler.limit(self, id: Int) -> Limit? {
 
 // `seen` is the limit that the change was made from, or none for a new limit.
 pub fn Traveler.replace_limit(edit self, seen: Limit?, limit: Limit) {
-  proved require limit.can_be_broken()
+  proved require limit.is_sound()
   claim succeeds == ((old self).limit(limit.id) == seen)
   claim if fails { identical(self, old self) } else { @limits.has(limit) }
   claim if (old self).is_sound() { @is_sound() }

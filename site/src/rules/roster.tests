@@ -1,4 +1,4 @@
-import ./helpers { confirmed, gulf, schengen, uk_tax }
+import ./helpers { confirmed, gulf, permit, schengen, uk_tax }
 
 const paris = confirmed(1, "FR", "2027-03-01", "2027-03-05")
 const rome = confirmed(2, "IT", "2027-04-01", "2027-04-05")
@@ -56,7 +56,32 @@ test "a limit is read if it allows no days, or all but one" {
 }
 
 test "a limit whose terms make no sense isn't read" {
-  limit = Limit { ..gulf, allowance: 3653 }
+  limit = each(
+    Limit { ..gulf, allowance: 3653 },
+    Limit { ..gulf, permits: [permit("IT", "2027-04-01", "2027-04-30")] },
+  )
   expect read_roster(json.encode(Roster { travelers: [Traveler { ..ada, limits: [limit] }] }))
     is none
+}
+
+test "a permit is read only with a country and two dates in order, on the calendar" {
+  (terms, is_read) = each(
+    (`"country":"GB","first":0,"last":47481`, true),
+    (`"country":"GB","first":9,"last":9`, true),
+    (`"country":"GB","first":9,"last":8`, false),
+    (`"country":"GB","first":-1,"last":8`, false),
+    (`"country":"GB","first":9,"last":47482`, false),
+    (`"country":"GB","first":9`, false),
+    (`"first":9,"last":9`, false),
+  )
+  saved = json.encode(Roster { travelers: [Traveler { ..ada, limits: [uk_tax] }] })
+  expect saved.contains(`"permits":[]`)
+  expect (read_roster(saved.replace(`"permits":[]`, "\"permits\":[\{{terms}}]")) is not none)
+    == is_read
+}
+
+test "what was saved before there were visas' terms is read as having none" {
+  saved = `{"travelers":[{"id":1,"name":"Ada","limits":[{"id":1,"name":"Schengen","region":{"countries":["FR","DE","IT"]},"allowance":90,"period":{"rolling":180},"counts_arrival":true,"counts_departure":true}],"trips":[],"is_example":false}]}`
+  expect read_roster(saved)
+    == Roster { travelers: [Traveler { ..ada, limits: [schengen], trips: [] }] }
 }

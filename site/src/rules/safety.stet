@@ -25,9 +25,12 @@ pub proof fn no_period_is_overspent(limit: Limit, trips: [Trip], day: Day) {
   }
 }
 
-// A trip by itself costs its length, less each end that the limit leaves out.
+// A trip by itself, with no permit, costs its length, less each end that the limit leaves out.
 pub proof fn ends_count_as_specified(limit: Limit, trip: Trip) {
   require limit.covers(trip.country)
+  require every day: Day {
+    not (trip.stay.has(day) and limit.has_permit(trip.country, day))
+  }
 
   spec free_days = Int(not limit.counts_arrival) + Int(not limit.counts_departure)
   claim days_counted(limit, [trip], 0, last_day + 1) == max(0, trip.stay.length() - free_days)
@@ -50,10 +53,15 @@ pub proof fn ends_count_as_specified(limit: Limit, trip: Trip) {
   prove days_counted(limit, [trip], until, last_day + 1) == 0
 }
 
-// Nobody is charged again for a trip that's entered twice, or for one during another in the group.
+// Nobody is charged again for a trip that's entered twice, or for one during another in the group,
+// unless that other's days were under a permit.
 pub proof fn shared_days_are_free(limit: Limit, trips: [Trip], outer: Trip, inner: Trip, day: Day) {
   require trips.has(outer) and limit.covers(outer.country)
   require outer.stay.arrive <= inner.stay.arrive and inner.stay.depart <= outer.stay.depart
+  require inner.country == outer.country or every shared: Day {
+    not (inner.stay.has(shared) and limit.has_permit(outer.country, shared))
+  }
+
   claim days_used(limit, trips + [inner], day) == days_used(limit, trips, day)
 }
 

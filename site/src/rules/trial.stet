@@ -46,7 +46,10 @@ pub fn Trial.new(ledger: Ledger, trip: Trip) -> Trial {
 fn counts_with(ledger: Ledger, trip: Trip, day: Day) -> Bool {
   claim result == is_counted(ledger.limit, ledger.trips + [trip], day)
 
-  if trip.stay.arrive < day < trip.stay.depart and ledger.limit.covers(trip.country) { return true }
+  if trip.stay.arrive < day < trip.stay.depart and ledger.limit.covers(trip.country) {
+    return not ledger.limit.has_permit(trip.country, day) or ledger.is_bound(day)
+  }
+
   var presence = Presence(ledger.limit, ledger.trips, day)
   presence.add(ledger.limit, trip, day)
   presence.is_counted(ledger.limit)
