@@ -96,11 +96,12 @@ test "a form closes if another tab removes its traveler" {
   expect not tab.is_visible("Save") and tab.texts(role(:tab)) == ["Bo"]
 }
 
-test "the help lists the keys" {
+test "the help lists the keys, and explains a visa's terms" {
   tab = open_tab("/")
   tab.click("More")
   tab.click("How days are counted")
   expect tab.has_text(css(".help"), "Depart a day later")
+  expect tab.texts(css(".help li b")) == ["Each visit", "Leave by", "A permit"]
 }
 
 test "the page fits a phone, with a form open too" {
@@ -108,6 +109,7 @@ test "the page fits a phone, with a form open too" {
   tab.resize(360, 740)
   expect not tab.overflows_horizontally(css("html"))
   tab.click("Edit UK tax days")
+  tab.click("Add a permit")
   expect not tab.overflows_horizontally(css(".editor"))
 }
 

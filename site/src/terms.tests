@@ -1,7 +1,8 @@
 // A visa's terms on the page, from the limit's form to the strips and the offers.
-import test_tabs { BrowserTab, css }
+import test_tabs { BrowserTab, css, open_tab }
 import ./fixtures { drag, open_under }
-import ./rules/helpers { confirmed, day, gulf, schengen, tentative }
+import ./forms/backup { open_backup, restore }
+import ./rules/helpers { confirmed, day, gulf, permit, schengen, tentative }
 import ./rules/limits { Limit, YearStart }
 
 with test_tabs
@@ -17,11 +18,24 @@ const india = Limit {
   leave_by: day("2027-06-30"),
 }
 
+const with_permit = Limit { ..schengen, permits: [permit("IT", "2027-04-01", "2027-09-30")] }
+const turin = confirmed(1, "IT", "2027-03-25", "2027-06-10")
+
 fn said(tab: BrowserTab, selector: Str) -> List<Text> { tab.texts(css(selector)) }
 
 fn readings_on(tab: BrowserTab, date: Str) -> List<Text> {
   tab.type("Allowance left on", date)
   said(tab, ".reading strong")
+}
+
+// Adds a row to the limit's form, which has to be open.
+fn type_permit(tab: BrowserTab, number: Int, country: Str, first: Str, last: Str) {
+  tab.click("Add a permit")
+  expect tab.is_focused("Country of permit {number}")
+  tab.type("Country of permit {number}", country)
+  tab.press("enter")
+  tab.type("First day of permit {number}", first)
+  tab.type("Last day of permit {number}", last)
 }
 
 test "a limit on each visit ends a stay before the year's does, and is whole again the next day" {
@@ -126,4 +140,81 @@ test "Leave by can be cleared" {
   tab.type("Leave by", "")
   tab.click("Save")
   expect said(tab, ".longest .figure, .expired") == ["90 days, to 28 Sep 2027"]
+}
+
+test "a permit for Italy puts Maya's year right, and makes her the agent's own until it's undone" {
+  tab = open_tab("/")
+  tab.click("Edit Schengen")
+  type_permit(tab, 1, "ital", "2027-07-29", "2027-09-10")
+  tab.click("Save")
+  expect tab.count(css(".trip.over, .example-note")) == 0
+  expect readings_on(tab, "2027-09-10")[0] == "39 left"
+  expect said(tab, ".pushed p, .longest .figure") == ["None", "35 days, to 18 Apr 2027"]
+  tab.click("Show Italy, 29 Jul – 10 Sep 2027")
+  tab.click("Undo")
+  expect tab.count(css(".example-note")) == 1
+  expect said(tab, ".verdict li") == ["Over Schengen on 5 days, from 6 Sep 2027"]
+}
+
+test "a permit frees neither the day of a crossing nor any day under another limit" {
+  tax = Limit { ..calendar_year, name: "Italy tax", region: :countries(["IT"]), allowance: 182 }
+  tab = open_under([with_permit, tax], [turin, confirmed(2, "FR", "2027-06-10", "2027-06-19")])
+  expect readings_on(tab, "2027-06-19") == ["73 left", "104 left"]
+  tab.press_in("France, 10–19 Jun 2027", "delete")
+  tab.click("Show Italy, 25 Mar – 10 Jun 2027")
+  expect said(tab, ".longest .figure") == ["182 days, to 22 Sep 2027"]
+  tab.click("Edit Italy tax")
+  tab.click("Delete")
+  expect said(tab, ".longest .figure") == ["280 days, to 29 Dec 2027"]
+}
+
+test "a permit that's refused saves nothing and stays in the form, and one of a day is kept" {
+  tab = open_under([with_permit], [turin])
+  saved = tab.stored(:local, "roster")
+  tab.click("Edit Schengen")
+  tab.click("Remove: Italy")
+  tab.click("Save")
+  expect said(tab, ".editor .alert") == [
+    "There's a permit for Italy, which this limit doesn't cover. Add the country, or remove the permit.",
+  ]
+  expect tab.count(css(".chip")) == 2 and tab.value("Country of permit 1") == "Italy"
+  tab.click("Cancel")
+
+  tab.click("Edit Schengen")
+  type_permit(tab, 2, "France", "2027-04-01", "2027-03-31")
+  tab.click("Save")
+  expect said(tab, ".editor .alert")
+    == ["The last day of the permit for France can't be before its first."]
+  expect tab.value("Last day of permit 2") == "2027-03-31" and tab.stored(:local, "roster") == saved
+  tab.type("Last day of permit 2", "2027-04-01")
+  tab.click("Remove permit 1")
+  tab.click("Save")
+
+  tab.reload()
+  open_backup(tab)
+  tab.click("Download a backup")
+  tab.click("Close")
+  home = open_tab("/", browser: "home")
+  open_backup(home)
+  restore(home, tab.downloads()[0].body)
+  for one in [tab, home] {
+    one.click("Edit Schengen")
+    expect ["Country", "First day", "Last day"].map(field => one.value("{field} of permit 1"))
+      == ["France", "2027-04-01", "2027-04-01"]
+    expect one.count(css(".permit-fields")) == 1
+  }
+}
+
+test "another tab's change of terms isn't saved over" {
+  tab = open_under([schengen], [turin])
+  tab.click("Edit Schengen")
+  tab.type("Leave by", "2027-06-30")
+  other = open_tab("/")
+  other.click("Edit Schengen")
+  type_permit(other, 1, "Italy", "2027-04-01", "2027-09-30")
+  other.click("Save")
+  saved = other.stored(:local, "roster")
+  tab.click("Save")
+  expect tab.has_text(css(".editor .alert"), "Another tab has changed")
+  expect tab.stored(:local, "roster") == saved
 }

@@ -14,4 +14,15 @@
   & .sentence select { width: auto }
 }
 
+.permit-fields {
+  display: grid;
+  grid-template-columns: minmax(0, 1fr) auto;
+  gap: 0.5rem;
+  padding: 0.6rem;
+  border: 1px solid var(--rule);
+  border-radius: 0.5rem;
+
+  & .pair { grid-column: 1 / -1 }
+}
+
 [role="listbox"] { max-height: 16rem; overflow-y: auto }

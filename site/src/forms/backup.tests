@@ -6,12 +6,12 @@ import ../rules/roster { Traveler }
 
 with test_tabs
 
-fn open_backup(tab: BrowserTab) {
+pub fn open_backup(tab: BrowserTab) {
   tab.click("More")
   tab.click("Back up or restore")
 }
 
-fn restore(tab: BrowserTab, contents: [u8]) {
+pub fn restore(tab: BrowserTab, contents: [u8]) {
   tab.add_file("backup.json", "application/json", contents)
   tab.type(css("input[type=file]"), "backup.json")
 }

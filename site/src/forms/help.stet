@@ -28,6 +28,10 @@ pub view Help() {
           " is for a visa that expires. A trip is over on every day after it, even a free day of travel. Those days still use allowance, so offers leave room for a confirmed trip that's waiting on a renewal."
         </li>
         <li>
+          <b>"A permit"</b>
+          " frees a trip to its country from one limit between its dates, even after Leave by. A day still counts if part of it is in another of the limit's countries with no permit. A permit doesn't end a visit."
+        </li>
+        <li>
           "A strip shows what's left at the end of each day. The line along its foot is the period that its figure looks back over."
         </li>
         <li>

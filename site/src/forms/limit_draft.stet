@@ -1,12 +1,18 @@
 // A limit as it's being typed, and what it takes to make a real one of it.
 import time { Date }
 import unicode
+import ../countries
 import ../rules/days { Day, date_of, day_of }
-import ../rules/limits { Allowance, Limit, Period, PeriodLength, Region, YearStart, longest_period }
+import ../rules/limits {
+  Allowance, Limit, Period, PeriodLength, Permit, Region, YearStart, longest_period,
+}
 import ../rules/trips { Country }
 import ./mistake { Mistake }
 
 pub type PeriodKind = rolling | yearly | each_visit
+
+// `country` is the name that's typed.
+pub data PermitDraft { key row: Int, country: Text = "", first: Date? = none, last: Date? = none }
 
 // It keeps every kind of period, so that switching between them loses nothing.
 pub data Draft {
@@ -22,6 +28,7 @@ pub data Draft {
   counts_arrival: Bool = true,
   counts_departure: Bool = true,
   leave_by: Date? = none,
+  permits: List<PermitDraft> = [],
 }
 
 pub fn draft_of(limit: Limit) -> Draft {
@@ -35,7 +42,16 @@ pub fn draft_of(limit: Limit) -> Draft {
 
   match limit.region {
     :anywhere => draft.is_anywhere = true
-    :countries(countries) => draft.add_countries(countries)
+    :countries(members) => draft.add_countries(members)
+  }
+
+  for row, permit in limit.permits {
+    draft.permits.push(PermitDraft {
+      row,
+      country: countries.name_of(permit.country),
+      first: date_of(permit.first),
+      last: date_of(permit.last),
+    })
   }
 
   match limit.period {
@@ -59,8 +75,12 @@ pub fn Draft.add_countries(edit self, more: [Country]) {
   }
 }
 
+pub fn Draft.add_permit(edit self) {
+  @permits.push(PermitDraft { row: (@permits.last()?.row else -1) + 1 })
+}
+
 pub fn Draft.limit(self, id: Int) -> Limit {
-  claim if succeeds { result.can_be_broken() }
+  claim if succeeds { result.is_sound() }
 
   // The limit is the one that was typed.
   claim if succeeds { @is_anywhere or @search.is_blank() }
@@ -76,6 +96,11 @@ pub fn Draft.limit(self, id: Int) -> Limit {
         :yearly(start) => @kind == :yearly and start.month == @month and start.day == @day
         :each_visit => @kind == :each_visit
       }
+  }
+
+  claim if succeeds {
+    result.permits.size == @permits.size
+      and every i, permit in result.permits { @permits[i].stands_for(permit) }
   }
 
   name = unicode.trim(@name)
@@ -94,7 +119,7 @@ pub fn Draft.limit(self, id: Int) -> Limit {
     fail Mistake { advice: "Allow fewer days than the period has, or no trip could ever go over." }
   }
 
-  Limit {
+  var limit = Limit {
     id,
     name,
     region,
@@ -104,6 +129,45 @@ pub fn Draft.limit(self, id: Int) -> Limit {
     counts_departure: @counts_departure,
     leave_by: @last_day(),
   }
+
+  for typed in @permits {
+    permit = typed.permit()
+    if not limit.covers(permit.country) {
+      fail Mistake {
+        advice: "There's a permit for {countries.name_of(permit.country)}, which this limit doesn't cover. Add the country, or remove the permit.",
+      }
+    }
+
+    limit.permits.push(permit)
+  }
+
+  limit
+}
+
+spec fn PermitDraft.stands_for(self, permit: Permit) -> Bool {
+  countries.named(@country) == permit.country
+    and @first == date_of(permit.first)
+    and @last == date_of(permit.last)
+}
+
+fn PermitDraft.permit(self) -> Permit {
+  claim if succeeds { @stands_for(result) }
+
+  country = countries.named(@country)
+    else fail Mistake { advice: "Choose each permit's country from the list." }
+  what = "the permit for {countries.name_of(country)}"
+  first = read_day(@first, "first day of {what}")
+  last = read_day(@last, "last day of {what}")
+  if last < first {
+    fail Mistake { advice: "The last day of {what} can't be before its first." }
+  }
+
+  Permit { country, first, last }
+}
+
+fn read_day(typed: Date?, what: Str) -> Day {
+  date = typed else fail Mistake { advice: "Enter the {what}." }
+  day_of(date) else fail Mistake { advice: "The {what} has to be from 1970 to 2099." }
 }
 
 fn Draft.last_day(self) -> Day? {

@@ -1,4 +1,4 @@
-import ../rules/helpers { gulf, schengen, uk_tax }
+import ../rules/helpers { gulf, permit, schengen, uk_tax }
 
 test "a limit that's opened and saved is unchanged" {
   limit = each(
@@ -6,6 +6,10 @@ test "a limit that's opened and saved is unchanged" {
     uk_tax,
     Limit { ..uk_tax, region: :anywhere, counts_arrival: false },
     Limit { ..gulf, allowance: 3652, leave_by: 0 },
+    Limit {
+      ..gulf,
+      permits: [permit("QA", "2027-04-01", "2099-12-31"), permit("AE", "1970-01-01", "1970-01-01")],
+    },
   )
   expect draft_of(limit).limit(limit.id) == limit
 }
@@ -15,8 +19,17 @@ test "a country that a limit lists twice is in its form once" {
     == ["FR", "DE"]
 }
 
+fn with_permit(typed: PermitDraft) -> Draft { Draft { ..draft_of(schengen), permits: [typed] } }
+
 test "each mistake has its own advice" {
   (rolling, yearly) = (draft_of(schengen), draft_of(uk_tax))
+  april = PermitDraft {
+    row: 0,
+    country: "Italy",
+    first: Date.parse("2027-04-01"),
+    last: Date.parse("2027-04-30"),
+  }
+
   (draft, advice) = each(
     (Draft { ..rolling, name: " " }, "Give the limit a name."),
     (Draft { ..rolling, countries: [] }, "Choose at least one country."),
@@ -27,6 +40,22 @@ test "each mistake has its own advice" {
     (
       Draft { ..rolling, leave_by: Date.parse("2100-01-01") },
       "Leave by has to be from 1970 to 2099.",
+    ),
+    (
+      with_permit(PermitDraft { ..april, country: "" }),
+      "Choose each permit's country from the list.",
+    ),
+    (
+      with_permit(PermitDraft { ..april, first: none }),
+      "Enter the first day of the permit for Italy.",
+    ),
+    (
+      with_permit(PermitDraft { ..april, last: none }),
+      "Enter the last day of the permit for Italy.",
+    ),
+    (
+      with_permit(PermitDraft { ..april, first: Date.parse("1969-12-31") }),
+      "The first day of the permit for Italy has to be from 1970 to 2099.",
     ),
     (Draft { ..yearly, month: 2, day: 29 }, "Start the year on a date that every year has."),
     (Draft { ..yearly, month: 4, day: 31 }, "Start the year on a date that every year has."),

@@ -1,4 +1,6 @@
 // The form for a limit.
+import icons
+import page { Window }
 import widgets/combobox { MultiSelect, Option }
 import widgets/menus
 import widgets/toasts
@@ -6,7 +8,9 @@ import ../countries { schengen_area }
 import ../desk
 import ../rules/limits { Limit }
 import ../rules/trips { Country }
+import ../tool { Tool }
 import ../words
+import ./country_field { CountryField }
 import ./editor
 import ./frame { Frame }
 import ./limit_draft { Draft, draft_of }
@@ -65,6 +69,7 @@ pub view LimitForm(original: Limit?) {
       <label>"Leave by" <input type="date" value={edit @draft.leave_by}/></label>
       <small class="note">"For a visa that expires. Leave it blank otherwise."</small>
     </div>
+    <Permits draft={edit @draft}/>
   </Frame>
 }
 
@@ -129,6 +134,69 @@ view HowLong(edit draft: Draft) {
           }
         </select>
       }
+    </div>
+  </fieldset>
+}
+
+view Permits(edit draft: Draft) {
+  fn add() {
+    @draft.add_permit()
+    Window.focus("permit-{@draft.permits.size}")
+  }
+
+  fn choose(row: Int, country: Country) {
+    at = @draft.permits.find_where(permit => permit.row == row) else return
+    @draft.permits[at].country = countries.name_of(country)
+  }
+
+  fn remove(row: Int) {
+    @draft.permits.retain(permit => permit.row != row)
+    Window.focus("add-permit")
+  }
+
+  <fieldset>
+    <legend>"Permits"</legend>
+    for i, permit in @draft.permits {
+      number = i + 1
+      <div class="permit-fields">
+        <CountryField
+          id="permit-{number}"
+          aria-label="Country of permit {number}"
+          placeholder="Type a country"
+          text={edit @draft.permits[i].country}
+          on.choose={choose(permit.row, value)}
+        />
+        <Tool
+          label="Remove permit {number}"
+          icon={icons.x}
+          type="button"
+          on.click={remove(permit.row)}
+        />
+        <div class="pair">
+          <label>
+            "First day"
+            <input
+              type="date"
+              aria-label="First day of permit {number}"
+              value={edit @draft.permits[i].first}
+            />
+          </label>
+          <label>
+            "Last day"
+            <input
+              type="date"
+              aria-label="Last day of permit {number}"
+              value={edit @draft.permits[i].last}
+            />
+          </label>
+        </div>
+      </div>
+    }
+    <div class="row">
+      <small class="note">"A permit frees the days in one country."</small>
+      <button type="button" id="add-permit" class="link end" on.click={add()}>
+        "Add a permit"
+      </button>
     </div>
   </fieldset>
 }
