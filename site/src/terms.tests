@@ -102,6 +102,7 @@ test "a trip is over after Leave by, even on a free day, and no later stay is of
   expect said(tab, ".expired") == ["Expired after 30 Jun 2027"]
   july = tab.bounding_box(css(".month", showing: "Jul"))
   expect (tab.bounding_box(css(".expired.marked")).x - july.x).abs() < 0.5
+  expect (tab.bounding_box(css(".over-band")).width - july.width * 5.0 / 31.0).abs() < 0.5
 }
 
 test "a trip that waits on a renewal isn't pushed by being late, and has room left for it" {
@@ -151,6 +152,9 @@ test "a permit for Italy puts Maya's year right, and makes her the agent's own u
   expect readings_on(tab, "2027-09-10")[0] == "39 left"
   expect said(tab, ".pushed p, .longest .figure") == ["None", "35 days, to 18 Apr 2027"]
   tab.click("Show Italy, 29 Jul – 10 Sep 2027")
+  expect said(tab, ".verdict li")
+    == ["Within its own limits on every day", "44 days under a permit for Schengen"]
+  expect said(tab, "[data-country=IT] .permit") == ["Permit, 29 Jul – 10 Sep 2027 · Schengen"]
   tab.click("Undo")
   expect tab.count(css(".example-note")) == 1
   expect said(tab, ".verdict li") == ["Over Schengen on 5 days, from 6 Sep 2027"]
@@ -217,4 +221,41 @@ test "another tab's change of terms isn't saved over" {
   tab.click("Save")
   expect tab.has_text(css(".editor .alert"), "Another tab has changed")
   expect tab.stored(:local, "roster") == saved
+}
+
+test "each permit lies under its dates on its country's row, even one that has no trips" {
+  limit = Limit {
+    ..schengen,
+    region: :anywhere,
+    permits: [
+      permit("JP", "2027-06-01", "2027-06-30"),
+      permit("JP", "2027-06-15", "2027-06-15"),
+      permit("JP", "2030-01-01", "2030-01-31"),
+    ],
+  }
+
+  tab = open_under([limit], [turin])
+  expect said(tab, "[data-country=JP] .permit")
+    == ["Permit, 1–30 Jun 2027 · Schengen", "Permit, 15 Jun 2027 · Schengen"]
+  expect said(tab, "[data-country=IT] .permit").is_empty() and said(tab, ".verdict li").size == 1
+  (june, drawn) =
+    (tab.bounding_box(css(".month", showing: "Jun")), tab.bounding_boxes(css(".permit > .span"))[0])
+  expect (drawn.x - june.x).abs() < 0.5 and (drawn.width - june.width).abs() < 0.5
+}
+
+test "the curve to a trip that's pushed over still meets it, below a row that has a permit" {
+  limit = Limit { ..gulf, permits: [permit("QA", "2027-08-01", "2027-08-31")] }
+  tab = open_under([limit], [tentative(1, "AE", "2027-04-01", "2027-04-20"), qatar])
+  curve = tab.bounding_box(css(".ripples path"))
+  bars = tab.bounding_boxes(css(".bar")).map(box => box.y + box.height / 2.0)
+  expect (curve.y - bars[0]).abs() < 2.0 and (curve.y + curve.height - bars[1]).abs() < 2.0
+}
+
+test "a Leave by that's half typed isn't saved as none" {
+  tab = open_under([india], [turin])
+  saved = tab.stored(:local, "roster")
+  tab.click("Edit India visa")
+  tab.press_in("Leave by", "backspace")
+  tab.click("Save")
+  expect tab.is_visible("Save") and tab.stored(:local, "roster") == saved
 }

@@ -9,6 +9,7 @@
   & footer .aside { margin-right: auto }
   & .travel-days { color: var(--muted-foreground) }
   & .note { align-self: end; color: var(--muted-foreground) }
+  & form .alert { position: sticky; bottom: 0 }
   & .sentence { display: flex; flex-wrap: wrap; align-items: center; gap: 0.5rem }
   & .sentence input { width: 3.75rem; text-align: center }
   & .sentence select { width: auto }
@@ -22,6 +23,7 @@
   border: 1px solid var(--rule);
   border-radius: 0.5rem;
 
+  & input { width: 100% }
   & .pair { grid-column: 1 / -1 }
 }
 

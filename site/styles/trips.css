@@ -2,10 +2,11 @@
 .rows { position: relative }
 
 .country-row {
-  height: var(--row-height);
+  --bar-height: calc(var(--row-height) - 1px);
   border-bottom: 1px solid color-mix(in srgb, var(--rule) 55%, transparent);
 
-  & .track { cursor: cell; touch-action: pan-y }
+  & :is(.lane-label, .hint) { height: var(--bar-height) }
+  & .track { padding-top: var(--bar-height); cursor: cell; touch-action: pan-y }
   & .track:hover { background: color-mix(in srgb, var(--hue) 5%, transparent) }
   & .name { overflow: hidden; text-overflow: ellipsis; white-space: nowrap }
 }
@@ -43,7 +44,17 @@
   font-size: 0.85rem;
 }
 
-.trip { top: 0.25rem; bottom: 0.25rem; min-width: 5px; touch-action: none }
+.permit {
+  position: relative;
+  height: calc(var(--row-height) / 2);
+  color: var(--hue);
+  pointer-events: none;
+
+  & .span { top: 0.1rem; bottom: 0.35rem; min-width: 2px; border: 2px solid; border-top: 0 }
+  & .caption b { font-size: 0.68rem; line-height: 1.2 }
+}
+
+.trip { top: 0.25rem; height: calc(var(--bar-height) - 0.5rem); min-width: 5px; touch-action: none }
 
 /* The handles lie outside the bar, so that even a day trip has a middle to take hold of. */
 .handle {

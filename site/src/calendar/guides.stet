@@ -81,7 +81,7 @@ view Wait(trip: Trip, soonest: Return) {
 }
 
 // Words that follow some days, or go before them if there's more room. They never leave the view.
-view Caption(beside: Stay, children: view()) {
+pub view Caption(beside: Stay, children: view()) {
   live start = scroll.viewport.left(beside.arrive).clamp(0.0, 100.0)
   live end = scroll.viewport.left(beside.depart + 1).clamp(0.0, 100.0)
   live goes_before = @end > 70.0 and @start > 100.0 - @end

@@ -1,9 +1,11 @@
 // Which rows the calendar has, and their colors.
 import text_search
 import ../countries
+import ../rules/days { Stay }
 import ../rules/limits { Limit }
 import ../rules/roster { Traveler }
 import ../rules/trips { Country }
+import ./viewport { Viewport }
 
 const hues = 6
 
@@ -15,6 +17,7 @@ pub fn rows(traveler: Traveler, added: [Country]) -> List<Country> {
   var found = List<Country>()
   for country in traveler.trips.map(trip => trip.country)
       + traveler.limits.flat_map(few_countries)
+      + traveler.limits.flat_map(limit => limit.permits.map(permit => permit.country))
       + added {
     if not found.has(country) { found.push(country) }
   }
@@ -29,6 +32,22 @@ pub fn rows(traveler: Traveler, added: [Country]) -> List<Country> {
 
 fn few_countries(limit: Limit) -> List<Country> {
   if limit.region is :countries(members) and members.size <= small_group { members } else { [] }
+}
+
+pub data PermitLine { limit_name: Text, days: Stay }
+
+// Each of a country's permits that's in view has a line under its trips, so that none is hidden.
+pub fn permit_lines(limits: [Limit], country: Str, viewport: Viewport) -> List<PermitLine> {
+  limits.flat_map(limit => {
+    limit.permits
+      .filter(permit => permit.country == country and viewport.shows(permit.days()))
+      .map(permit => PermitLine { limit_name: limit.name, days: permit.days() })
+  })
+}
+
+// As a multiple of a plain row's height. A permit's line has half of that in trips.css.
+pub fn row_height(limits: [Limit], country: Str, viewport: Viewport) -> F64 {
+  1.0 + F64(permit_lines(limits, country, viewport).size) / 2.0
 }
 
 // The first limit that names the country, which gives its trips their color.

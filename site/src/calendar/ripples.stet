@@ -1,11 +1,17 @@
 // A curve from the trip in hand to each trip that it pushes over.
 import ../hand
 import ../rules/trips { Country, Trip }
+import ./layout
 import ./scroll
 
-// The picture lies over the rows. Its units are a day across and a row down.
+// The picture lies over the rows. Its units are a day across and a plain row down.
 pub view Ripples(countries: [Country]) {
-  fn middle_of_row(trip: Trip) -> F64 { F64(countries.find(trip.country) else 0) + 0.5 }
+  live heights =
+    countries.map(country => layout.row_height(hand.saved.limits, country, scroll.viewport))
+
+  fn middle_of_row(trip: Trip) -> F64 {
+    @heights[..countries.find(trip.country) else 0].sum() + 0.5
+  }
 
   fn curve(from: Trip, to: Trip) -> Text {
     (x1, y1) = (from.stay.depart + 1 - scroll.viewport.first, middle_of_row(from))
@@ -16,7 +22,7 @@ pub view Ripples(countries: [Country]) {
 
   if hand.trip is some(trip) and not hand.pushed.is_empty() {
     <div class="ripples" aria-hidden="true">
-      <svg viewBox="0 0 {scroll.viewport.span()} {countries.size}" preserveAspectRatio="none">
+      <svg viewBox="0 0 {scroll.viewport.span()} {@heights.sum()}" preserveAspectRatio="none">
         for push in hand.pushed key (push.other.id, push.limit.id) {
           <path d={curve(trip, push.other)}/>
         }

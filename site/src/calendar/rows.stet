@@ -6,6 +6,7 @@ import ../rules/trips { Country, Trip }
 import ../words
 import ./dragging
 import ./grip { Grip }
+import ./guides { Caption }
 import ./layout
 import ./scroll
 import ./span { Span }
@@ -13,6 +14,8 @@ import ./viewport { runs }
 
 pub view Row(country: Country) {
   live is_bare = hand.itinerary.trips.all(trip => trip.country != country)
+
+  live permits = layout.permit_lines(hand.saved.limits, country, scroll.viewport)
 
   // Shorter trips come later, so that a long one can't cover them.
   live trips = hand.itinerary.trips
@@ -51,6 +54,14 @@ pub view Row(country: Country) {
       on.pointercancel={dragging.lose(event)}
       on.lostpointercapture={lose_capture(event)}
     >
+      for i, permit in @permits key i {
+        <div class="permit">
+          <Span days={permit.days}/>
+          <Caption beside={permit.days}>
+            "Permit, {words.dates(permit.days)} · {permit.limit_name}"
+          </Caption>
+        </div>
+      }
       for trip in @trips { <Bar trip={trip} on.grip={@gripped = (trip, value)}/> }
       if @is_bare {
         <span class="hint">"Drag along this row to draw a trip"</span>

@@ -3,7 +3,7 @@ import icons { Icon }
 import time { Date }
 import ../forms/editor
 import ../hand
-import ../rules/days { Stay, date_of, day_of, nearest_day }
+import ../rules/days { Day, Stay, date_of, day_of, nearest_day }
 import ../rules/ledger { Ledger }
 import ../words
 import ./layout
@@ -71,7 +71,7 @@ view Label(ledger: Ledger) {
       <strong>
         if @has_expired { "Expired" } else { {words.balance(@left)} }
       </strong>
-      <small>" on {words.full_date(probe.day)}"</small>
+      <small>" {if @has_expired { "by" } else { "on" }} {words.full_date(probe.day)}"</small>
     </p>
   </div>
 }
@@ -90,6 +90,10 @@ view Chart(ledger: Ledger) {
   // How far down the strip a level is, as a percentage. strips.css puts the picture from 10 to 74.
   fn depth(left: Int) -> F64 { (10.0 + 64.0 * (1.0 - F64(left) / @scale)).clamp(0.0, 74.0) }
 
+  fn is_over(day: Day) -> Bool {
+    ledger.excess(day) > 0 or (ledger.limit.has_expired(day) and ledger.is_bound(day))
+  }
+
   // From the keyboard, the field above the strips does what a click does here.
   <div
     class="track"
@@ -98,7 +102,7 @@ view Chart(ledger: Ledger) {
     on.pointerleave={probe.hover(none)}
     on.click={probe.pin(scroll.day_under(event))}
   >
-    for run in runs_where(@days, day => ledger.excess(day) > 0) key run.arrive {
+    for run in runs_where(@days, day => is_over(day)) key run.arrive {
       <Span days={run} class="over-band"/>
     }
     <svg

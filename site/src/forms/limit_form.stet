@@ -159,13 +159,15 @@ view Permits(edit draft: Draft) {
     for i, permit in @draft.permits {
       number = i + 1
       <div class="permit-fields">
-        <CountryField
-          id="permit-{number}"
-          aria-label="Country of permit {number}"
-          placeholder="Type a country"
-          text={edit @draft.permits[i].country}
-          on.choose={choose(permit.row, value)}
-        />
+        <div>
+          <CountryField
+            id="permit-{number}"
+            aria-label="Country of permit {number}"
+            placeholder="Type a country"
+            text={edit @draft.permits[i].country}
+            on.choose={choose(permit.row, value)}
+          />
+        </div>
         <Tool
           label="Remove permit {number}"
           icon={icons.x}

@@ -3,6 +3,7 @@ import icons { Icon }
 import ../calendar/scroll
 import ../countries
 import ../hand
+import ../rules/itinerary { days_under_permit }
 import ../rules/obstacles { Push }
 import ../rules/trips { Trip }
 import ../words
@@ -21,6 +22,14 @@ pub view Verdict(trip: Trip) {
       <li><Icon name={icons.info}/>"No limit covers {countries.name_of(trip.country)}"</li>
     } else if @breaches.is_empty() {
       <li class="good"><Icon name={icons.circle_check}/>"Within its own limits on every day"</li>
+    }
+    for limit in hand.itinerary.limits {
+      days = days_under_permit(limit, trip)
+      if days > 0 {
+        <li>
+          <Icon name={icons.stamp}/>"{words.count_days(days)} under a permit for {limit.name}"
+        </li>
+      }
     }
     for other in hand.itinerary.clashes(trip) {
       <li><Icon name={icons.layers}/>"Overlaps {words.trip_name(other)}"</li>
