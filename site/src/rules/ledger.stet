@@ -43,6 +43,11 @@ pub fn Ledger.new(limit: Limit, trips: [Trip]) -> Ledger {
       visits.start(other) == if other < day { visit_start(limit, trips, other) } else { other }
     }
 
+    invariant every other: Day {
+      free_days.has(other)
+        == (other < day and is_bound(limit, trips, other) and not is_counted(limit, trips, other))
+    }
+
     presence = Presence(limit, trips, day)
     totals.add_day(presence.is_counted(limit))
     visits.add_day(day, presence.woke_there)

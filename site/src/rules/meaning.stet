@@ -215,6 +215,28 @@ pub proof fn counts_add_up(limit: Limit, trips: [Trip], from: Int, middle: Int, 
     == days_counted(limit, trips, from, middle) + days_counted(limit, trips, middle, until)
 }
 
+// With more nights, a visit begins no later.
+pub proof fn periods_grow(limit: Limit, fewer: [Trip], more: [Trip], day: Day) {
+  require every night: Int {
+    if night < day and sleeps_there(limit, fewer, night) { sleeps_there(limit, more, night) }
+  }
+
+  claim period_start(limit, more, day) <= period_start(limit, fewer, day)
+
+  prove visit_start(limit, more, day) <= visit_start(limit, fewer, day)
+}
+
+pub proof fn more_trips_count_more(limit: Limit, fewer: [Trip], more: [Trip]) {
+  require every trip in fewer { more.has(trip) }
+  claim every night: Int {
+    if sleeps_there(limit, fewer, night) { sleeps_there(limit, more, night) }
+  }
+
+  claim every day: Int {
+    if is_counted(limit, fewer, day) { is_counted(limit, more, day) }
+  }
+}
+
 // Counting more of the days and nights up to `day` never leaves it less far over.
 pub proof fn excess_grows(limit: Limit, fewer: [Trip], more: [Trip], day: Day) {
   require every earlier: Int {
@@ -226,6 +248,11 @@ pub proof fn excess_grows(limit: Limit, fewer: [Trip], more: [Trip], day: Day) {
   }
 
   claim excess(limit, fewer, day) <= excess(limit, more, day)
+
+  start = period_start(limit, fewer, day)
+  periods_grow(limit, fewer, more, day)
+  counts_add_up(limit, more, period_start(limit, more, day), start, day + 1)
+  prove days_counted(limit, fewer, start, day + 1) <= days_counted(limit, more, start, day + 1)
 }
 
 pub proof fn long_visits_are_noticed(limit: Limit, trip: Trip) {

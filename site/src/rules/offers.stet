@@ -2,7 +2,10 @@
 import ./days { Day, Stay, last_day }
 import ./itinerary { Itinerary }
 import ./limits { Limit }
-import ./meaning { excess, fits, is_open, respects }
+import ./meaning {
+  counts_add_up, days_counted, draws_on, excess, excess_grows, fits, is_counted, is_open, joins,
+  period_start, periods_grow, respects, sleeps_there, takes,
+}
 import ./obstacles { first_obstacle, runs_into_any }
 import ./trips { Goal, Trip }
 
@@ -96,6 +99,48 @@ pub proof fn leaving_sooner_fits(limits: [Limit], trips: [Trip], shorter: Trip, 
     // The shorter stay counts no day that the longer one doesn't, so no day is further over.
     prove every day: Day {
       excess(limit, trips + [shorter], day) <= excess(limit, trips + [longer], day)
+        and if draws_on(limit, trips, shorter, day) { draws_on(limit, trips, longer, day) }
+    } by {
+      leaving_sooner_uses_less(limit, trips, shorter, longer, day)
     }
+  }
+}
+
+proof fn leaving_sooner_uses_less(
+  limit: Limit,
+  trips: [Trip],
+  shorter: Trip,
+  longer: Trip,
+  day: Day,
+) {
+  require shorter.country == longer.country and shorter.stay.arrive == longer.stay.arrive
+  require shorter.stay.depart <= longer.stay.depart
+  claim excess(limit, trips + [shorter], day) <= excess(limit, trips + [longer], day)
+  claim if draws_on(limit, trips, shorter, day) { draws_on(limit, trips, longer, day) }
+
+  (fewer, more) = (trips + [shorter], trips + [longer])
+  prove every night: Int {
+    if sleeps_there(limit, fewer, night) { sleeps_there(limit, more, night) }
+  }
+
+  prove every taken: Int {
+    if is_counted(limit, fewer, taken) { is_counted(limit, more, taken) }
+  }
+
+  excess_grows(limit, fewer, more, day)
+  start = period_start(limit, fewer, day)
+  periods_grow(limit, fewer, more, day)
+  prove every taken: Day {
+    if takes(limit, trips, shorter, taken) { takes(limit, trips, longer, taken) }
+  }
+
+  prove every night: Day {
+    if start <= night and joins(limit, trips, shorter, night, day) {
+      joins(limit, trips, longer, night, day)
+    }
+  } by {
+    counts_add_up(limit, more, period_start(limit, more, day), start, night + 1)
+    prove days_counted(limit, fewer, start, night + 1)
+      <= days_counted(limit, more, start, night + 1)
   }
 }

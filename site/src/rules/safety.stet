@@ -2,8 +2,9 @@
 import ./days { Day, last_day }
 import ./limits { Limit, periods_move_forward }
 import ./meaning {
-  days_counted, days_used, excess, excess_grows, fits, is_counted, is_over, is_overspent, is_pushed,
-  is_within, period_start, pushes_over, spares,
+  counts_add_up, draws_on, joins, sleeps_there, takes, days_counted, days_used, excess,
+  excess_grows, fits, is_counted, is_over, is_overspent, is_pushed, is_within,
+  more_trips_count_more, period_start, periods_grow, pushes_over, spares,
 }
 import ./trips { Trip }
 
@@ -127,15 +128,66 @@ proof fn stays_spared(
   // A day that's over with fewer trips is over with all of them.
   excess_grows(limit, kept + [trip], trips + [trip], day)
 
-  // Then the stay takes no day from that period, other than those that confirmed trips have taken.
-  if is_overspent(limit, trips, other, day) {
-    prove every taken: Int {
-      if period_start(limit, kept + [trip], day) <= taken <= day {
-        is_counted(limit, kept + [trip], taken) == is_counted(limit, kept, taken)
-      }
-    }
+  if is_overspent(limit, trips, other, day) { adds_nothing(limit, trips, kept, trip, day) }
+}
 
-    prove days_used(limit, kept + [trip], day) == days_used(limit, kept, day)
+// A stay that doesn't draw on a period adds nothing to it, whichever tentative trips are kept.
+proof fn adds_nothing(limit: Limit, trips: [Trip], kept: [Trip], trip: Trip, day: Day) {
+  require not draws_on(limit, trips, trip, day)
+  require every one in kept { trips.has(one) }
+  require every one in trips { kept.has(one) or not one.is_confirmed }
+  claim days_used(limit, kept + [trip], day) == days_used(limit, kept, day)
+  claim is_counted(limit, kept + [trip], day) == is_counted(limit, kept, day)
+
+  earliest = period_start(limit, trips + [trip], day)
+  joined = period_start(limit, kept + [trip], day)
+  start = period_start(limit, kept, day)
+  more_trips_count_more(limit, kept, kept + [trip])
+  more_trips_count_more(limit, kept + [trip], trips + [trip])
+  periods_grow(limit, kept, kept + [trip], day)
+  periods_grow(limit, kept + [trip], trips + [trip], day)
+
+  // The stay takes no day from the period.
+  prove every taken: Day {
+    if earliest <= taken <= day {
+      is_counted(limit, kept + [trip], taken) == is_counted(limit, kept, taken)
+    }
+  } by {
+    if limit.covers(trip.country) and trip.stay.has(taken) {
+      takes_nothing(limit, trips, kept, trip, taken)
+    }
+  }
+
+  prove days_counted(limit, kept + [trip], start, day + 1) == days_used(limit, kept, day)
+
+  // If it makes the visit begin sooner, none of the days that it ties on counts.
+  if joined < start {
+    night: Day = start - 1
+    prove sleeps_there(limit, kept + [trip], night) and not sleeps_there(limit, kept, night)
+    prove limit.covers(trip.country) and trip.stay.arrive <= night < trip.stay.depart
+    prove not sleeps_there(limit, trips.filter(one => one.is_confirmed), night)
+    prove not joins(limit, trips, trip, night, day)
+    counts_add_up(limit, trips + [trip], earliest, joined, start)
+    prove days_counted(limit, trips + [trip], joined, start) == 0
+    prove days_counted(limit, kept + [trip], joined, start)
+      <= days_counted(limit, trips + [trip], joined, start)
+    counts_add_up(limit, kept + [trip], joined, start, day + 1)
+  }
+}
+
+proof fn takes_nothing(limit: Limit, trips: [Trip], kept: [Trip], trip: Trip, day: Day) {
+  require not takes(limit, trips, trip, day)
+  require every one in kept { trips.has(one) }
+  require every one in trips { kept.has(one) or not one.is_confirmed }
+  claim is_counted(limit, kept + [trip], day) == is_counted(limit, kept, day)
+
+  confirmed = trips.filter(one => one.is_confirmed)
+  if is_counted(limit, kept + [trip], day) {
+    prove is_counted(limit, trips + [trip], day)
+    prove if is_counted(limit, confirmed, day) { is_counted(limit, kept, day) }
+    prove every one in kept {
+      if is_counted(limit, confirmed + [one], day) { is_counted(limit, kept, day) }
+    }
   }
 }
 

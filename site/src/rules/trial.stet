@@ -7,7 +7,13 @@ import ./presence { Presence }
 import ./totals { Totals }
 import ./trips { Trip }
 
-pub type Trial { pub readonly ledger: read Ledger, pub readonly trip: Trip, added: Totals }
+pub type Trial {
+  pub readonly ledger: read Ledger,
+  pub readonly trip: Trip,
+  is_covered: Bool,
+  added: Totals,
+}
+  claim @is_covered == @ledger.limit.covers(@trip.country)
   claim every day: Int {
     days_counted(@ledger.limit, @ledger.trips + [@trip], 0, day)
       == days_counted(@ledger.limit, @ledger.trips, 0, day) + @added.before(day)
@@ -17,6 +23,7 @@ pub fn Trial.new(ledger: Ledger, trip: Trip) -> Trial {
   claim identical(result.ledger, ledger) and result.trip == trip
 
   spec (limit, trips) = (ledger.limit, ledger.trips)
+  is_covered = ledger.limit.covers(trip.country)
   var added = Totals(trip.stay.arrive)
   for day in trip.stay.arrive..trip.stay.depart + 1 {
     invariant added.end() == day
@@ -25,7 +32,7 @@ pub fn Trial.new(ledger: Ledger, trip: Trip) -> Trial {
         == days_counted(limit, trips, 0, min(until, day)) + added.before(until)
     }
 
-    added.add_day(counts_with(ledger, trip, day) and not ledger.counts(day))
+    added.add_day(is_covered and counts_with(ledger, trip, day) and not ledger.counts(day))
   }
 
   // The trip changes nothing after its last day.
@@ -40,13 +47,14 @@ pub fn Trial.new(ledger: Ledger, trip: Trip) -> Trial {
     prove days_counted(limit, trips + [trip], end, until) == days_counted(limit, trips, end, until)
   }
 
-  Trial { ledger, trip, added }
+  Trial { ledger, trip, is_covered, added }
 }
 
 fn counts_with(ledger: Ledger, trip: Trip, day: Day) -> Bool {
+  proved require ledger.limit.covers(trip.country)
   claim result == is_counted(ledger.limit, ledger.trips + [trip], day)
 
-  if trip.stay.arrive < day < trip.stay.depart and ledger.limit.covers(trip.country) {
+  if trip.stay.arrive < day < trip.stay.depart {
     return not ledger.limit.has_permit(trip.country, day) or ledger.is_bound(day)
   }
 
@@ -75,7 +83,7 @@ pub fn Trial.period_start(self, day: Day) -> Int {
   joins_the_visit = @ledger.limit.period == :each_visit
     and @trip.stay.arrive < day
     and start <= @trip.stay.depart
-    and @ledger.limit.covers(@trip.country)
+    and @is_covered
   if joins_the_visit { @ledger.period_start(@trip.stay.arrive) } else { start }
 }
 
