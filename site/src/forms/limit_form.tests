@@ -1,6 +1,6 @@
 import test_tabs { BrowserTab, css, open_tab }
 import ../fixtures { ada, ada_over, open_with }
-import ../rules/helpers { schengen, uk_tax }
+import ../rules/helpers { day, gulf, permit, schengen, uk_tax }
 import ../rules/roster { Traveler }
 
 with test_tabs
@@ -121,4 +121,21 @@ test "a limit is copied from another traveler, and deleted without touching thei
   expect readings(tab).is_empty()
   tab.click("Ada")
   expect readings(tab) == ["80 left", "45 left"]
+}
+
+test "a limit that's copied shows its terms in the form, and is saved with them" {
+  visa = Limit {
+    ..gulf,
+    leave_by: day("2027-06-30"),
+    permits: [permit("QA", "2027-04-01", "2027-04-30")],
+  }
+
+  tab = open_with([Traveler { id: 2, name: "Bo" }, Traveler { ..ada, limits: [visa] }])
+  tab.click("Add limit")
+  tab.click("Copy from…")
+  tab.click("Ada: Gulf")
+  expect tab.value("Leave by") == "2027-06-30" and tab.value("Country of permit 1") == "Qatar"
+  tab.click("Save")
+  expect tab.texts(css(".permit, .limit small"))
+    == ["Permit, 1–30 Apr 2027 · Gulf", "30 days a visit", "Leave by 30 Jun 2027"]
 }

@@ -63,8 +63,12 @@ test "a drag shows the offers that it will leave, and each button saves the mode
   set_time_limit(120s)
 
   // A world takes seconds in a browser, so there are a few seeds in place of generated inputs.
-  var rng = random.new(each(0..12))
-  limits = List.filled_by(2, id => model.draw_limit(edit rng, id))
+  seed = each(0..18)
+  var rng = random.new(seed)
+  limits = List.filled_by(2, id => {
+    if seed < 12 { model.draw_limit(edit rng, id) } else { model.draw_visa(edit rng, id) }
+  })
+
   others = List.filled_by(3, id => model.draw_trip(edit rng, id)) + [edge]
 
   // It's saved a month early, where its bar is clear of the others, and is dragged into their

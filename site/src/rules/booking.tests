@@ -1,4 +1,5 @@
-import ./helpers { confirmed, schengen, stay, tentative }
+import ./helpers { confirmed, day, permit, schengen, stay, tentative }
+import ./limits { Limit }
 
 // Sixty days in the summer leave thirty for the spring.
 const spring = Trip { ..confirmed(1, "FR", "2027-03-01", "2027-03-20"), purpose: "Audit" }
@@ -34,4 +35,27 @@ test "a day trip may be moved to a day of travel, but not penciled in on one" {
   expect pencil_in(edit traveler, 3, "DE", travel_day, 0) fails Refusal.no_room
   move_trip(edit traveler, 1, travel_day, 0)
   expect traveler.trips == [spring.on(travel_day), summer]
+}
+
+test "each way of saving an offer keeps to the terms that the limit has by then" {
+  expired = Limit { ..schengen, leave_by: day("2027-04-09") }
+  (limit, has_room) = each(
+    (expired, false),
+    (Limit { ..expired, permits: [permit("FR", "2027-04-10", "2027-04-10")] }, true),
+    (Limit { ..expired, permits: [permit("DE", "2027-04-10", "2027-04-10")] }, false),
+    (Limit { ..schengen, period: :each_visit, allowance: 10 }, true),
+    (Limit { ..schengen, period: :each_visit, allowance: 9 }, false),
+  )
+  before = Traveler { ..ada, limits: [limit], trips: [spring] }
+  var traveler = copy before
+  dates = stay("2027-04-01", "2027-04-10")
+  _ = match each(0..3) {
+    0 => reschedule(edit traveler, 1, dates, 0)
+    1 => move_trip(edit traveler, 1, dates, 0)
+    else => pencil_in(edit traveler, 3, "FR", dates, 0)
+  } catch refusal {
+    expect refusal == :no_room
+  }
+
+  expect (traveler != before) == has_room
 }

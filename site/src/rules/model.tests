@@ -59,7 +59,7 @@ pub fn SmallLimit.limit(self, id: Int) -> Limit {
     counts_arrival: @counts_arrival,
     counts_departure: @counts_departure,
     leave_by: @leave_by.map(offset => Day(first_day + 8 + offset)),
-    permits: @permits
+    permits: @permits[..min(@permits.size, 3)]
       .filter(permit => @places.is_empty() or @places.has(permit.place))
       .map(permit => Permit {
         country: code(permit.place),
