@@ -222,8 +222,6 @@ pub proof fn periods_grow(limit: Limit, fewer: [Trip], more: [Trip], day: Day) {
   }
 
   claim period_start(limit, more, day) <= period_start(limit, fewer, day)
-
-  prove visit_start(limit, more, day) <= visit_start(limit, fewer, day)
 }
 
 pub proof fn more_trips_count_more(limit: Limit, fewer: [Trip], more: [Trip]) {
@@ -249,9 +247,9 @@ pub proof fn excess_grows(limit: Limit, fewer: [Trip], more: [Trip], day: Day) {
 
   claim excess(limit, fewer, day) <= excess(limit, more, day)
 
-  start = period_start(limit, fewer, day)
+  // The period takes in all that it did, and no fewer of those days count.
   periods_grow(limit, fewer, more, day)
-  counts_add_up(limit, more, period_start(limit, more, day), start, day + 1)
+  start = period_start(limit, fewer, day)
   prove days_counted(limit, fewer, start, day + 1) <= days_counted(limit, more, start, day + 1)
 }
 

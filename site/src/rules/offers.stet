@@ -119,27 +119,15 @@ proof fn leaving_sooner_uses_less(
   claim if draws_on(limit, trips, shorter, day) { draws_on(limit, trips, longer, day) }
 
   (fewer, more) = (trips + [shorter], trips + [longer])
-  prove every night: Int {
-    if sleeps_there(limit, fewer, night) { sleeps_there(limit, more, night) }
-  }
-
-  prove every taken: Int {
-    if is_counted(limit, fewer, taken) { is_counted(limit, more, taken) }
-  }
-
   excess_grows(limit, fewer, more, day)
-  start = period_start(limit, fewer, day)
-  periods_grow(limit, fewer, more, day)
-  prove every taken: Day {
-    if takes(limit, trips, shorter, taken) { takes(limit, trips, longer, taken) }
-  }
 
+  // Whatever the shorter stay ties to a visit, the longer one does too.
+  start = period_start(limit, fewer, day)
   prove every night: Day {
     if start <= night and joins(limit, trips, shorter, night, day) {
       joins(limit, trips, longer, night, day)
     }
   } by {
-    counts_add_up(limit, more, period_start(limit, more, day), start, night + 1)
     prove days_counted(limit, fewer, start, night + 1)
       <= days_counted(limit, more, start, night + 1)
   }

@@ -144,6 +144,8 @@ proof fn adds_nothing(limit: Limit, trips: [Trip], kept: [Trip], trip: Trip, day
   start = period_start(limit, kept, day)
   more_trips_count_more(limit, kept, kept + [trip])
   more_trips_count_more(limit, kept + [trip], trips + [trip])
+
+  // So `earliest <= joined <= start`.
   periods_grow(limit, kept, kept + [trip], day)
   periods_grow(limit, kept + [trip], trips + [trip], day)
 
@@ -157,8 +159,6 @@ proof fn adds_nothing(limit: Limit, trips: [Trip], kept: [Trip], trip: Trip, day
       takes_nothing(limit, trips, kept, trip, taken)
     }
   }
-
-  prove days_counted(limit, kept + [trip], start, day + 1) == days_used(limit, kept, day)
 
   // If it makes the visit begin sooner, none of the days that it ties on counts.
   if joined < start {

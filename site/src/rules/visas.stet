@@ -49,9 +49,7 @@ pub proof fn no_offer_makes_a_visit_too_long(
   claim length <= limit.allowance or (judged != trip and length <= days_used(limit, kept, day))
 
   start = visit_start(limit, kept + [trip], day)
-  prove start <= first
   counts_add_up(limit, kept + [trip], start, first, day + 1)
-  prove length <= days_used(limit, kept + [trip], day)
   if judged == trip {
     fewer_trips_do_no_harm([limit], kept + [trip], trips + [trip], trip)
     prove not is_over(limit, kept + [trip], trip, day)
