@@ -63,10 +63,13 @@ pub fn draft_of(limit: Limit) -> Draft {
   draft
 }
 
-// The field of countries keeps its text for as long as it's drawn.
+// A visa's dates are personal, and someone else's permit could hide an overstay.
 pub fn Draft.copy_from(edit self, limit: Limit) {
+  claim @leave_by == old @leave_by and @permits == old @permits
+
+  // The field of countries keeps its text for as long as it's drawn.
   search = if limit.region == :anywhere { "" } else { copy @search }
-  self = Draft { ..draft_of(limit), search }
+  self = Draft { ..draft_of(limit), search, leave_by: @leave_by, permits: @permits }
 }
 
 pub fn Draft.add_countries(edit self, more: [Country]) {

@@ -123,19 +123,59 @@ test "a limit is copied from another traveler, and deleted without touching thei
   expect readings(tab) == ["80 left", "45 left"]
 }
 
-test "a limit that's copied shows its terms in the form, and is saved with them" {
+// Opens a new limit for Ben, who could copy one that has Ada's Leave by and permit.
+fn open_bens_form() -> BrowserTab {
   visa = Limit {
-    ..gulf,
-    leave_by: day("2027-06-30"),
-    permits: [permit("QA", "2027-04-01", "2027-04-30")],
+    ..schengen,
+    region: :countries(["FR", "IT"]),
+    leave_by: day("2027-12-31"),
+    permits: [permit("IT", "2027-04-01", "2027-09-30")],
   }
 
-  tab = open_with([Traveler { id: 2, name: "Bo" }, Traveler { ..ada, limits: [visa] }])
+  tab = open_with([Traveler { id: 2, name: "Ben" }, Traveler { ..ada, limits: [visa, gulf] }])
   tab.click("Add limit")
+  tab
+}
+
+fn type_bens_terms(tab: BrowserTab) {
+  tab.type("Leave by", "2027-06-30")
+  tab.click("Add a permit")
+  tab.type("Country of permit 1", "France")
+  tab.press("enter")
+  tab.type("First day of permit 1", "2027-05-01")
+  tab.type("Last day of permit 1", "2027-05-30")
+}
+
+test "a limit is copied without the other traveler's Leave by or permits" {
+  tab = open_bens_form()
   tab.click("Copy from…")
-  tab.click("Ada: Gulf")
-  expect tab.value("Leave by") == "2027-06-30" and tab.value("Country of permit 1") == "Qatar"
+  tab.click("Ada: Schengen")
+  expect tab.texts(css(".chip")) == ["France ×", "Italy ×"]
+  expect tab.value("Leave by") == "" and tab.count(css(".permit-fields")) == 0
+  tab.click("Save")
+  expect tab.texts(css(".permit, .limit small")) == ["90 days in any 180"]
+  tab.click("Ada")
+  expect tab.texts(css(".permit")) == ["Permit, 1 Apr – 30 Sep 2027 · Schengen"]
+}
+
+test "copying a limit leaves the Leave by and permits that were typed" {
+  tab = open_bens_form()
+  type_bens_terms(tab)
+  tab.click("Copy from…")
+  tab.click("Ada: Schengen")
+  expect tab.value("Leave by") == "2027-06-30" and tab.count(css(".permit-fields")) == 1
+  expect ["Country", "First day", "Last day"].map(field => tab.value("{field} of permit 1"))
+    == ["France", "2027-05-01", "2027-05-30"]
   tab.click("Save")
   expect tab.texts(css(".permit, .limit small"))
-    == ["Permit, 1–30 Apr 2027 · Gulf", "30 days a visit", "Leave by 30 Jun 2027"]
+    == ["Permit, 1–30 May 2027 · Schengen", "90 days in any 180", "Leave by 30 Jun 2027"]
+}
+
+test "a typed permit that the copied limit doesn't cover is pointed out, and isn't dropped" {
+  tab = open_bens_form()
+  type_bens_terms(tab)
+  tab.click("Copy from…")
+  tab.click("Ada: Gulf")
+  tab.click("Save")
+  expect tab.has_text(css(".editor .alert"), "a permit for France, which this limit doesn't cover")
 }
