@@ -174,6 +174,25 @@ pub fn left(limit: Limit, trips: [Trip], counted: Set<Int>, today: Day) -> Int {
   limit.allowance - used
 }
 
+// The id of each trip that has a day in the period, with the days that no trip before it has taken.
+pub fn days_by_trip(
+  limit: Limit,
+  trips: [Trip],
+  counted: Set<Int>,
+  today: Day,
+) -> List<(Int, Int)> {
+  var lines = List<(Int, Int)>(), taken = Set<Int>()
+  for trip in trips.sorted_by(trip => trip.stay.depart).sorted_by(trip => trip.stay.arrive) {
+    whole = Set.of(open_days(Limit { ..limit, permits: [] }, trip))
+    if left(limit, trips, whole, today) == limit.allowance { continue }
+    own = open_days(limit, trip).filter(day => counted.has(day) and not taken.has(day))
+    for day in own { taken.add(day) }
+    lines.push((trip.id, limit.allowance - left(limit, trips, Set.of(own), today)))
+  }
+
+  lines
+}
+
 // How far over the allowance each day of `trip` is.
 fn overruns(limit: Limit, trips: [Trip], trip: Trip) -> List<Int> {
   (counted, open) = (counted_days(limit, trips), open_days(limit, trip))
