@@ -1,30 +1,33 @@
 // How the page writes dates, limits and trips.
-import time
+import time { Date, DayNumber }
 import ./countries
 import ./rules/advice { Longest, Opening }
-import ./rules/days { Day, Stay, date_of }
+import ./rules/days { Day, Stay }
 import ./rules/limits { Limit, Period }
 import ./rules/obstacles { Obstacle }
 import ./rules/trips { Trip }
+import ./rules/usage { Usage }
 
 pub fn count_days(count: Int) -> Text { count.with_noun("day", "days") }
 
 pub fn short_month(month: time.Month) -> Text { time.month_names[month - 1].first_bytes(3) }
 
-pub fn short_date(day: Day) -> Text {
-  date = date_of(day)
+pub fn short_date(day: DayNumber) -> Text {
+  date = Date.from_day_number(day)
   "{date.day} {short_month(date.month)}"
 }
 
-pub fn full_date(day: Day) -> Text { "{short_date(day)} {date_of(day).year}" }
+pub fn full_date(day: DayNumber) -> Text { "{short_date(day)} {Date.from_day_number(day).year}" }
+
+pub fn dates(stay: Stay) -> Text { date_range(stay.arrive, stay.depart) }
 
 // What the two dates have in common is written once.
-pub fn dates(stay: Stay) -> Text {
-  (from, to) = (date_of(stay.arrive), date_of(stay.depart))
-  end = full_date(stay.depart)
+fn date_range(first: DayNumber, last: DayNumber) -> Text {
+  (from, to) = (Date.from_day_number(first), Date.from_day_number(last))
+  end = full_date(last)
   if from == to { return end }
-  if from.year != to.year { return "{full_date(stay.arrive)} – {end}" }
-  if from.month != to.month { return "{short_date(stay.arrive)} – {end}" }
+  if from.year != to.year { return "{full_date(first)} – {end}" }
+  if from.month != to.month { return "{short_date(first)} – {end}" }
   "{from.day}–{end}"
 }
 
@@ -47,6 +50,21 @@ fn period(kind: Period) -> Text {
 
 pub fn balance(left: Int) -> Text {
   if left < 0 { "{-left} over" } else { "{left} left" }
+}
+
+pub fn usage_heading(usage: Usage) -> Text {
+  "{usage.limit.name}, {date_range(usage.first, usage.last)}"
+}
+
+pub fn usage_lines(usage: Usage) -> List<Text> {
+  usage.shares.map(share => {
+    mark = if share.trip.is_confirmed { "" } else { " (tentative)" }
+    "{trip_name(share.trip)}{mark}: {count_days(share.days)}"
+  })
+}
+
+pub fn usage_total(usage: Usage) -> Text {
+  "{count_days(usage.total())} used of {usage.limit.allowance.with_commas()}"
 }
 
 // The days have to be in order.

@@ -27,4 +27,13 @@
   & .pair { grid-column: 1 / -1 }
 }
 
+.usage {
+  overflow-wrap: anywhere;
+
+  & h2 { font-size: 1.2rem }
+  & ul { padding: 0; list-style: none }
+  & .total { padding-top: 0.6rem; border-top: 1px solid var(--rule); font-weight: 600 }
+  & .note { align-self: start }
+}
+
 [role="listbox"] { max-height: 16rem; overflow-y: auto }

@@ -78,6 +78,8 @@
   & small { color: var(--muted-foreground) }
 }
 
+.strip .days-used { align-self: start; min-height: 1.5rem; font-size: 0.78rem; white-space: nowrap }
+
 .over-band { min-width: 2px; background: color-mix(in srgb, var(--over) 28%, transparent) }
 
 /* The days after Leave by. The level goes on beneath, since they still use allowance. */
@@ -117,12 +119,16 @@
 @media (width < 700px) {
   .strip .lane-label {
     grid-column: 1 / -1;
-    flex-direction: row;
+    display: grid;
+    grid-template-columns: minmax(0, 1fr) auto;
     align-items: center;
-    justify-content: space-between;
+    gap: 0 0.2rem;
     padding-inline: 0.9rem;
     background: var(--sheet);
   }
+
+  .strip .limit { grid-row: span 2 }
+  .strip .days-used { justify-self: end }
 
   .strip .track { grid-column: 2; min-height: 4.75rem }
 }

@@ -73,6 +73,13 @@ view Label(ledger: Ledger) {
       </strong>
       <small>" {if @has_expired { "by" } else { "on" }} {words.full_date(probe.day)}"</small>
     </p>
+    <button
+      class="link days-used"
+      aria-label="Days used for {ledger.limit.name}"
+      on.click={editor.open(:days_used(ledger.limit.id))}
+    >
+      "Days used"
+    </button>
   </div>
 }
 

@@ -1,0 +1,155 @@
+import test_tabs { BrowserTab, css, open_tab, role }
+import ../fixtures { ada, open_with, point_at_date, strip }
+import ../rules/helpers { confirmed, day, gulf, permit, schengen, tentative, uk_tax }
+import ../rules/limits { Limit }
+import ../rules/roster { Traveler }
+import ../rules/trips { Trip }
+
+with test_tabs
+
+fn lines(tab: BrowserTab) -> List<Text> { tab.texts(css(".usage :is(h2, li, .total)")) }
+
+fn open_list(tab: BrowserTab, limit: Str, date: Str) {
+  tab.type("Allowance left on", date)
+  tab.click("Days used for {limit}")
+}
+
+// Opens the list of a traveler who has just this limit and these trips.
+fn list_for(limit: Limit, trips: [Trip], date: Str) -> BrowserTab {
+  tab = open_with([Traveler { ..ada, limits: [limit], trips }])
+  open_list(tab, limit.name, date)
+  tab
+}
+
+test "the period cuts two of Maya's trips short" {
+  tab = open_tab("/")
+  open_list(tab, "Schengen", "2027-05-31")
+  expect lines(tab) == [
+    "Schengen, 3 Dec 2026 – 31 May 2027",
+    "France, 29 Nov – 16 Dec 2026: 14 days",
+    "Germany, 31 Dec 2026 – 13 Jan 2027: 14 days",
+    "Spain, 15 Mar – 4 Apr 2027 (tentative): 21 days",
+    "Netherlands, 15 May – 3 Jun 2027: 17 days",
+    "66 days used of 90",
+  ]
+  expect tab.count(css(".usage .note")) == 0
+}
+
+test "the day that two of Maya's trips share is on one line, so the total is the strip's" {
+  tab = open_tab("/")
+  open_list(tab, "Schengen", "2027-07-15")
+  expect lines(tab) == [
+    "Schengen, 17 Jan – 15 Jul 2027",
+    "Spain, 15 Mar – 4 Apr 2027 (tentative): 21 days",
+    "Netherlands, 15 May – 3 Jun 2027: 20 days",
+    "Germany, 3–13 Jun 2027: 10 days",
+    "51 days used of 90",
+  ]
+  expect tab.texts(css(".reading strong"))[0] == "39 left"
+  expect tab.texts(css(".usage .note"))
+    == ["A day that trips share counts once, under the first of them."]
+}
+
+test "a trip none of whose days count has a line, and one to another country doesn't" {
+  trips = [
+    confirmed(1, "GB", "2027-04-01", "2027-04-10"),
+    confirmed(2, "FR", "2027-04-12", "2027-04-15"),
+    confirmed(3, "GB", "2027-04-20", "2027-04-20"),
+  ]
+  expect lines(list_for(uk_tax, trips, "2027-05-01")) == [
+    "UK tax, 6 Apr – 1 May 2027",
+    "United Kingdom, 1–10 Apr 2027: 4 days",
+    "United Kingdom, 20 Apr 2027: 0 days",
+    "4 days used of 45",
+  ]
+}
+
+test "days under a permit aren't in a trip's line" {
+  limit = Limit {
+    ..schengen,
+    region: :countries(["FR", "IT"]),
+    permits: [permit("IT", "2027-04-01", "2027-09-30")],
+  }
+
+  trips = [
+    confirmed(1, "IT", "2027-03-25", "2027-06-10"),
+    confirmed(2, "FR", "2027-06-15", "2027-06-19"),
+  ]
+  expect lines(list_for(limit, trips, "2027-06-30")) == [
+    "Schengen, 2 Jan – 30 Jun 2027",
+    "Italy, 25 Mar – 10 Jun 2027: 7 days",
+    "France, 15–19 Jun 2027: 5 days",
+    "12 days used of 90",
+  ]
+}
+
+test "a limit on each visit lists the visit so far, or the date alone" {
+  limit = Limit { ..gulf, name: "US visit", region: :countries(["US"]), allowance: 90 }
+  trips = [
+    confirmed(1, "US", "2027-04-01", "2027-04-12"),
+    confirmed(2, "US", "2027-05-01", "2027-08-05"),
+  ]
+  tab = list_for(limit, trips, "2027-04-15")
+  expect lines(tab) == ["US visit, 15 Apr 2027", "0 days used of 90"]
+  tab.click("Close")
+  open_list(tab, "US visit", "2027-08-05")
+  expect lines(tab) == [
+    "US visit, 1 May – 5 Aug 2027",
+    "United States, 1 May – 5 Aug 2027: 97 days",
+    "97 days used of 90",
+  ]
+}
+
+test "one day is a day, and a period that begins before the calendar has its own dates" {
+  limit = Limit { ..schengen, allowance: 1000, period: :rolling(3653) }
+  expect lines(list_for(limit, [confirmed(1, "FR", "1970-01-01", "1970-01-05")], "1970-01-01"))
+    == ["Schengen, 2 Jan 1960 – 1 Jan 1970", "France, 1–5 Jan 1970: 1 day", "1 day used of 1,000"]
+}
+
+test "a list after Leave by follows another tab, and closes for good with its limit" {
+  visa = Limit {
+    ..schengen,
+    name: "India visa",
+    region: :countries(["IN"]),
+    leave_by: day("2027-06-30"),
+  }
+
+  tab = list_for(visa, [tentative(1, "IN", "2027-06-20", "2027-07-05")], "2027-07-10")
+  expect tab.texts(css(".reading strong")) == ["Expired"]
+  expect lines(tab) == [
+    "India visa, 12 Jan – 10 Jul 2027",
+    "India, 20 Jun – 5 Jul 2027 (tentative): 16 days",
+    "16 days used of 90",
+  ]
+  other = open_tab("/")
+  other.press_in("India, 20 Jun – 5 Jul 2027", "delete")
+  expect lines(tab) == ["India visa, 12 Jan – 10 Jul 2027", "0 days used of 90"]
+  other.click("Edit India visa")
+  other.type("Name", "India")
+  other.type("Days allowed", "60")
+  other.click("Save")
+  expect lines(tab) == ["India, 12 Jan – 10 Jul 2027", "0 days used of 60"]
+  other.click("Edit India")
+  other.click("Delete")
+  expect tab.count(role(:dialog)) == 0
+  other.click("Undo")
+  expect tab.is_visible("Days used for India") and tab.count(role(:dialog)) == 0
+}
+
+test "a list closes with its traveler, though the next has a limit with the same id" {
+  tab = open_with([ada, Traveler { ..ada, id: 2, name: "Bo" }])
+  tab.click("Days used for Schengen")
+  expect tab.count(role(:dialog)) == 1
+  other = open_tab("/")
+  other.click("More")
+  other.click("Rename or remove Ada")
+  other.click("Remove")
+  expect tab.count(role(:dialog)) == 0 and tab.texts(role(:tab)) == ["Bo"]
+}
+
+test "a list is for the date in the field, and not the one under the pointer" {
+  tab = open_with([ada])
+  point_at_date(tab, strip("Schengen"), "2027-07-30")
+  tab.press_in("Days used for UK tax", "enter")
+  expect lines(tab) == ["UK tax, 6 Apr 2026 – 1 Mar 2027", "0 days used of 45"]
+}
