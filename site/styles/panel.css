@@ -48,6 +48,7 @@
   box-shadow: inset 3px 0 var(--over);
   text-align: start;
   white-space: normal;
+  overflow-wrap: anywhere;
 
   & b { color: var(--over) }
   &:hover { background: color-mix(in srgb, var(--over) 15%, transparent) }
