@@ -5,6 +5,7 @@ import widgets/toasts
 import widgets/tooltips
 import ./calendar/calendar { Calendar }
 import ./commands
+import ./copier { BrowserCopier, Copier }
 import ./desk
 import ./forms/editor
 import ./forms/forms { OpenForm }
@@ -14,6 +15,8 @@ import ./rules/booking
 import ./rules/roster
 import ./rules/scene
 import ./trip_table { TripTable }
+
+with Copier = BrowserCopier {}
 
 // No trip is saved without a look at what it would replace, which may be another tab's work.
 claim never uses roster.Traveler.put_trip except [

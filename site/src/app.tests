@@ -96,12 +96,12 @@ test "a form closes if another tab removes its traveler" {
   expect not tab.is_visible("Save") and tab.texts(role(:tab)) == ["Bo"]
 }
 
-test "the help lists the keys, and explains a visa's terms" {
+test "the help lists the keys, and explains a visa's terms and the days used" {
   tab = open_tab("/")
   tab.click("More")
   tab.click("How days are counted")
   expect tab.has_text(css(".help"), "Depart a day later")
-  expect tab.texts(css(".help li b")) == ["Each visit", "Leave by", "A permit"]
+  expect tab.texts(css(".help li b")) == ["Each visit", "Leave by", "A permit", "Days used"]
 }
 
 test "the page fits a phone, with a form open too" {

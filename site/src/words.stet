@@ -67,6 +67,13 @@ pub fn usage_total(usage: Usage) -> Text {
   "{count_days(usage.total())} used of {usage.limit.allowance.with_commas()}"
 }
 
+pub fn usage_email(traveler: Str, usage: Usage) -> Text {
+  var lines: List<Text> = [traveler, usage_heading(usage)]
+  lines.append(usage_lines(usage))
+  lines.push(usage_total(usage))
+  lines.join("\n")
+}
+
 // The days have to be in order.
 pub fn days_over(limit: Limit, days: [Day]) -> Text {
   "Over {limit.name} on {count_days(days.size)}, from {full_date(days[0])}"

@@ -31,9 +31,11 @@
   overflow-wrap: anywhere;
 
   & h2 { font-size: 1.2rem }
-  & ul { padding: 0; list-style: none }
   & .total { padding-top: 0.6rem; border-top: 1px solid var(--rule); font-weight: 600 }
   & .note { align-self: start }
+
+  /* A long list scrolls by itself, so that its heading, its total and Copy stay in view. */
+  & ul { max-height: 45dvh; padding: 0; overflow-y: auto; list-style: none }
 }
 
 [role="listbox"] { max-height: 16rem; overflow-y: auto }

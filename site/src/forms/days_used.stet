@@ -1,6 +1,8 @@
 // The dialog that lists the trips that used a limit's days.
 import widgets/dialog { Dialog }
+import widgets/toasts
 import ../calendar/probe
+import ../copier { Copier }
 import ../hand
 import ../rules/usage { Usage }
 import ../words
@@ -23,7 +25,7 @@ pub view DaysUsed(limit_id: Int) {
     <div class="stack">
       <h2>{words.usage_heading(usage)}</h2>
       if not usage.shares.is_empty() {
-        <ul>
+        <ul tabindex="0" aria-label="Trips">
           for i, line in words.usage_lines(usage) key i { <li>{line}</li> }
         </ul>
       }
@@ -32,8 +34,25 @@ pub view DaysUsed(limit_id: Int) {
         <small class="note">"A day that trips share counts once, under the first of them."</small>
       }
       <div class="row">
+        <button
+          class="primary"
+          autofocus
+          on.click={copy_list(words.usage_email(hand.saved.name, usage))}
+        >
+          "Copy"
+        </button>
         <button class="ghost end" on.click={editor.close()}>"Close"</button>
       </div>
     </div>
   </Dialog>
+}
+
+action copy_list(text: Text) {
+  queue if running
+
+  if await Copier.write(text) is :copied {
+    toasts.show("Copied", kind: :success)
+  } else {
+    toasts.show("The browser refused to copy. Select the list, and copy it by hand.", kind: :error)
+  }
 }

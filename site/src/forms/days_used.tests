@@ -1,5 +1,6 @@
 import test_tabs { BrowserTab, css, open_tab, role }
-import ../fixtures { ada, open_with, point_at_date, strip }
+import ../fixtures { ada, germany, open_with, point_at_date, strip }
+import ../rules/days { Stay }
 import ../rules/helpers { confirmed, day, gulf, permit, schengen, tentative, uk_tax }
 import ../rules/limits { Limit }
 import ../rules/roster { Traveler }
@@ -19,6 +20,76 @@ fn list_for(limit: Limit, trips: [Trip], date: Str) -> BrowserTab {
   tab = open_with([Traveler { ..ada, limits: [limit], trips }])
   open_list(tab, limit.name, date)
   tab
+}
+
+test "Copy has the traveler's name and the list, and changes nothing" {
+  tab = open_tab("/")
+  answers = css(".calendar, .panel, .trip-table, .example-note")
+  (said, saved) = (tab.texts(answers), tab.stored(:local, "roster"))
+  tab.click("Days used for Schengen")
+  expect not tab.is_visible("Copied")
+  tab.click("Copy")
+  expect tab.is_visible("Copied") and tab.copied() == """
+    Maya Okafor
+    Schengen, 3 Sep 2026 – 1 Mar 2027
+    France, 29 Nov – 16 Dec 2026: 18 days
+    Germany, 31 Dec 2026 – 13 Jan 2027: 14 days
+    32 days used of 90
+    """
+  tab.press("escape")
+  expect tab.count(role(:dialog)) == 0 and tab.count(css(".example-note")) == 1
+  expect tab.texts(answers) == said and tab.stored(:local, "roster") == saved
+  expect tab.is_disabled("Undo")
+}
+
+test "from the keyboard, Copy has what another tab has made of the list" {
+  tab = open_with([ada])
+  tab.focus("Edit Schengen")
+  for key in ["tab", "enter"] { tab.press(key) }
+  other = open_tab("/")
+  other.press_in("Germany, 11–20 Feb 2027", "delete")
+  other.click("More")
+  other.click("Rename or remove Ada")
+  other.type("Name", "Ada Lind")
+  other.click("Save")
+  tab.press("enter")
+  expect tab.copied() == "Ada Lind\nSchengen, 3 Sep 2026 – 1 Mar 2027\n0 days used of 90"
+  tab.press("escape")
+  expect tab.is_focused("Days used for Schengen")
+}
+
+type RefusingCopier {}
+
+RefusingCopier is Copier {
+  fn write(self, _text: Str) -> Copier.write { :refused }
+}
+
+test "the page says so if the browser refuses to copy" with Copier = RefusingCopier {} {
+  tab = open_with([ada])
+  tab.click("Days used for Schengen")
+  tab.click("Copy")
+  expect tab.is_visible("The browser refused to copy. Select the list, and copy it by hand.")
+  expect not tab.is_visible("Copied") and tab.copied() is none and lines(tab).size == 3
+}
+
+test "a long list fits a phone, and has its heading, its total and Copy in view" {
+  first = day("2026-09-03")
+  trips = List.filled_by(60, i => {
+    Trip { ..germany, id: i, stay: Stay { arrive: first + 3 * i, depart: first + 3 * i + 1 } }
+  })
+
+  limit = Limit { ..schengen, name: "Schengen".repeat(8) }
+  tab = open_with([Traveler { ..ada, limits: [limit], trips }])
+  tab.resize(390, 800)
+  tab.click("Days used for {limit.name}")
+  expect lines(tab).size == 62 and lines(tab)[61] == "120 days used of 90"
+  expect not tab.overflows_horizontally(css("html"))
+    and not tab.overflows_horizontally(css(".usage"))
+  for target in [css(".usage h2"), css(".total"), "Copy"] {
+    box = tab.bounding_box(target)
+    expect box.x >= 0.0 and box.x + box.width <= 390.0
+    expect box.y >= 0.0 and box.y + box.height <= 800.0
+  }
 }
 
 test "the period cuts two of Maya's trips short" {

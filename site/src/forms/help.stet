@@ -35,6 +35,10 @@ pub view Help() {
           "A strip shows what's left at the end of each day. The line along its foot is the period that its figure looks back over."
         </li>
         <li>
+          <b>"Days used"</b>
+          ", on a strip, lists the trips that used its days, up to the date in “Allowance left on”. A day that trips share is put down to the first of them that has no permit for it. Copy puts the list on the clipboard, for an email."
+        </li>
+        <li>
           "A stay that's offered is within the limits on every day, doesn't run into a confirmed trip, and has no part in any being over. It may push a tentative one over."
         </li>
         <li>
