@@ -64,7 +64,7 @@ pub fn usage_lines(usage: Usage) -> List<Text> {
 }
 
 pub fn usage_total(usage: Usage) -> Text {
-  "{count_days(usage.total())} used of {usage.limit.allowance.with_commas()}"
+  "{count_days(usage.total)} used of {usage.limit.allowance.with_commas()}"
 }
 
 pub fn usage_email(traveler: Str, usage: Usage) -> Text {

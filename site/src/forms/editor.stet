@@ -4,7 +4,13 @@ import ../rules/limits { Limit }
 import ../rules/roster { Traveler }
 import ../rules/trips { Trip }
 
-pub type Form = trip(Trip?) | limit(Limit?) | traveler(Traveler?) | days_used(limit_id: Int) | backup | help
+pub type Form =
+  | trip(Trip?)
+  | limit(Limit?)
+  | traveler(Traveler?)
+  | days_used(limit_id: Int)
+  | backup
+  | help
 
 pub var form: Form? = none
 

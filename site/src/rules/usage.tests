@@ -54,6 +54,6 @@ test "the list agrees with the model" (small_limit: SmallLimit, small_trips: Lis
   for today in model.first_day - 1..model.first_day + 60 {
     usage = Usage(ledger, today)
     expect lines(usage) == model.days_by_trip(limit, trips, counted, today)
-    expect usage.total() == limit.allowance - model.left(limit, trips, counted, today)
+    expect usage.total == limit.allowance - model.left(limit, trips, counted, today)
   }
 }
