@@ -1,6 +1,20 @@
-import test_tabs { css }
-import ./fixtures { open_under }
-import ./rules/helpers { confirmed }
+import test_tabs { BrowserTab, css }
+import ./fixtures { ada, open_under, open_with }
+import ./rules/helpers { confirmed, schengen }
+import ./rules/limits { Limit }
+import ./rules/roster { Traveler }
+
+test "every country's code puts it first, in either case" {
+  misled = entries.map(entry => entry.code).filter(code => {
+    lower = code.lower_ascii()
+    spellings: List<Text> = [code, lower, " {code.first_bytes(1)}{lower[1..]} "]
+    spellings.any(typed => search(typed).first() != code)
+  })
+
+  expect misled == []
+}
+
+expect search("US minor") == ["UM"] and search("st b") == ["BL"]
 
 test "a limit that's entered with US and Enter counts days in the United States" with test_tabs {
   tab = open_under([], [confirmed(1, "US", "2027-04-01", "2027-08-31")])
@@ -12,4 +26,46 @@ test "a limit that's entered with US and Enter counts days in the United States"
   tab.type("Days in the period", "180")
   tab.click("Save")
   expect tab.texts(css(".summary .findings li")) == ["Over US stay on 63 days, from 30 Jun 2027"]
+}
+
+test "every field that takes a country gives the one that was meant" with test_tabs {
+  set_time_limit(120s)
+  tab = open_with([Traveler { ..ada, limits: [], trips: [] }])
+  (typed, name) = each(
+    ("us", "United States"),
+    ("ST", "Sao Tome & Principe"),
+    ("UK", "United Kingdom"),
+    ("US minor", "US minor outlying islands"),
+  )
+  enter(tab, "Add a country", typed)
+  expect tab.texts(css(".country-row .name")) == [name]
+
+  tab.click("Add trip")
+  enter(tab, "Country", typed)
+  expect tab.value("Country") == name
+  tab.click("Cancel")
+
+  tab.click("Add limit")
+  enter(tab, "Countries", typed)
+  expect tab.texts(css(".chip")) == ["{name} ×"]
+  tab.click("Add a permit")
+  enter(tab, "Country of permit 1", typed)
+  expect tab.value("Country of permit 1") == name
+}
+
+test "the code of a country that a limit already has adds no other" with test_tabs {
+  tab = open_with([
+    Traveler { ..ada, limits: [Limit { ..schengen, region: :countries(["US", "BE"]) }] },
+  ])
+  tab.click("Edit Schengen")
+  enter(tab, "Countries", each("US", "be"))
+  expect tab.texts(css(".chip")) == ["United States ×", "Belgium ×"]
+    and tab.value("Countries") == ""
+  enter(tab, "Countries", "bel")
+  expect tab.texts(css(".chip")) == ["United States ×", "Belgium ×", "Belarus ×"]
+}
+
+fn enter(tab: BrowserTab, field: Str, typed: Str) {
+  tab.type(field, typed)
+  tab.press("enter")
 }
