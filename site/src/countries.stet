@@ -34,15 +34,28 @@ pub fn named(typed: Str) -> Country? {
   entries.first_where(entry => text_search.fold(entry.name) == wanted)?.code
 }
 
-// The countries that have a word beginning with what was typed. The closest come first, so that
-// "uk" finds the United Kingdom ahead of Ukraine, and "samoa" finds Samoa ahead of American Samoa.
+// The country that has just this code, in either case.
+pub fn coded(typed: Str) -> Country? {
+  wanted = typed.trim().upper_ascii()
+  entries.first_where(entry => entry.code == wanted)?.code
+}
+
+// The countries that have a word beginning with what was typed. A whole code comes first, and then
+// the closest, so that "uk" finds the United Kingdom ahead of Ukraine, and "samoa" finds Samoa
+// ahead of American Samoa.
 pub fn search(typed: Str) -> List<Country> {
   wanted = text_search.fold(typed.trim())
+  by_code = coded(typed)
   entries
     .filter(entry => entry.search_text.contains(" {wanted}"))
     .sorted_by(entry => {
       name = text_search.fold(entry.name)
-      (name != wanted, not entry.search_text.contains(" {wanted} "), not name.starts_with(wanted))
+      (
+        entry.code != by_code,
+        name != wanted,
+        not entry.search_text.contains(" {wanted} "),
+        not name.starts_with(wanted),
+      )
     })
     .map(entry => entry.code)
 }

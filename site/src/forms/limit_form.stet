@@ -87,7 +87,7 @@ view Where(edit draft: Draft) {
         aria-label="Countries"
         placeholder="Type a country"
         chosen={options(@draft.countries)}
-        options={options(countries.search(@draft.search))}
+        options={suggestions(@draft)}
         on.search={@draft.search = value}
         on.change={@draft.countries = value.filter_map(option => Country.of(option.value))}
       />
@@ -109,6 +109,17 @@ view Where(edit draft: Draft) {
 
 fn options(codes: [Country]) -> List<Option> {
   codes.map(code => Option { value: code, label: countries.name_of(code) })
+}
+
+// The field leaves out the countries that are chosen, so the code of one of those would pick the
+// next match. An option that stands for no country keeps its place, and adds nothing.
+fn suggestions(draft: Draft) -> List<Option> {
+  var found = options(countries.search(draft.search))
+  if countries.coded(draft.search) is some(code) and draft.countries.has(code) {
+    found.insert(0, Option { value: "chosen", label: "{countries.name_of(code)} (already chosen)" })
+  }
+
+  found
 }
 
 view HowLong(edit draft: Draft) {
