@@ -4,7 +4,7 @@ import json
 import test_tabs { BrowserTab, css, open_blank_tab }
 import ./rules/helpers { confirmed, day, schengen, tentative, uk_tax }
 import ./rules/limits { Limit }
-import ./rules/roster { Roster, Traveler }
+import ./rules/roster { Roster, Traveler, read_roster }
 import ./rules/trips { Trip }
 import ./words
 
@@ -27,9 +27,12 @@ pub const ada_over = Traveler {
   trips: [italy, germany, britain, tentative(2, "FR", "2027-03-11", "2027-04-01")],
 }
 
-pub fn open_with(travelers: List<Traveler>) -> BrowserTab {
+pub const phone_width = 390
+
+pub fn open_with(travelers: List<Traveler>, width: Int = 1440) -> BrowserTab {
   tab = open_blank_tab()
-  tab.resize(1440, 1000)
+  tab.resize(width, 1000)
+  if width == phone_width { tab.add_touch_screen() }
   tab.store(:local, "roster", json.encode(Roster { travelers }))
   tab.visit("/")
   tab
@@ -43,6 +46,12 @@ pub fn open_under(limits: [Limit], trips: [Trip]) -> BrowserTab {
   tab = open_with([Traveler { ..ada, limits, trips }])
   tab.click("Show {words.trip_name(trips[0])}")
   tab
+}
+
+// The first traveler's trips, as the browser has saved them.
+pub fn saved_trips(tab: BrowserTab) -> List<Trip> {
+  roster = read_roster(tab.stored(:local, "roster") else "") else panic("what's saved can't be read")
+  roster.travelers[0].trips
 }
 
 // Moves the pointer to the middle of a date in one of the calendar's tracks, in the opening view.
