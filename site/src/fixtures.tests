@@ -50,7 +50,8 @@ pub fn open_under(limits: [Limit], trips: [Trip]) -> BrowserTab {
 
 // The first traveler's trips, as the browser has saved them.
 pub fn saved_trips(tab: BrowserTab) -> List<Trip> {
-  roster = read_roster(tab.stored(:local, "roster") else "") else panic("what's saved can't be read")
+  roster =
+    read_roster(tab.stored(:local, "roster") else "") else panic("what's saved can't be read")
   roster.travelers[0].trips
 }
 
