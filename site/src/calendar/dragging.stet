@@ -1,4 +1,5 @@
 // A drag in one of the calendar's rows. Nothing is saved until the pointer is let go.
+import browser
 import page { Window }
 import ../desk
 import ../hand
@@ -21,9 +22,22 @@ task drop_if_overtaken {
   cancel()
 }
 
+// A second finger, wherever it lands, makes a pinch of what began as a drag.
+task drop_if_pinched {
+  window.on_pointerdown(event => if is_extra_finger(event) { cancel() }, capture: true)
+  await sleep(forever)
+}
+
+// A browser calls a finger primary only if no other was down when it landed.
+fn is_extra_finger(event: browser.PointerEvent) -> Bool {
+  event.pointer_type == "touch" and not event.is_primary
+}
+
 // The event has to be from the row's track.
 pub fn grab(event: PointerEvent, trip: Trip, grip: Grip) {
   if event.button != 0 or @press is not none { return }
+  pointer = browser.event_of(event.handle)?.as<browser.PointerEvent>()
+  if pointer is some(own) and is_extra_finger(own) { return }
   @press = Press { trip, grip, pointer: event.id, x: event.x, day: scroll.day_under(event) }
   if grip != :blank { hand.select(trip.id) }
 }

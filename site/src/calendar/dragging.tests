@@ -143,17 +143,12 @@ test "a drag is dropped if another tab deletes its trip" {
   expect tab.count(css(".trip")) == 3 and other.count(css(".trip")) == 3
 }
 
-test "a touch that's interrupted changes nothing, and a second finger is ignored" {
+test "a touch that's interrupted changes nothing" {
   tab = open_with([ada])
   france = "France, 11–30 Mar 2027"
   tab.finger_down(france, 20.0, 5.0)
   tab.finger_move(row("FR"), 600.0, 10.0)
-  moved = in_hand(tab)
   expect not tab.is_visible(france)
-  tab.finger_down(row("GB"), 50.0, 10.0, finger: 2)
-  tab.finger_move(row("GB"), 150.0, 10.0, finger: 2)
-  tab.finger_up(finger: 2)
-  expect in_hand(tab) == moved
   tab.cancel_touch()
   expect tab.is_visible(france) and tab.count(css(".trip")) == 4 and tab.is_disabled("Undo")
 }
