@@ -1,7 +1,7 @@
 // A traveler whose figures can be worked out by hand, for the page's tests. In those, today is
 // March 1, 2027, and the calendar opens on the 366 days from November 12, 2026.
 import json
-import test_tabs { BrowserTab, css, open_blank_tab }
+import test_tabs { BoundingBox, BrowserTab, css, open_blank_tab }
 import ./rules/helpers { confirmed, day, schengen, tentative, uk_tax }
 import ./rules/limits { Limit }
 import ./rules/roster { Roster, Traveler, read_roster }
@@ -53,6 +53,23 @@ pub fn saved_trips(tab: BrowserTab) -> List<Trip> {
   roster =
     read_roster(tab.stored(:local, "roster") else "") else panic("what's saved can't be read")
   roster.travelers[0].trips
+}
+
+// Whether all of `inner` is within `outer`, to the nearest pixel.
+pub fn encloses(outer: BoundingBox, inner: BoundingBox) -> Bool {
+  outer.x - 0.5 <= inner.x
+    and outer.y - 0.5 <= inner.y
+    and inner.x + inner.width <= outer.x + outer.width + 0.5
+    and inner.y + inner.height <= outer.y + outer.height + 0.5
+}
+
+// Checks that the whole of an element is in a window of this size, with nothing over it.
+pub fn expect_in_view(tab: BrowserTab, target: Str, width: Int, height: Int) {
+  box = tab.bounding_box(target)
+  expect encloses(BoundingBox { x: 0.0, y: 0.0, width: F64(width), height: F64(height) }, box)
+
+  // Pointing fails if something else is there.
+  for x in [6.0, box.width / 2.0, box.width - 6.0] { tab.point_at(target, x, box.height / 2.0) }
 }
 
 // Moves the pointer to the middle of a date in one of the calendar's tracks, in the opening view.
