@@ -91,6 +91,15 @@ html, body { background: var(--paper) }
 
 .desk > main > .alert { margin: 0 0 1rem }
 
+/* This follows her down the page. It starts below the masthead, so it can never cover the menu. */
+#unsaved {
+  position: sticky;
+  z-index: 10;
+  top: 0.5rem;
+  background: color-mix(in srgb, var(--over) 12%, var(--sheet));
+  box-shadow: 0 0 0 1px var(--over), 0 0.25rem 0.75rem #0003;
+}
+
 .workspace {
   display: grid;
   grid-template-columns: minmax(0, 1fr) 20.5rem;

@@ -1,5 +1,6 @@
 // A travel calendar that counts a traveler's days against rolling and yearly limits.
 import icons { Icon }
+import page { Window }
 import widgets/tabs
 import widgets/toasts
 import widgets/tooltips
@@ -54,11 +55,20 @@ view StorageAlerts() {
       "What this browser had saved couldn't be read, so these are the examples. From the menu, you can restore a backup, or download the unreadable text."
     </p>
   }
-  if desk.has_save_failed {
-    <p class="alert danger" role="alert">
-      "This browser couldn't save your last change. Download a backup from the menu."
-    </p>
+  if desk.has_save_failed { <SaveWarning/> }
+}
+
+view SaveWarning() {
+  // style.css keeps it in the window, but a page that's been pinched shows only part of that.
+  task show_after_each_change {
+    restart on desk.travelers
+
+    Window.scroll_into_view("unsaved")
   }
+
+  <p id="unsaved" class="alert danger" role="alert">
+    "This browser couldn't save your last change. Download a backup from the menu."
+  </p>
 }
 
 view ExampleNote() {

@@ -20,10 +20,13 @@ pub view Backup() {
     @is_refused = roster is none
     restored = roster else return
     desk.change(it => it = copy restored)
-    toasts.show(
-      "Restored {restored.travelers.size.with_noun("traveler", "travelers")}.",
-      kind: :success,
-    )
+    if not desk.has_save_failed {
+      toasts.show(
+        "Restored {restored.travelers.size.with_noun("traveler", "travelers")}.",
+        kind: :success,
+      )
+    }
+
     editor.close()
   }
 

@@ -27,6 +27,7 @@ test "a backup takes the travelers to another browser, where restoring can be un
   open_backup(home)
   restore(home, file.body)
   expect home.stored(:local, "roster") == office.stored(:local, "roster")
+  expect home.has_text(css(".toast[data-kind=success]"), "Restored 1 traveler.")
   home.click("Undo")
   expect home.texts(role(:tab)) == ["Maya Okafor", "Daniel Reyes"]
 }
