@@ -46,8 +46,9 @@ html, body { background: var(--paper) }
     white-space: nowrap;
   }
 
-  & button.ghost.icon { flex: none; color: inherit }
-  & button.ghost.icon:is(:hover, [aria-expanded="true"]) { background: #ffffff22 }
+  & button.ghost { flex: none; color: inherit }
+  & button.all { gap: 0.15rem; padding-inline: 0.5rem }
+  & button.ghost:is(:hover, [aria-expanded="true"]) { background: #ffffff22 }
   & .travelers { display: flex; align-items: center; gap: 0.25rem; min-width: 0 }
   & .tools { display: flex; margin-left: auto }
   & h1 svg { color: #f0c060 }
@@ -61,7 +62,31 @@ html, body { background: var(--paper) }
     color: #c3d3d9;
   }
 
-  & [role="tab"][aria-selected="true"] { background: #ffffff22; color: #fff }
+  /* The open traveler's name stops at either end of the row, so it's never scrolled out of view. */
+  & [role="tab"][aria-selected="true"] {
+    position: sticky;
+    z-index: 1;
+    inset-inline: 0;
+    max-width: 100%;
+    background: color-mix(in srgb, #fff 13%, var(--night));
+    box-shadow: 0 0 0 0.25rem var(--night);
+    color: #fff;
+    white-space: normal;
+    overflow-wrap: anywhere;
+  }
+}
+
+/* The names are in columns, so that as many as possible show at once. */
+.traveler-list {
+  max-width: none;
+
+  & [role="group"] {
+    width: min(var(--columns) * 13rem, 100vw - 3.5rem);
+    columns: 10rem var(--columns);
+    gap: 0;
+  }
+
+  & [role="menuitemradio"] { break-inside: avoid; white-space: normal; overflow-wrap: anywhere }
 }
 
 .warning-dot { flex: none; width: 0.5rem; height: 0.5rem; border-radius: 50%; background: #ff7468 }
