@@ -65,7 +65,11 @@ pub view Row(country: Country) {
           </Caption>
         </div>
       }
-      for trip in @trips { <Bar trip={trip} row={@trips}/> }
+      for trip in @trips {
+        <Bar trip={trip}>
+          view inner_handles() { <InnerHandles trip={trip} row={@trips}/> }
+        </Bar>
+      }
       if @is_bare {
         <span class="hint">"Drag along this row to draw a trip"</span>
       }
@@ -83,7 +87,7 @@ fn gripped_by(event: PointerEvent) -> (Trip, Grip)? {
   (try hand.saved.trip(id), try Grip.from_name(try part.get_attribute("data-grip")))
 }
 
-view Bar(trip: Trip, row: [Trip]) {
+view Bar(trip: Trip, inner_handles: view()) {
   live breaches = hand.itinerary.breaches(trip)
   live is_selected = hand.trip?.id == trip.id
 
@@ -121,7 +125,7 @@ view Bar(trip: Trip, row: [Trip]) {
       }
       <span class="length">"{trip.stay.length()}"</span>
     </button>
-    if @is_selected { <InnerHandles trip={trip} row={row}/> }
+    if @is_selected { inner_handles() }
   </Span>
 }
 
