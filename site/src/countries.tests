@@ -14,6 +14,9 @@ test "every country's code puts it first, in either case" {
   expect misled == []
 }
 
+// A field holds the chosen country's name, which is read again when the form is saved.
+expect entries.all(entry => named(entry.name) == entry.code)
+
 expect search("US minor") == ["UM"] and search("st b") == ["BL"]
 
 test "a limit that's entered with US and Enter counts days in the United States" with test_tabs {
