@@ -1,5 +1,5 @@
 import test_tabs { BrowserTab, css }
-import ./fixtures { ada, open_under, open_with }
+import ./fixtures { ada, open_holding, open_trips, open_with }
 import ./rules/helpers { confirmed, schengen }
 import ./rules/limits { Limit }
 import ./rules/roster { Traveler }
@@ -20,7 +20,7 @@ expect entries.all(entry => named(entry.name) == entry.code)
 expect search("US minor") == ["UM"] and search("st b") == ["BL"]
 
 test "a limit that's entered with US and Enter counts days in the United States" with test_tabs {
-  tab = open_under([], [confirmed(1, "US", "2027-04-01", "2027-08-31")])
+  tab = open_holding([confirmed(1, "US", "2027-04-01", "2027-08-31")], under: [])
   tab.click("Add limit")
   tab.type("Name", "US stay")
   tab.type("Countries", "US")
@@ -33,7 +33,7 @@ test "a limit that's entered with US and Enter counts days in the United States"
 
 test "every field that takes a country gives the one that was meant" with test_tabs {
   set_time_limit(120s)
-  tab = open_with([Traveler { ..ada, limits: [], trips: [] }])
+  tab = open_trips([], under: [])
   (typed, name) = each(
     ("us", "United States"),
     ("ST", "Sao Tome & Principe"),

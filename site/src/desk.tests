@@ -1,7 +1,8 @@
 // Every way of saving a change, tried while another tab changes the same things.
-import json
 import test_tabs { BrowserTab, css }
-import ./fixtures { ada, britain, drag, france, germany, italy, open_with }
+import ./fixtures {
+  ada, britain, drag, france, germany, italy, open_with, saved_travelers, store_roster,
+}
 import ./rules/helpers { schengen, uk_tax }
 import ./rules/limits { Limit }
 import ./rules/trips { Trip }
@@ -63,8 +64,7 @@ fn finish(tab: BrowserTab, way: Way) {
 fn expect_kept(way: Way, theirs: Traveler, is_heard: Bool) {
   tab = open_with([ada])
   begin(tab, way)
-  text = json.encode(Roster { travelers: [theirs] })
-  tab.store(:local, "roster", text, is_heard: is_heard)
+  text = store_roster(tab, [theirs], is_heard: is_heard)
   finish(tab, way)
   expect tab.stored(:local, "roster") == text
   expect tab.has_text(css("body"), "Another tab has changed")
@@ -85,8 +85,7 @@ test "each change goes to the open traveler, though others have the same ids in 
   way = each(Way.trip_form, Way.limit_form, Way.move)
   begin(tab, way)
   finish(tab, way)
-  roster =
-    read_roster(tab.stored(:local, "roster") else "") else panic("what's saved can't be read")
-  expect roster.travelers.size == 3 and roster.travelers[1] != ada
-  expect roster.travelers[0] == first and roster.travelers[2] == last
+  after = saved_travelers(tab)
+  expect after.size == 3 and after[1] != ada
+  expect after[0] == first and after[2] == last
 }

@@ -28,32 +28,66 @@ pub const ada_over = Traveler {
 }
 
 pub const phone_width = 390
+pub const laptop_width = 1400
+const desktop_width = 1440
 
-pub fn open_with(travelers: List<Traveler>, width: Int = 1440) -> BrowserTab {
+pub fn open_with(travelers: List<Traveler>, width: Int = desktop_width) -> BrowserTab {
   tab = open_blank_tab()
   tab.resize(width, 1000)
   if width == phone_width { tab.add_touch_screen() }
-  tab.store(:local, "roster", json.encode(Roster { travelers }))
+  store_roster(tab, travelers)
   tab.visit("/")
   tab
 }
 
-// Opens the page on a traveler who is under Schengen's limit alone, with the first trip in hand.
-pub fn open_holding(trips: [Trip]) -> BrowserTab { open_under([schengen], trips) }
+// Opens the page on Ada, with these trips and limits in place of her own. No trip is in hand.
+pub fn open_trips(
+  trips: [Trip],
+  under: [Limit] = [schengen],
+  width: Int = desktop_width,
+) -> BrowserTab {
+  open_with([Traveler { ..ada, limits: under, trips }], width: width)
+}
 
-// The same, under these limits.
-pub fn open_under(limits: [Limit], trips: [Trip]) -> BrowserTab {
-  tab = open_with([Traveler { ..ada, limits, trips }])
+// The same, with the first trip in hand.
+pub fn open_holding(
+  trips: [Trip],
+  under: [Limit] = [schengen],
+  width: Int = desktop_width,
+) -> BrowserTab {
+  tab = open_trips(trips, under: under, width: width)
   tab.click("Show {words.trip_name(trips[0])}")
   tab
 }
 
-// The first traveler's trips, as the browser has saved them.
-pub fn saved_trips(tab: BrowserTab) -> List<Trip> {
+// What the browser saves for these travelers, which is also what a backup has.
+pub fn roster_text(travelers: [Traveler]) -> Text { json.encode(Roster { travelers }) }
+
+// Saves these travelers as another tab would, and returns the text that was saved.
+pub fn store_roster(
+  tab: BrowserTab,
+  travelers: [Traveler],
+  is_heard: Bool = true,
+) -> ignorable Text {
+  text = roster_text(travelers)
+  tab.store(:local, "roster", text, is_heard: is_heard)
+  text
+}
+
+pub fn saved_travelers(tab: BrowserTab) -> List<Traveler> {
   roster =
     read_roster(tab.stored(:local, "roster") else "") else panic("what's saved can't be read")
-  roster.travelers[0].trips
+  roster.travelers
 }
+
+// The first traveler's trips, as the browser has saved them.
+pub fn saved_trips(tab: BrowserTab) -> List<Trip> { saved_travelers(tab)[0].trips }
+
+// The text of each element that a CSS selector finds.
+pub fn said(tab: BrowserTab, selector: Str) -> List<Text> { tab.texts(css(selector)) }
+
+// Each strip's figure without its date, such as "80 left".
+pub fn balances(tab: BrowserTab) -> List<Text> { said(tab, ".reading strong") }
 
 // Whether all of `inner` is within `outer`, to the nearest pixel.
 pub fn encloses(outer: BoundingBox, inner: BoundingBox) -> Bool {
@@ -82,9 +116,7 @@ pub fn point_at_date(tab: BrowserTab, track: Str, date: Str) {
 pub fn strip(limit: Str) -> Text { css(".strip[data-limit='{limit}'] .track") }
 
 // What the panel says the trip in hand is.
-pub fn in_hand(tab: BrowserTab) -> Text {
-  tab.texts(css(".summary h2, .summary .dates")).join(": ")
-}
+pub fn in_hand(tab: BrowserTab) -> Text { said(tab, ".summary h2, .summary .dates").join(": ") }
 
 pub fn row(country: Str) -> Text { css(".country-row[data-country={country}] .track") }
 

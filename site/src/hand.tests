@@ -1,9 +1,8 @@
-import json
 import test_tabs { css, open_tab, wait }
-import ./fixtures { ada, ada_over, drag, in_hand, open_holding, open_with }
+import ./fixtures { ada, ada_over, drag, in_hand, open_holding, open_with, store_roster }
 import ./rules/days { Stay }
 import ./rules/helpers { confirmed, day, schengen, tentative }
-import ./rules/roster { Roster, Traveler }
+import ./rules/roster { Traveler }
 import ./rules/trips { Trip }
 
 with test_tabs
@@ -143,8 +142,7 @@ test "an offer isn't saved if a tab that this one hasn't heard from has taken it
   tab = open_with([person])
   tab.click(bar)
   japan = confirmed(9, "JP", "2027-03-25", "2027-11-01")
-  newer = json.encode(Roster { travelers: [Traveler { ..person, trips: person.trips + [japan] }] })
-  tab.store(:local, "roster", newer, is_heard: false)
+  newer = store_roster(tab, [Traveler { ..person, trips: person.trips + [japan] }], is_heard: false)
   tab.click(button)
   expect tab.stored(:local, "roster") == newer and tab.is_disabled("Undo")
   expect tab.is_visible(
@@ -163,8 +161,7 @@ test "a tentative trip from another tab stops Pencil in and Move it there, but n
   tab = open_with([person])
   tab.click(bar)
   japan = tentative(9, "JP", "2027-03-25", "2027-11-01")
-  newer = json.encode(Roster { travelers: [Traveler { ..person, trips: person.trips + [japan] }] })
-  tab.store(:local, "roster", newer, is_heard: false)
+  newer = store_roster(tab, [Traveler { ..person, trips: person.trips + [japan] }], is_heard: false)
   tab.click(button)
   expect (tab.stored(:local, "roster") == newer) == is_stopped
   expect tab.has_text(css("body"), "there's no longer room for that stay") == is_stopped
@@ -187,10 +184,7 @@ test "an offer waits until a drag is over, since it counts on where the trip has
 
 const too_late = "That would change days that have passed, so it wasn't saved."
 
-// What another tab would save, for a traveler who has just this trip.
-fn roster_of(trip: Trip) -> Text {
-  json.encode(Roster { travelers: [Traveler { ..ada, limits: [schengen], trips: [trip] }] })
-}
+fn ada_with_only(trip: Trip) -> Traveler { Traveler { ..ada, limits: [schengen], trips: [trip] } }
 
 test "Shorten or Extend is offered just when neither departure is before today" {
   set_time_limit(120s)
@@ -199,7 +193,7 @@ test "Shorten or Extend is offered just when neither departure is before today" 
   for depart in today - 2..=today + 1 {
     for latest in today - 1..=today + 1 {
       stay = Stay { arrive: latest - 89, depart }
-      tab.store(:local, "roster", roster_of(Trip { id: 1, country: "FR", stay, is_confirmed }))
+      store_roster(tab, [ada_with_only(Trip { id: 1, country: "FR", stay, is_confirmed })])
       expect tab.is_visible("That date has passed.") == (latest < today <= depart)
       if depart < today or latest < today or depart == latest {
         expect tab.count(css(".longest button")) == 0
@@ -216,8 +210,8 @@ test "an offer isn't saved if another tab has since moved its trip into the past
     confirmed(1, "FR", "2027-03-11", "2027-03-30"),
     confirmed(2, "IT", "2027-06-01", "2027-08-14"),
   ])
-  newer = roster_of(confirmed(1, "FR", "2027-02-20", "2027-03-11"))
-  tab.store(:local, "roster", newer, is_heard: false)
+  begun = confirmed(1, "FR", "2027-02-20", "2027-03-11")
+  newer = store_roster(tab, [ada_with_only(begun)], is_heard: false)
   tab.click(each("Shorten to 15 days", "Move it there"))
   expect tab.stored(:local, "roster") == newer and tab.is_visible(too_late)
 }

@@ -1,8 +1,6 @@
 // Reaching each traveler, and seeing whose calendar is open.
-import json
 import test_tabs { BrowserTab, css, role }
-import ./fixtures { ada, ada_over, encloses, expect_in_view, open_with, phone_width }
-import ./rules/roster { Roster }
+import ./fixtures { ada, ada_over, encloses, expect_in_view, open_with, phone_width, store_roster }
 
 with test_tabs
 
@@ -64,7 +62,7 @@ test "the open traveler's name shows, however that traveler came to be open" {
   tab.resize(360, 740)
   expect_named(tab, long_name, 360)
 
-  tab.store(:local, "roster", json.encode(Roster { travelers: many(30).reversed() }))
+  store_roster(tab, many(30).reversed())
   expect_named(tab, "Ada Lovelace 30", 360)
 }
 

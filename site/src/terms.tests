@@ -1,6 +1,6 @@
 // A visa's terms on the page, from the limit's form to the strips and the offers.
 import test_tabs { BrowserTab, css, open_tab }
-import ./fixtures { drag, open_under }
+import ./fixtures { balances, drag, open_holding, said }
 import ./forms/backup { open_backup, restore }
 import ./rules/helpers { confirmed, day, gulf, permit, schengen, tentative }
 import ./rules/limits { Limit, YearStart }
@@ -21,11 +21,9 @@ const india = Limit {
 const with_permit = Limit { ..schengen, permits: [permit("IT", "2027-04-01", "2027-09-30")] }
 const turin = confirmed(1, "IT", "2027-03-25", "2027-06-10")
 
-fn said(tab: BrowserTab, selector: Str) -> List<Text> { tab.texts(css(selector)) }
-
-fn readings_on(tab: BrowserTab, date: Str) -> List<Text> {
+fn balances_on(tab: BrowserTab, date: Str) -> List<Text> {
   tab.type("Allowance left on", date)
-  said(tab, ".reading strong")
+  balances(tab)
 }
 
 // Adds a row to the limit's form, which has to be open.
@@ -40,7 +38,7 @@ fn type_permit(tab: BrowserTab, number: Int, country: Str, first: Str, last: Str
 
 test "a limit on each visit ends a stay before the year's does, and is whole again the next day" {
   year = Limit { ..calendar_year, name: "US year", region: :countries(["US"]), allowance: 120 }
-  tab = open_under([year], [confirmed(1, "US", "2027-04-01", "2027-04-30")])
+  tab = open_holding([confirmed(1, "US", "2027-04-01", "2027-04-30")], under: [year])
   tab.click("Add limit")
   tab.type("Name", "US visit")
   tab.type("Countries", "United States")
@@ -51,8 +49,8 @@ test "a limit on each visit ends a stay before the year's does, and is whole aga
   expect said(tab, ".limit small") == ["120 days a calendar year", "90 days a visit"]
   expect said(tab, ".longest p")
     == ["90 days, to 29 Jun 2027", "One more day would go over US visit."]
-  expect readings_on(tab, "2027-04-30") == ["90 left", "60 left"]
-  expect readings_on(tab, "2027-05-01") == ["90 left", "90 left"]
+  expect balances_on(tab, "2027-04-30") == ["90 left", "60 left"]
+  expect balances_on(tab, "2027-05-01") == ["90 left", "90 left"]
   tab.type("Days of the return", "90")
   expect said(tab, ".wanted b") == ["1 May 2027"]
 
@@ -62,7 +60,7 @@ test "a limit on each visit ends a stay before the year's does, and is whole aga
 }
 
 test "a stay that's dragged into another trip's visit pushes that trip over" {
-  tab = open_under([gulf], [tentative(1, "AE", "2027-04-01", "2027-04-10"), qatar])
+  tab = open_holding([tentative(1, "AE", "2027-04-01", "2027-04-10"), qatar], under: [gulf])
   expect said(tab, ".longest .figure") == ["19 days, to 19 Apr 2027"]
   drag(tab, "AE", "2027-04-12", "2027-04-22")
   for _ in ["in the drag", "after it"] {
@@ -74,7 +72,7 @@ test "a stay that's dragged into another trip's visit pushes that trip over" {
 }
 
 test "a return doesn't join a visit that it would make too long, and a free day is free" {
-  tab = open_under([gulf], [tentative(1, "AE", "2027-04-01", "2027-04-04"), qatar])
+  tab = open_holding([tentative(1, "AE", "2027-04-01", "2027-04-04"), qatar], under: [gulf])
   tab.type("Days of the return", "16")
   expect said(tab, ".return .figure, .wanted b") == ["5 Apr 2027", "10 May 2027"]
   tab.press_in("Qatar, 20 Apr – 9 May 2027", "delete")
@@ -87,7 +85,7 @@ test "a return doesn't join a visit that it would make too long, and a free day 
 
 test "a trip is over after Leave by, even on a free day, and no later stay is offered" {
   limit = Limit { ..india, counts_departure: false, leave_by: none }
-  tab = open_under([limit], [tentative(1, "IN", "2027-06-20", "2027-07-05")])
+  tab = open_holding([tentative(1, "IN", "2027-06-20", "2027-07-05")], under: [limit])
   tab.click("Edit India visa")
   tab.type("Leave by", "2027-06-30")
   tab.click("Save")
@@ -97,8 +95,8 @@ test "a trip is over after Leave by, even on a free day, and no later stay is of
   expect said(tab, ".better p") == ["No room by 17 Dec 2028", "India visa expires on 30 Jun 2027."]
   expect said(tab, ".return :is(.figure, .expiry, button)")
     == ["No room by 2 Jan 2029", "India visa expires on 30 Jun 2027."]
-  expect readings_on(tab, "2027-06-30") == ["79 left"]
-  expect readings_on(tab, "2027-07-01") == ["Expired"]
+  expect balances_on(tab, "2027-06-30") == ["79 left"]
+  expect balances_on(tab, "2027-07-01") == ["Expired"]
   expect said(tab, ".expired") == ["Expired after 30 Jun 2027"]
   july = tab.bounding_box(css(".month", showing: "Jul"))
   expect (tab.bounding_box(css(".expired.marked")).x - july.x).abs() < 0.5
@@ -106,12 +104,12 @@ test "a trip is over after Leave by, even on a free day, and no later stay is of
 }
 
 test "a trip that waits on a renewal isn't pushed by being late, and has room left for it" {
-  tab = open_under(
-    [india],
+  tab = open_holding(
     [
       tentative(1, "IN", "2027-04-01", "2027-04-10"),
       confirmed(2, "IN", "2027-07-01", "2027-09-08"),
     ],
+    under: [india],
   )
   expect said(tab, ".trip-table .status") == ["Within", "70 days over India visa"]
   expect said(tab, ".pushed p, .longest .figure") == ["None", "20 days, to 20 Apr 2027"]
@@ -125,7 +123,7 @@ test "a trip that waits on a renewal isn't pushed by being late, and has room le
 test "a search that finds nothing gives the date of each of the country's limits, and no others" {
   work = Limit { ..calendar_year, name: "Work", region: :anywhere, leave_by: day("2028-01-31") }
   limits: List<Limit> = [india, Limit { ..gulf, leave_by: day("2027-05-01") }, work]
-  tab = open_under(limits, [tentative(1, "IN", "2027-06-01", "2027-06-10")])
+  tab = open_holding([tentative(1, "IN", "2027-06-01", "2027-06-10")], under: limits)
   expect said(tab, ".expiry").is_empty()
   tab.type("Days of the return", "21")
   expect said(tab, ".expiry")
@@ -133,7 +131,7 @@ test "a search that finds nothing gives the date of each of the country's limits
 }
 
 test "Leave by can be cleared" {
-  tab = open_under([india], [confirmed(1, "IN", "2027-07-01", "2027-07-10")])
+  tab = open_holding([confirmed(1, "IN", "2027-07-01", "2027-07-10")], under: [india])
   expect said(tab, ".longest p")
     == ["No stay fits", "Even a day trip would be after India visa expires."]
   tab.click("Edit India visa")
@@ -149,7 +147,7 @@ test "a permit for Italy puts Maya's year right, and makes her the agent's own u
   type_permit(tab, 1, "ital", "2027-07-29", "2027-09-10")
   tab.click("Save")
   expect tab.count(css(".trip.over, .example-note")) == 0
-  expect readings_on(tab, "2027-09-10")[0] == "39 left"
+  expect balances_on(tab, "2027-09-10")[0] == "39 left"
   expect said(tab, ".pushed p, .longest .figure") == ["None", "35 days, to 18 Apr 2027"]
   tab.click("Show Italy, 29 Jul – 10 Sep 2027")
   expect said(tab, ".verdict li")
@@ -162,8 +160,9 @@ test "a permit for Italy puts Maya's year right, and makes her the agent's own u
 
 test "a permit frees neither the day of a crossing nor any day under another limit" {
   tax = Limit { ..calendar_year, name: "Italy tax", region: :countries(["IT"]), allowance: 182 }
-  tab = open_under([with_permit, tax], [turin, confirmed(2, "FR", "2027-06-10", "2027-06-19")])
-  expect readings_on(tab, "2027-06-19") == ["73 left", "104 left"]
+  lyon = confirmed(2, "FR", "2027-06-10", "2027-06-19")
+  tab = open_holding([turin, lyon], under: [with_permit, tax])
+  expect balances_on(tab, "2027-06-19") == ["73 left", "104 left"]
   tab.press_in("France, 10–19 Jun 2027", "delete")
   tab.click("Show Italy, 25 Mar – 10 Jun 2027")
   expect said(tab, ".longest .figure") == ["182 days, to 22 Sep 2027"]
@@ -173,7 +172,7 @@ test "a permit frees neither the day of a crossing nor any day under another lim
 }
 
 test "a permit that's refused saves nothing and stays in the form, and one of a day is kept" {
-  tab = open_under([with_permit], [turin])
+  tab = open_holding([turin], under: [with_permit])
   saved = tab.stored(:local, "roster")
   tab.click("Edit Schengen")
   tab.click("Remove: Italy")
@@ -210,7 +209,7 @@ test "a permit that's refused saves nothing and stays in the form, and one of a 
 }
 
 test "another tab's change of terms isn't saved over" {
-  tab = open_under([schengen], [turin])
+  tab = open_holding([turin])
   tab.click("Edit Schengen")
   tab.type("Leave by", "2027-06-30")
   other = open_tab("/")
@@ -234,7 +233,7 @@ test "each permit lies under its dates on its country's row, even one that has n
     ],
   }
 
-  tab = open_under([limit], [turin])
+  tab = open_holding([turin], under: [limit])
   expect said(tab, "[data-country=JP] .permit")
     == ["Permit, 1–30 Jun 2027 · Schengen", "Permit, 15 Jun 2027 · Schengen"]
   expect said(tab, "[data-country=IT] .permit").is_empty() and said(tab, ".verdict li").size == 1
@@ -245,14 +244,14 @@ test "each permit lies under its dates on its country's row, even one that has n
 
 test "the curve to a trip that's pushed over still meets it, below a row that has a permit" {
   limit = Limit { ..gulf, permits: [permit("QA", "2027-08-01", "2027-08-31")] }
-  tab = open_under([limit], [tentative(1, "AE", "2027-04-01", "2027-04-20"), qatar])
+  tab = open_holding([tentative(1, "AE", "2027-04-01", "2027-04-20"), qatar], under: [limit])
   curve = tab.bounding_box(css(".ripples path"))
   bars = tab.bounding_boxes(css(".bar")).map(box => box.y + box.height / 2.0)
   expect (curve.y - bars[0]).abs() < 2.0 and (curve.y + curve.height - bars[1]).abs() < 2.0
 }
 
 test "a Leave by that's half typed isn't saved as none" {
-  tab = open_under([india], [turin])
+  tab = open_holding([turin], under: [india])
   saved = tab.stored(:local, "roster")
   tab.click("Edit India visa")
   tab.press_in("Leave by", "backspace")

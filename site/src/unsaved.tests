@@ -1,11 +1,11 @@
 // The warning that a change couldn't be saved.
-import json
 import test_tabs { BrowserTab, css, open_blank_tab, wait }
 import ./fixtures {
-  ada, ada_over, drag, expect_in_view, france, open_with, phone_width, saved_trips,
+  ada, ada_over, drag, expect_in_view, france, open_with, phone_width, roster_text, saved_trips,
+  store_roster,
 }
 import ./forms/backup { open_backup, restore }
-import ./rules/roster { Roster, Traveler }
+import ./rules/roster { Traveler }
 
 with test_tabs
 
@@ -68,7 +68,7 @@ fn make(tab: BrowserTab, change: Change) {
     :undo => tab.press("ctrl+z")
     :restore => {
       open_backup(tab)
-      restore(tab, json.encode(Roster { travelers: [ada_over] }))
+      restore(tab, roster_text([ada_over]))
     }
   }
 }
@@ -108,7 +108,7 @@ test "nothing but a save that works takes the warning away" {
       tab.show()
     }
     "save unchanged" => for step in ["Edit Schengen", "Save"] { tab.click(step) }
-    else => tab.store(:local, "roster", json.encode(Roster { travelers: [ada_over] }))
+    else => store_roster(tab, [ada_over])
   }
 
   is_saved = saved_trips(tab).has(france.moved_to(france.stay.arrive + 1))

@@ -1,16 +1,11 @@
 // Two fingers on the calendar.
 import test_tabs { BrowserTab, css }
-import ../fixtures { ada, open_with, phone_width, row, saved_trips, strip }
-import ../rules/helpers { confirmed, schengen }
-import ../rules/roster { Traveler }
+import ../fixtures { open_trips, phone_width, row, saved_trips, strip }
+import ../rules/helpers { confirmed }
 
 with test_tabs
 
 const june = confirmed(1, "DE", "2027-06-01", "2027-06-05")
-
-fn open_phone() -> BrowserTab {
-  open_with([Traveler { ..ada, limits: [schengen], trips: [june] }], width: phone_width)
-}
 
 fn expect_unchanged(tab: BrowserTab) {
   expect saved_trips(tab) == [june] and tab.is_disabled("Undo")
@@ -25,7 +20,7 @@ fn expect_one_finger_draws(tab: BrowserTab) {
 }
 
 test "a pinch on a row saves nothing, and one finger then draws" {
-  tab = open_phone()
+  tab = open_trips([june], width: phone_width)
   (track, bar) = (tab.bounding_box(row("DE")), tab.bounding_box(css(".bar")))
   var right = track.width / 2.0
   if each(false, true) {
@@ -71,7 +66,7 @@ test "wherever two fingers land, no trip changes until both have lifted" {
   set_time_limit(120s)
   (one, other) = (each(Spot.bar, Spot.blank), each(Spot.all))
   (first, second) = each((one, other), (other, one))
-  tab = open_phone()
+  tab = open_trips([june], width: phone_width)
   swipe_from(tab, first, 1)
   swipe_from(tab, second, 2)
   expect_unchanged(tab)
@@ -90,7 +85,7 @@ test "wherever two fingers land, no trip changes until both have lifted" {
 }
 
 test "a finger that the browser has taken for scrolling still counts as one of two" {
-  tab = open_phone()
+  tab = open_trips([june], width: phone_width)
   tab.resize(phone_width, 600)
   top = tab.bounding_box(row("IT")).y
   tab.finger_down(row("IT"), 100.0, 15.0)

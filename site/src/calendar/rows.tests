@@ -1,18 +1,13 @@
 // Which trip a press lands on, where trips lie close together.
 import test_tabs { BoundingBox, BrowserTab, css }
-import ../fixtures { ada, in_hand, open_with, phone_width, row, saved_trips }
-import ../rules/helpers { confirmed, schengen, stay }
+import ../fixtures { in_hand, laptop_width, open_trips, phone_width, row, saved_trips }
+import ../rules/helpers { confirmed, stay }
 import ../rules/days { Stay }
-import ../rules/roster { Traveler }
 
 with test_tabs
 
 const first_week = confirmed(1, "FR", "2027-04-05", "2027-04-09")
 const second_week = confirmed(2, "FR", "2027-04-12", "2027-04-16")
-
-fn open_row(trips: [Trip], width: Int = 1400) -> BrowserTab {
-  open_with([Traveler { ..ada, limits: [schengen], trips }], width: width)
-}
 
 fn bar(trip: Trip) -> Text { css("#trip-{trip.id}") }
 
@@ -41,7 +36,7 @@ fn middle_of(tab: BrowserTab, target: Str) -> F64 {
 }
 
 test "a click on the trip beside the one in hand, and Delete, deletes the one that was clicked" {
-  tab = open_row([first_week, second_week])
+  tab = open_trips([first_week, second_week], width: laptop_width)
   take_in_hand(tab, first_week)
   slide(tab, middle_of(tab, bar(second_week)), 0.0)
   tab.press("delete")
@@ -49,14 +44,14 @@ test "a click on the trip beside the one in hand, and Delete, deletes the one th
 }
 
 test "the trip beside the one in hand is dragged whole, just as with none in hand" {
-  tab = open_row([first_week, second_week])
+  tab = open_trips([first_week, second_week], width: laptop_width)
   if each(false, true) { take_in_hand(tab, first_week) }
   slide(tab, middle_of(tab, bar(second_week)), 60.0)
   expect saved_trips(tab) == [first_week, second_week.on(stay("2027-05-09", "2027-05-13"))]
 }
 
 test "on a phone, a tap takes the trip beside the one in hand" {
-  tab = open_row([first_week, second_week], width: phone_width)
+  tab = open_trips([first_week, second_week], width: phone_width)
   take_in_hand(tab, first_week)
   tab.tap(bar(second_week))
   expect in_hand(tab) == "France: 12–16 Apr 2027 · 5 days"
@@ -69,7 +64,7 @@ test "a click takes a short trip that's inside the dates of the one in hand" {
     confirmed(1, "FR", "2027-04-01", "2027-05-30"),
     confirmed(2, "FR", "2027-04-20", "2027-04-24"),
   ]
-  tab = open_row(trips)
+  tab = open_trips(trips, width: laptop_width)
   take_in_hand(tab, trips[0])
   slide(tab, middle_of(tab, bar(trips[1])), 0.0)
   expect in_hand(tab) == "France: 20–24 Apr 2027 · 5 days" and saved_trips(tab) == trips
@@ -105,8 +100,8 @@ fn is_on_an_edge(bars: [(Trip, BoundingBox)], x: F64) -> Bool {
 
 test "a press on any bar acts on the shortest trip there, and on no other, whichever is in hand" {
   set_time_limit(120s)
-  (width, zoom) = each((1400, "year"), (800, "two_years"), (phone_width, "quarter"))
-  tab = open_row(crowd, width: width)
+  (width, zoom) = each((laptop_width, "year"), (800, "two_years"), (phone_width, "quarter"))
+  tab = open_trips(crowd, width: width)
   tab.type("Zoom", zoom)
   (held, bars) = (each(crowd), bars_of(tab))
   held_box = tab.bounding_box(bar(held))
@@ -134,8 +129,8 @@ test "a press on any bar acts on the shortest trip there, and on no other, which
 
 test "each end of the trip in hand is dragged from beside its bar, or else from the end that shows" {
   set_time_limit(120s)
-  width = each(1400, phone_width)
-  tab = open_row(crowd, width: width)
+  width = each(laptop_width, phone_width)
+  tab = open_trips(crowd, width: width)
   tab.type("Zoom", "quarter")
   (bars, one_day) = (bars_of(tab), tab.bounding_box(row("FR")).width / 92.0)
   for (held, box) in bars {
@@ -159,7 +154,7 @@ test "each end of the trip in hand is dragged from beside its bar, or else from 
 
 test "a departure that touches the next trip can be dragged back" {
   next = confirmed(2, "FR", "2027-04-10", "2027-04-16")
-  tab = open_row([first_week, next])
+  tab = open_trips([first_week, next], width: laptop_width)
   tab.type("Zoom", "quarter")
   take_in_hand(tab, first_week)
   box = tab.bounding_box(bar(first_week))

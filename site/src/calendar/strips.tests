@@ -1,10 +1,11 @@
 import test_tabs { BrowserTab, css, wait }
-import ../fixtures { ada, ada_over, open_with, point_at_date, strip }
+import ../fixtures { ada, ada_over, open_with, point_at_date, said, strip }
 import ../rules/helpers { day }
 
 with test_tabs
 
-fn readings(tab: BrowserTab) -> List<Text> { tab.texts(css(".reading")) }
+// Each strip's figure, with its date.
+fn readings(tab: BrowserTab) -> List<Text> { said(tab, ".reading") }
 
 // Reads a shape in the Schengen strip back into a level for each day in view.
 fn drawn_levels(tab: BrowserTab, shape: Str) -> List<Int> {

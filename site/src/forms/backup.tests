@@ -1,5 +1,5 @@
 import test_tabs { BrowserTab, css, open_tab, role }
-import ../fixtures { ada, open_with }
+import ../fixtures { ada, open_with, roster_text }
 import ../rules/helpers { schengen }
 import ../rules/limits { Limit }
 import ../rules/roster { Traveler }
@@ -51,7 +51,7 @@ test "saved text that can't be read is reported, and is set aside by the next sa
 
 test "a limit that would pass every trip is refused, in a backup and in saved text" {
   toothless = Limit { ..schengen, allowance: 200, region: :countries([]) }
-  text = json.encode(Roster { travelers: [Traveler { id: 2, name: "Bo", limits: [toothless] }] })
+  text = roster_text([Traveler { id: 2, name: "Bo", limits: [toothless] }])
   tab = open_with([ada])
   open_backup(tab)
   restore(tab, text)
@@ -74,7 +74,7 @@ test "travelers that can't be read can be downloaded, mended and restored" {
 }
 
 test "every text that couldn't be read can be downloaded as it was, whatever has been saved since" {
-  texts = ["garbled ✈", `{"travelers":[{"id":1}]}`, json.encode(Roster { travelers: [ada, ada] })]
+  texts = ["garbled ✈", `{"travelers":[{"id":1}]}`, roster_text([ada, ada])]
   (count, saves_after_last) = (each(0..=3), each(false, true))
   tab = open_with([ada])
   for i, text in texts[..count] {

@@ -1,5 +1,5 @@
 import test_tabs { BrowserTab, css, open_tab, role }
-import ../fixtures { ada, germany, open_with, point_at_date, strip }
+import ../fixtures { ada, balances, germany, open_trips, open_with, point_at_date, strip }
 import ../rules/days { Stay }
 import ../rules/helpers { confirmed, day, gulf, permit, schengen, tentative, uk_tax }
 import ../rules/limits { Limit }
@@ -15,17 +15,10 @@ fn open_list(tab: BrowserTab, limit: Str, date: Str) {
   tab.click("Days used for {limit}")
 }
 
-// Opens the list of a traveler who has just this limit and these trips.
-fn list_for(limit: Limit, trips: [Trip], date: Str) -> BrowserTab {
-  tab = open_with([Traveler { ..ada, limits: [limit], trips }])
-  open_list(tab, limit.name, date)
-  tab
-}
-
 test "Copy has the traveler's name and the list, and changes nothing" {
   tab = open_tab("/")
   answers = css(".calendar, .panel, .trip-table, .example-note")
-  (said, saved) = (tab.texts(answers), tab.stored(:local, "roster"))
+  (shown, saved) = (tab.texts(answers), tab.stored(:local, "roster"))
   tab.click("Days used for Schengen")
   expect not tab.is_visible("Copied")
   tab.click("Copy")
@@ -38,7 +31,7 @@ test "Copy has the traveler's name and the list, and changes nothing" {
     """
   tab.press("escape")
   expect tab.count(role(:dialog)) == 0 and tab.count(css(".example-note")) == 1
-  expect tab.texts(answers) == said and tab.stored(:local, "roster") == saved
+  expect tab.texts(answers) == shown and tab.stored(:local, "roster") == saved
   expect tab.is_disabled("Undo")
 }
 
@@ -79,7 +72,7 @@ test "a long list fits a phone, and has its heading, its total and Copy in view"
   })
 
   limit = Limit { ..schengen, name: "Schengen".repeat(8) }
-  tab = open_with([Traveler { ..ada, limits: [limit], trips }])
+  tab = open_trips(trips, under: [limit])
   tab.resize(390, 800)
   tab.click("Days used for {limit.name}")
   expect lines(tab).size == 62 and lines(tab)[61] == "120 days used of 90"
@@ -116,7 +109,7 @@ test "the day that two of Maya's trips share is on one line, so the total is the
     "Germany, 3–13 Jun 2027: 10 days",
     "51 days used of 90",
   ]
-  expect tab.texts(css(".reading strong"))[0] == "39 left"
+  expect balances(tab)[0] == "39 left"
   expect tab.texts(css(".usage .note"))
     == ["A day that trips share counts once, under the first of them."]
 }
@@ -127,7 +120,9 @@ test "a trip none of whose days count has a line, and one to another country doe
     confirmed(2, "FR", "2027-04-12", "2027-04-15"),
     confirmed(3, "GB", "2027-04-20", "2027-04-20"),
   ]
-  expect lines(list_for(uk_tax, trips, "2027-05-01")) == [
+  tab = open_trips(trips, under: [uk_tax])
+  open_list(tab, "UK tax", "2027-05-01")
+  expect lines(tab) == [
     "UK tax, 6 Apr – 1 May 2027",
     "United Kingdom, 1–10 Apr 2027: 4 days",
     "United Kingdom, 20 Apr 2027: 0 days",
@@ -146,7 +141,9 @@ test "days under a permit aren't in a trip's line" {
     confirmed(1, "IT", "2027-03-25", "2027-06-10"),
     confirmed(2, "FR", "2027-06-15", "2027-06-19"),
   ]
-  expect lines(list_for(limit, trips, "2027-06-30")) == [
+  tab = open_trips(trips, under: [limit])
+  open_list(tab, "Schengen", "2027-06-30")
+  expect lines(tab) == [
     "Schengen, 2 Jan – 30 Jun 2027",
     "Italy, 25 Mar – 10 Jun 2027: 7 days",
     "France, 15–19 Jun 2027: 5 days",
@@ -160,7 +157,8 @@ test "a limit on each visit lists the visit so far, or the date alone" {
     confirmed(1, "US", "2027-04-01", "2027-04-12"),
     confirmed(2, "US", "2027-05-01", "2027-08-05"),
   ]
-  tab = list_for(limit, trips, "2027-04-15")
+  tab = open_trips(trips, under: [limit])
+  open_list(tab, "US visit", "2027-04-15")
   expect lines(tab) == ["US visit, 15 Apr 2027", "0 days used of 90"]
   tab.click("Close")
   open_list(tab, "US visit", "2027-08-05")
@@ -173,7 +171,9 @@ test "a limit on each visit lists the visit so far, or the date alone" {
 
 test "one day is a day, and a period that begins before the calendar has its own dates" {
   limit = Limit { ..schengen, allowance: 1000, period: :rolling(3653) }
-  expect lines(list_for(limit, [confirmed(1, "FR", "1970-01-01", "1970-01-05")], "1970-01-01"))
+  tab = open_trips([confirmed(1, "FR", "1970-01-01", "1970-01-05")], under: [limit])
+  open_list(tab, "Schengen", "1970-01-01")
+  expect lines(tab)
     == ["Schengen, 2 Jan 1960 – 1 Jan 1970", "France, 1–5 Jan 1970: 1 day", "1 day used of 1,000"]
 }
 
@@ -185,8 +185,9 @@ test "a list after Leave by follows another tab, and closes for good with its li
     leave_by: day("2027-06-30"),
   }
 
-  tab = list_for(visa, [tentative(1, "IN", "2027-06-20", "2027-07-05")], "2027-07-10")
-  expect tab.texts(css(".reading strong")) == ["Expired"]
+  tab = open_trips([tentative(1, "IN", "2027-06-20", "2027-07-05")], under: [visa])
+  open_list(tab, "India visa", "2027-07-10")
+  expect balances(tab) == ["Expired"]
   expect lines(tab) == [
     "India visa, 12 Jan – 10 Jul 2027",
     "India, 20 Jun – 5 Jul 2027 (tentative): 16 days",

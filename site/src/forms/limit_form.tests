@@ -1,11 +1,9 @@
 import test_tabs { BrowserTab, css, open_tab }
-import ../fixtures { ada, ada_over, open_with }
+import ../fixtures { ada, ada_over, balances, open_with }
 import ../rules/helpers { day, gulf, permit, schengen, uk_tax }
 import ../rules/roster { Traveler }
 
 with test_tabs
-
-fn readings(tab: BrowserTab) -> List<Text> { tab.texts(css(".reading strong")) }
 
 test "a new limit on a group of countries gets a strip, and judges the trips" {
   tab = open_with([Traveler { ..ada, limits: [] }])
@@ -21,7 +19,7 @@ test "a new limit on a group of countries gets a strip, and judges the trips" {
   expect tab.texts(css(".editor .alert")) == ["Enter a period of 1 to 3,653 days."]
   tab.type("Days in the period", "60")
   tab.click("Save")
-  expect tab.texts(css(".limit small")) == ["25 days in any 60"] and readings(tab) == ["15 left"]
+  expect tab.texts(css(".limit small")) == ["25 days in any 60"] and balances(tab) == ["15 left"]
   expect tab.texts(css(".overview small")) == ["Over Posting on 5 days, from 26 Mar 2027"]
 }
 
@@ -37,7 +35,7 @@ test "a yearly limit on days anywhere abroad starts again on its date" {
   tab.click("Save")
   expect tab.texts(css(".limit small")) == ["100 days a year from 15 Feb"]
   tab.type("Allowance left on", "2027-12-31")
-  expect readings(tab) == ["3 left"]
+  expect balances(tab) == ["3 left"]
 }
 
 test "leaving out days of travel gives them back, as the form says" {
@@ -50,7 +48,7 @@ test "leaving out days of travel gives them back, as the form says" {
     tab.click(box)
     expect tab.has_text(css(".travel-days"), monday_to_friday)
     tab.click("Save")
-    expect readings(tab) == [left, "45 left"] and tab.count(css(".trip.over")) == 0
+    expect balances(tab) == [left, "45 left"] and tab.count(css(".trip.over")) == 0
   }
 }
 
@@ -61,9 +59,9 @@ test "a limit that another tab has deleted is only put back by a second Save" {
   other.click("Edit Schengen")
   other.click("Delete")
   tab.click("Save")
-  expect readings(other) == ["45 left"]
+  expect balances(other) == ["45 left"]
   tab.click("Save")
-  expect readings(other) == ["45 left", "80 left"]
+  expect balances(other) == ["45 left", "80 left"]
 }
 
 test "a country that's typed and not chosen isn't left out of the limit without a word" {
@@ -118,9 +116,9 @@ test "a limit is copied from another traveler, and deleted without touching thei
   expect tab.texts(css(".country-row .code")) == ["GB"]
   tab.click("Edit UK tax")
   tab.click("Delete")
-  expect readings(tab).is_empty()
+  expect balances(tab).is_empty()
   tab.click("Ada")
-  expect readings(tab) == ["80 left", "45 left"]
+  expect balances(tab) == ["80 left", "45 left"]
 }
 
 // Opens a new limit for Ben, who could copy one that has Ada's Leave by and permit.

@@ -2,12 +2,11 @@
 // the browser then has saved is compared with the slow model.
 import random
 import test_tabs { BrowserTab, css }
-import ../fixtures { open_with, row }
+import ../fixtures { open_trips, row, saved_trips }
 import ../rules/days { Day, Stay }
 import ../rules/helpers { confirmed }
 import ../rules/limits { Limit }
 import ../rules/model
-import ../rules/roster { Traveler, read_roster }
 import ../rules/trips { Goal }
 
 with test_tabs
@@ -20,17 +19,11 @@ const edge = confirmed(8, "JP", "2028-02-15", "2028-02-16")
 // How many arrivals the model tries. The page's search goes on for years.
 const arrivals_tried = 45
 
-fn stored_trips(tab: BrowserTab) -> List<Trip> {
-  roster =
-    read_roster(tab.stored(:local, "roster") else "") else panic("what's saved can't be read")
-  roster.travelers[0].trips
-}
-
 // What's saved by pressing the button in a section of the panel, if it has one. It's then undone.
 fn trips_after(tab: BrowserTab, section: Str) -> List<Trip>? {
   if tab.count(css("{section} button")) == 0 { return none }
   tab.click(css("{section} button"))
-  trips = stored_trips(tab)
+  trips = saved_trips(tab)
   tab.click("Undo")
   trips
 }
@@ -75,7 +68,7 @@ test "a drag shows the offers that it will leave, and each button saves the mode
   // midst.
   wanted = model.draw_trip(edit rng, held_id)
   early = wanted.moved_to(model.first_day - 30)
-  tab = open_with([Traveler { id: 1, name: "Ada", limits, trips: others + [early] }])
+  tab = open_trips(others + [early], under: limits)
   tab.click("Show {words.trip_name(early)}")
   (track, bar) = (tab.bounding_box(row(early.country)), tab.bounding_box(css("#trip-{held_id}")))
   start = bar.x - track.x + bar.width / 2.0
@@ -86,7 +79,7 @@ test "a drag shows the offers that it will leave, and each button saves the mode
   in_the_drag = tab.texts(css(".panel"))
   tab.pointer_up()
   expect tab.texts(css(".panel")) == in_the_drag
-  held = stored_trips(tab)[others.size]
+  held = saved_trips(tab)[others.size]
   expect held.stay.arrive >= model.first_day - 1
 
   arrive = held.stay.arrive

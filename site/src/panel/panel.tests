@@ -1,14 +1,12 @@
-import test_tabs { BrowserTab, css, open_tab }
+import test_tabs { css, open_tab }
 import ../fixtures {
-  ada, ada_over, britain, drag, france, germany, in_hand, open_holding, open_with,
+  ada, ada_over, britain, drag, france, germany, in_hand, open_holding, open_with, said,
 }
 import ../rules/days { Stay }
 import ../rules/helpers { confirmed, day, tentative }
 import ../rules/roster { Traveler }
 
 with test_tabs
-
-fn said(tab: BrowserTab, selector: Str) -> List<Text> { tab.texts(css(selector)) }
 
 test "a first visit opens on a trip that spoils another" {
   tab = open_tab("/")
