@@ -2,6 +2,7 @@ import test_tabs { css, open_tab, role }
 import ./fixtures { ada, ada_over, open_with }
 import ./rules/helpers { confirmed }
 import ./rules/roster { Traveler }
+import ./steps { add_traveler, add_trip, remove_traveler, rename_traveler }
 
 with test_tabs
 
@@ -14,13 +15,8 @@ test "a first visit has example travelers to switch between" {
 
 test "removing the examples keeps her own travelers, and any example that she has renamed" {
   tab = open_tab("/")
-  tab.click("More")
-  tab.click("Rename or remove Maya Okafor")
-  tab.type("Name", "Maya Lind")
-  tab.click("Save")
-  tab.click("Add traveler")
-  tab.type("Name", "  ")
-  tab.click("Save")
+  rename_traveler(tab, "Maya Okafor", "Maya Lind")
+  add_traveler(tab, "  ")
   expect tab.is_visible("Enter the traveler's name.")
   tab.type("Name", "Zoë")
   tab.press("enter")
@@ -33,11 +29,7 @@ test "removing the examples keeps her own travelers, and any example that she ha
 
 test "removing the examples keeps one that she has added a trip to, after a reload too" {
   tab = open_tab("/")
-  tab.click("Add trip")
-  tab.type("Country", "Japan")
-  tab.type("Arrives", "2027-12-01")
-  tab.type("Departs", "2027-12-05")
-  tab.click("Save")
+  add_trip(tab, "Japan", "2027-12-01", "2027-12-05")
   tab.click("Daniel Reyes")
   tab.click("Show Japan, 10 Apr – 11 May 2027")
   tab.press_in("Japan, 10 Apr – 11 May 2027", "right")
@@ -63,9 +55,7 @@ test "changing an example's limit makes it her own, until that's undone" {
 
 test "with the last traveler gone, the page asks for one, and Undo brings them back" {
   tab = open_with([ada])
-  tab.click("More")
-  tab.click("Rename or remove Ada")
-  tab.click("Remove")
+  remove_traveler(tab, "Ada")
   expect tab.is_visible("Add the first traveler")
   tab.click("Undo")
   expect tab.count(css(".trip")) == 4
@@ -90,9 +80,7 @@ test "a form closes if another tab removes its traveler" {
   tab.click("Edit Schengen")
   expect tab.is_visible("Save")
   other = open_tab("/")
-  other.click("More")
-  other.click("Rename or remove Ada")
-  other.click("Remove")
+  remove_traveler(other, "Ada")
   expect not tab.is_visible("Save") and tab.texts(role(:tab)) == ["Bo"]
 }
 

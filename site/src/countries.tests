@@ -3,6 +3,7 @@ import ./fixtures { ada, open_holding, open_trips, open_with }
 import ./rules/helpers { confirmed, schengen }
 import ./rules/limits { Limit }
 import ./rules/roster { Traveler }
+import ./steps { choose_country }
 
 test "every country's code puts it first, in either case" {
   misled = entries.map(entry => entry.code).filter(code => {
@@ -23,8 +24,7 @@ test "a limit that's entered with US and Enter counts days in the United States"
   tab = open_holding([confirmed(1, "US", "2027-04-01", "2027-08-31")], under: [])
   tab.click("Add limit")
   tab.type("Name", "US stay")
-  tab.type("Countries", "US")
-  tab.press("enter")
+  choose_country(tab, "Countries", "US")
   tab.type("Days allowed", "90")
   tab.type("Days in the period", "180")
   tab.click("Save")
@@ -40,19 +40,19 @@ test "every field that takes a country gives the one that was meant" with test_t
     ("UK", "United Kingdom"),
     ("US minor", "US minor outlying islands"),
   )
-  enter(tab, "Add a country", typed)
+  choose_country(tab, "Add a country", typed)
   expect tab.texts(css(".country-row .name")) == [name]
 
   tab.click("Add trip")
-  enter(tab, "Country", typed)
+  choose_country(tab, "Country", typed)
   expect tab.value("Country") == name
   tab.click("Cancel")
 
   tab.click("Add limit")
-  enter(tab, "Countries", typed)
+  choose_country(tab, "Countries", typed)
   expect tab.texts(css(".chip")) == ["{name} ×"]
   tab.click("Add a permit")
-  enter(tab, "Country of permit 1", typed)
+  choose_country(tab, "Country of permit 1", typed)
   expect tab.value("Country of permit 1") == name
 }
 
@@ -61,14 +61,9 @@ test "the code of a country that a limit already has adds no other" with test_ta
     Traveler { ..ada, limits: [Limit { ..schengen, region: :countries(["US", "BE"]) }] },
   ])
   tab.click("Edit Schengen")
-  enter(tab, "Countries", each("US", "be"))
+  choose_country(tab, "Countries", each("US", "be"))
   expect tab.texts(css(".chip")) == ["United States ×", "Belgium ×"]
     and tab.value("Countries") == ""
-  enter(tab, "Countries", "bel")
+  choose_country(tab, "Countries", "bel")
   expect tab.texts(css(".chip")) == ["United States ×", "Belgium ×", "Belarus ×"]
-}
-
-fn enter(tab: BrowserTab, field: Str, typed: Str) {
-  tab.type(field, typed)
-  tab.press("enter")
 }

@@ -6,6 +6,7 @@ import ./fixtures {
 import ./rules/helpers { schengen, uk_tax }
 import ./rules/limits { Limit }
 import ./rules/trips { Trip }
+import ./steps { open_traveler_form }
 
 with test_tabs
 
@@ -34,10 +35,7 @@ fn begin(tab: BrowserTab, way: Way) {
       tab.click("Edit Schengen")
       tab.click("Arrival day counts")
     }
-    :name_form => {
-      tab.click("More")
-      tab.click("Rename or remove Ada")
-    }
+    :name_form => open_traveler_form(tab, "Ada")
     :drag => drag(tab, "FR", "2027-03-20", "2027-03-10")
     :move | :stretch | :switch => {}
     :undo => tab.press("left")

@@ -2,6 +2,7 @@ import test_tabs { BrowserTab, css, role }
 import ./fixtures { ada, drag, open_with }
 import ./rules/helpers { day }
 import ./rules/obstacles { pushes }
+import ./steps { type_trip }
 
 test "on any day of the year, the example's only trouble is that Spain spoils Italy" {
   for today in day("2028-01-01")..=day("2028-12-31") {
@@ -40,9 +41,7 @@ fn act(tab: BrowserTab, way: Way) {
   match way {
     :type_trip | :edit_trip => {
       tab.click(if way == :type_trip { "Add trip" } else { "Edit the trip" })
-      tab.type("Country", "Japan")
-      tab.type("Arrives", "2027-12-01")
-      tab.type("Departs", "2027-12-05")
+      type_trip(tab, "Japan", "2027-12-01", "2027-12-05")
       tab.click("Save")
     }
     :draw_trip | :drag_trip => {

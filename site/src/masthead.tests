@@ -1,6 +1,7 @@
 // Reaching each traveler, and seeing whose calendar is open.
 import test_tabs { BrowserTab, css, role }
 import ./fixtures { ada, ada_over, encloses, expect_in_view, open_with, phone_width, store_roster }
+import ./steps { add_traveler, remove_traveler }
 
 with test_tabs
 
@@ -23,12 +24,6 @@ fn expect_named(tab: BrowserTab, name: Str, width: Int) {
   expect not tab.overflows_horizontally(open_name) and not tab.overflows_horizontally(css("html"))
 }
 
-fn add_traveler(tab: BrowserTab, name: Str) {
-  tab.click("Add traveler")
-  tab.type("Name", name)
-  tab.click("Save")
-}
-
 test "a traveler who's added to twelve others has her name in view" {
   tab = open_with(many(12), width: 1400)
   add_traveler(tab, "Zoe Adams")
@@ -47,9 +42,7 @@ test "the open traveler's name shows, however that traveler came to be open" {
   tab.press("left")
   expect_named(tab, "Ada Lovelace 39", width)
 
-  tab.click("More")
-  tab.click("Rename or remove Ada Lovelace 39")
-  tab.click("Remove")
+  remove_traveler(tab, "Ada Lovelace 39")
   expect_named(tab, "Ada Lovelace 1", width)
   tab.click("Undo")
   expect_named(tab, "Ada Lovelace 39", width)

@@ -1,9 +1,9 @@
 // A visa's terms on the page, from the limit's form to the strips and the offers.
 import test_tabs { BrowserTab, css, open_tab }
 import ./fixtures { balances, drag, open_holding, said }
-import ./forms/backup { open_backup, restore }
 import ./rules/helpers { confirmed, day, gulf, permit, schengen, tentative }
 import ./rules/limits { Limit, YearStart }
+import ./steps { choose_country, open_backup, restore, type_permit }
 
 with test_tabs
 
@@ -26,23 +26,12 @@ fn balances_on(tab: BrowserTab, date: Str) -> List<Text> {
   balances(tab)
 }
 
-// Adds a row to the limit's form, which has to be open.
-fn type_permit(tab: BrowserTab, number: Int, country: Str, first: Str, last: Str) {
-  tab.click("Add a permit")
-  expect tab.is_focused("Country of permit {number}")
-  tab.type("Country of permit {number}", country)
-  tab.press("enter")
-  tab.type("First day of permit {number}", first)
-  tab.type("Last day of permit {number}", last)
-}
-
 test "a limit on each visit ends a stay before the year's does, and is whole again the next day" {
   year = Limit { ..calendar_year, name: "US year", region: :countries(["US"]), allowance: 120 }
   tab = open_holding([confirmed(1, "US", "2027-04-01", "2027-04-30")], under: [year])
   tab.click("Add limit")
   tab.type("Name", "US visit")
-  tab.type("Countries", "United States")
-  tab.press("enter")
+  choose_country(tab, "Countries", "United States")
   tab.type("Days allowed", "90")
   tab.type("Kind of period", "each_visit")
   tab.click("Save")

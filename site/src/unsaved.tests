@@ -4,8 +4,8 @@ import ./fixtures {
   ada, ada_over, drag, expect_in_view, france, open_with, phone_width, roster_text, saved_trips,
   store_roster,
 }
-import ./forms/backup { open_backup, restore }
 import ./rules/roster { Traveler }
+import ./steps { add_traveler, add_trip, open_backup, restore }
 
 with test_tabs
 
@@ -13,14 +13,6 @@ const warning = css("main > .alert", showing: "couldn't save")
 const height = 650
 
 fn scroll_down(tab: BrowserTab, pixels: F64) { tab.scroll_by(css("body"), 0.0, pixels) }
-
-fn add_kenya(tab: BrowserTab) {
-  tab.click("Add trip")
-  tab.type("Country", "Kenya")
-  tab.type("Arrives", "2027-12-01")
-  tab.type("Departs", "2027-12-05")
-  tab.click("Save")
-}
 
 test "a failed save's warning stays in view on a scrolled page, until a later save works" {
   tab = open_blank_tab()
@@ -39,7 +31,7 @@ test "a failed save's warning stays in view on a scrolled page, until a later sa
   expect_in_view(tab, warning, 1366, height)
 
   tab.set_storage_full(false)
-  add_kenya(tab)
+  add_trip(tab, "Kenya", "2027-12-01", "2027-12-05")
   expect tab.count(warning) == 0
   tab.reload()
   expect tab.is_visible("Leave by 30 Jun 2027") and tab.is_visible("Show Kenya, 1–5 Dec 2027")
@@ -60,11 +52,7 @@ fn make(tab: BrowserTab, change: Change) {
       tab.click("Arrival day counts")
       tab.click("Save")
     }
-    :add_traveler => {
-      tab.click("Add traveler")
-      tab.type("Name", "Bo")
-      tab.click("Save")
-    }
+    :add_traveler => add_traveler(tab, "Bo")
     :undo => tab.press("ctrl+z")
     :restore => {
       open_backup(tab)

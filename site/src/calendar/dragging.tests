@@ -4,6 +4,7 @@ import ../countries { schengen_area }
 import ../rules/helpers { day, schengen, uk_tax }
 import ../rules/limits { Limit }
 import ../rules/roster { Traveler }
+import ../steps { choose_country }
 
 with test_tabs
 
@@ -56,10 +57,7 @@ test "a trip is drawn in either direction, and is confirmed if it's in the past"
 
 test "a country that's added gets a row to draw in, once" {
   tab = open_with([ada])
-  for _ in 0..2 {
-    tab.type("Add a country", "jap")
-    tab.press("enter")
-  }
+  for _ in 0..2 { choose_country(tab, "Add a country", "jap") }
 
   expect tab.texts(css(".country-row .code")) == ["FR", "DE", "IT", "GB", "JP"]
   drag(tab, "JP", "2027-09-01", "2027-09-07")

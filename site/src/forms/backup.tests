@@ -1,20 +1,11 @@
-import test_tabs { BrowserTab, css, open_tab, role }
+import test_tabs { css, open_tab, role }
 import ../fixtures { ada, open_with, roster_text }
 import ../rules/helpers { schengen }
 import ../rules/limits { Limit }
 import ../rules/roster { Traveler }
+import ../steps { add_traveler, open_backup, restore }
 
 with test_tabs
-
-pub fn open_backup(tab: BrowserTab) {
-  tab.click("More")
-  tab.click("Back up or restore")
-}
-
-pub fn restore(tab: BrowserTab, contents: [u8]) {
-  tab.add_file("backup.json", "application/json", contents)
-  tab.type(css("input[type=file]"), "backup.json")
-}
 
 test "a backup takes the travelers to another browser, where restoring can be undone" {
   office = open_with([ada])
@@ -93,9 +84,7 @@ test "every text that couldn't be read can be downloaded as it was, whatever has
 test "a change that can't be saved is reported, and is still in the backup" {
   tab = open_with([ada])
   tab.set_storage_full(true)
-  tab.click("Add traveler")
-  tab.type("Name", "Bo")
-  tab.click("Save")
+  add_traveler(tab, "Bo")
   expect tab.has_text(css("main > .alert"), "couldn't save")
   open_backup(tab)
   tab.click("Download a backup")

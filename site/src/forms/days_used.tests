@@ -5,6 +5,7 @@ import ../rules/helpers { confirmed, day, gulf, permit, schengen, tentative, uk_
 import ../rules/limits { Limit }
 import ../rules/roster { Traveler }
 import ../rules/trips { Trip }
+import ../steps { remove_traveler, rename_traveler }
 
 with test_tabs
 
@@ -41,10 +42,7 @@ test "from the keyboard, Copy has what another tab has made of the list" {
   for key in ["tab", "enter"] { tab.press(key) }
   other = open_tab("/")
   other.press_in("Germany, 11–20 Feb 2027", "delete")
-  other.click("More")
-  other.click("Rename or remove Ada")
-  other.type("Name", "Ada Lind")
-  other.click("Save")
+  rename_traveler(other, "Ada", "Ada Lind")
   tab.press("enter")
   expect tab.copied() == "Ada Lind\nSchengen, 3 Sep 2026 – 1 Mar 2027\n0 days used of 90"
   tab.press("escape")
@@ -213,9 +211,7 @@ test "a list closes with its traveler, though the next has a limit with the same
   tab.click("Days used for Schengen")
   expect tab.count(role(:dialog)) == 1
   other = open_tab("/")
-  other.click("More")
-  other.click("Rename or remove Ada")
-  other.click("Remove")
+  remove_traveler(other, "Ada")
   expect tab.count(role(:dialog)) == 0 and tab.texts(role(:tab)) == ["Bo"]
 }
 

@@ -2,6 +2,7 @@ import test_tabs { BrowserTab, css, open_tab }
 import ../fixtures { ada, ada_over, balances, open_with }
 import ../rules/helpers { day, gulf, permit, schengen, uk_tax }
 import ../rules/roster { Traveler }
+import ../steps { choose_country, type_permit }
 
 with test_tabs
 
@@ -9,10 +10,7 @@ test "a new limit on a group of countries gets a strip, and judges the trips" {
   tab = open_with([Traveler { ..ada, limits: [] }])
   tab.click("Add limit")
   tab.type("Name", "Posting")
-  for country in ["germ", "fra"] {
-    tab.type("Countries", country)
-    tab.press("enter")
-  }
+  for country in ["germ", "fra"] { choose_country(tab, "Countries", country) }
 
   tab.type("Days allowed", "25")
   tab.click("Save")
@@ -72,8 +70,7 @@ test "a country that's typed and not chosen isn't left out of the limit without 
   tab.click("Save")
   expect tab.texts(css(".editor .alert"))
     == ["Choose “Spain” from the list of countries, or clear it."]
-  tab.type("Countries", "Spain")
-  tab.press("enter")
+  choose_country(tab, "Countries", "Spain")
   tab.click("Save")
   tab.click("Edit Schengen")
   expect tab.count(css(".chip"), showing: "Spain") == 1
@@ -137,11 +134,7 @@ fn open_bens_form() -> BrowserTab {
 
 fn type_bens_terms(tab: BrowserTab) {
   tab.type("Leave by", "2027-06-30")
-  tab.click("Add a permit")
-  tab.type("Country of permit 1", "France")
-  tab.press("enter")
-  tab.type("First day of permit 1", "2027-05-01")
-  tab.type("Last day of permit 1", "2027-05-30")
+  type_permit(tab, 1, "France", "2027-05-01", "2027-05-30")
 }
 
 test "a limit is copied without the other traveler's Leave by or permits" {

@@ -1,5 +1,6 @@
 import test_tabs { css, open_tab, role }
 import ../fixtures { ada, in_hand, open_with }
+import ../steps { choose_country }
 
 with test_tabs
 
@@ -32,8 +33,7 @@ test "editing a trip replaces it" {
   tab.click("France, 11–30 Mar 2027")
   tab.click("Edit the trip")
   expect [tab.value("Country"), tab.value("Departs")] == ["France", "2027-03-30"]
-  tab.type("Country", "uk")
-  tab.press("enter")
+  choose_country(tab, "Country", "uk")
   tab.type("Purpose", " Audit ")
   tab.click("This trip is confirmed")
   tab.click("Save")
