@@ -4,24 +4,24 @@ import ./limits { Limit }
 // Sixty days in the summer leave thirty for the spring.
 const spring = Trip { ..confirmed(1, "FR", "2027-03-01", "2027-03-20"), purpose: "Audit" }
 const summer = confirmed(2, "IT", "2027-06-01", "2027-07-30")
-const ada = Traveler { id: 1, name: "Ada", limits: [schengen], trips: [spring, summer] }
+const bea = Traveler { id: 1, name: "Bea", limits: [schengen], trips: [spring, summer] }
 
 test "a trip's old dates don't stand in the way of its new ones, and only its dates change" {
-  var traveler = ada
+  var traveler = bea
   dates = stay("2027-03-10", "2027-04-08")
   reschedule(edit traveler, 1, dates, 0)
-  expect traveler == Traveler { ..ada, trips: [Trip { ..spring, stay: dates }, summer] }
+  expect traveler == Traveler { ..bea, trips: [Trip { ..spring, stay: dates }, summer] }
 }
 
 test "dates that would spoil a later trip are refused, and so is a trip that has gone" {
-  var traveler = ada
+  var traveler = bea
   (id, dates) = each((1, stay("2027-03-10", "2027-04-09")), (3, stay("2027-04-01", "2027-04-02")))
   expect reschedule(edit traveler, id, dates, 0) fails Refusal.no_room
-  expect traveler == ada
+  expect traveler == bea
 }
 
 test "a trip that's penciled in is counted with all the others, and replaces none" {
-  var traveler = ada
+  var traveler = bea
   (ten_days, eleven_days) = (stay("2027-04-01", "2027-04-10"), stay("2027-04-01", "2027-04-11"))
   expect pencil_in(edit traveler, 3, "DE", eleven_days, 0) fails Refusal.no_room
   expect pencil_in(edit traveler, 1, "DE", ten_days, 0) fails Refusal.no_room
@@ -30,7 +30,7 @@ test "a trip that's penciled in is counted with all the others, and replaces non
 }
 
 test "a day trip may be moved to a day of travel, but not penciled in on one" {
-  var traveler = Traveler { ..ada, trips: [spring.leaving_on(spring.stay.arrive), summer] }
+  var traveler = Traveler { ..bea, trips: [spring.leaving_on(spring.stay.arrive), summer] }
   travel_day = stay("2027-06-01", "2027-06-01")
   expect pencil_in(edit traveler, 3, "DE", travel_day, 0) fails Refusal.no_room
   move_trip(edit traveler, 1, travel_day, 0)
@@ -46,7 +46,7 @@ test "each way of saving an offer keeps to the terms that the limit has by then"
     (Limit { ..schengen, period: :each_visit, allowance: 10 }, true),
     (Limit { ..schengen, period: :each_visit, allowance: 9 }, false),
   )
-  before = Traveler { ..ada, limits: [limit], trips: [spring] }
+  before = Traveler { ..bea, limits: [limit], trips: [spring] }
   var traveler = copy before
   dates = stay("2027-04-01", "2027-04-10")
   _ = match each(0..3) {

@@ -2,10 +2,10 @@ import ./helpers { confirmed, gulf, permit, schengen, uk_tax }
 
 const paris = confirmed(1, "FR", "2027-03-01", "2027-03-05")
 const rome = confirmed(2, "IT", "2027-04-01", "2027-04-05")
-const ada = Traveler { id: 1, name: "Ada", limits: [schengen, uk_tax], trips: [paris, rome] }
+const dora = Traveler { id: 1, name: "Dora", limits: [schengen, uk_tax], trips: [paris, rome] }
 
 test "putting a trip twice replaces it" {
-  var traveler = ada
+  var traveler = dora
   moved = paris.moved_to(paris.stay.arrive + 1)
   traveler.put_trip(moved)
   traveler.put_trip(moved)
@@ -15,7 +15,7 @@ test "putting a trip twice replaces it" {
 }
 
 test "a roster reads back as it was saved" {
-  roster = Roster { travelers: [ada] }
+  roster = Roster { travelers: [dora] }
   expect read_roster(json.encode(roster)) == roster
 }
 
@@ -34,13 +34,13 @@ test "saved text that makes no sense isn't read" {
     (`"allowance":45`, `"allowance":45,"leave_by":-1`),
     (`"month":4,"day":6`, `"month":2,"day":29`),
   )
-  saved = json.encode(Roster { travelers: [ada] })
+  saved = json.encode(Roster { travelers: [dora] })
   expect saved.contains(good)
   expect read_roster(saved.replace(good, bad)) is none
 }
 
 test "two travelers with one id aren't read" {
-  expect read_roster(json.encode(Roster { travelers: [ada, ada] })) is none
+  expect read_roster(json.encode(Roster { travelers: [dora, dora] })) is none
 }
 
 test "a limit is read if it allows no days, or all but one" {
@@ -51,7 +51,7 @@ test "a limit is read if it allows no days, or all but one" {
     Limit { ..gulf, allowance: 0 },
     Limit { ..gulf, allowance: 3652 },
   )
-  roster = Roster { travelers: [Traveler { ..ada, limits: [limit] }] }
+  roster = Roster { travelers: [Traveler { ..dora, limits: [limit] }] }
   expect read_roster(json.encode(roster)) == roster
 }
 
@@ -60,7 +60,7 @@ test "a limit whose terms make no sense isn't read" {
     Limit { ..gulf, allowance: 3653 },
     Limit { ..gulf, permits: [permit("IT", "2027-04-01", "2027-04-30")] },
   )
-  expect read_roster(json.encode(Roster { travelers: [Traveler { ..ada, limits: [limit] }] }))
+  expect read_roster(json.encode(Roster { travelers: [Traveler { ..dora, limits: [limit] }] }))
     is none
 }
 
@@ -74,14 +74,14 @@ test "a permit is read only with a country and two dates in order, on the calend
     (`"country":"GB","first":9`, false),
     (`"first":9,"last":9`, false),
   )
-  saved = json.encode(Roster { travelers: [Traveler { ..ada, limits: [uk_tax] }] })
+  saved = json.encode(Roster { travelers: [Traveler { ..dora, limits: [uk_tax] }] })
   expect saved.contains(`"permits":[]`)
   expect (read_roster(saved.replace(`"permits":[]`, "\"permits\":[\{{terms}}]")) is not none)
     == is_read
 }
 
 test "what was saved before there were visas' terms is read as having none" {
-  saved = `{"travelers":[{"id":1,"name":"Ada","limits":[{"id":1,"name":"Schengen","region":{"countries":["FR","DE","IT"]},"allowance":90,"period":{"rolling":180},"counts_arrival":true,"counts_departure":true}],"trips":[],"is_example":false}]}`
+  saved = `{"travelers":[{"id":1,"name":"Dora","limits":[{"id":1,"name":"Schengen","region":{"countries":["FR","DE","IT"]},"allowance":90,"period":{"rolling":180},"counts_arrival":true,"counts_departure":true}],"trips":[],"is_example":false}]}`
   expect read_roster(saved)
-    == Roster { travelers: [Traveler { ..ada, limits: [schengen], trips: [] }] }
+    == Roster { travelers: [Traveler { ..dora, limits: [schengen], trips: [] }] }
 }
