@@ -1,5 +1,8 @@
 import test_tabs { css, open_tab, wait }
-import ./fixtures { ada, ada_over, drag, in_hand, open_holding, open_with, store_roster }
+import ./fixtures {
+  ada, ada_over, drag, in_hand, laptop_width, open_holding, open_trips, open_with, saved_trips,
+  store_roster,
+}
 import ./rules/days { Stay }
 import ./rules/helpers { confirmed, day, schengen, tentative }
 import ./rules/roster { Traveler }
@@ -66,6 +69,20 @@ test "the keys move, resize and delete a trip, and undo each step" {
   expect in_hand(tab) == "France: 12 Mar – 1 Apr 2027 · 21 days"
   tab.press("escape")
   expect in_hand(tab) == ""
+}
+
+test "Backspace deletes a trip too, and says which" {
+  trips: List<Trip> = [
+    confirmed(1, "FR", "2027-04-05", "2027-04-09"),
+    confirmed(2, "FR", "2027-04-12", "2027-04-16"),
+  ]
+  tab = open_trips(trips, width: laptop_width)
+  tab.press_in("France, 5–9 Apr 2027", "enter")
+  tab.press("backspace")
+  expect saved_trips(tab) == [trips[1]] and tab.count(css(".trip")) == 1
+  expect tab.is_visible("Deleted France, 5–9 Apr 2027.")
+  tab.click("Undo")
+  expect saved_trips(tab) == trips and tab.is_visible("France, 5–9 Apr 2027")
 }
 
 test "a key acts on the trip that has the focus, and not on the one that was in hand" {

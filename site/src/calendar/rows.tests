@@ -1,6 +1,6 @@
 // Which trip a press lands on, where trips lie close together.
 import test_tabs { BoundingBox, BrowserTab, css }
-import ../fixtures { in_hand, laptop_width, open_trips, phone_width, row, saved_trips }
+import ../fixtures { drag, in_hand, laptop_width, open_trips, phone_width, row, said, saved_trips }
 import ../rules/helpers { confirmed, stay }
 import ../rules/days { Stay }
 
@@ -68,6 +68,29 @@ test "a click takes a short trip that's inside the dates of the one in hand" {
   take_in_hand(tab, trips[0])
   slide(tab, middle_of(tab, bar(trips[1])), 0.0)
   expect in_hand(tab) == "France: 20–24 Apr 2027 · 5 days" and saved_trips(tab) == trips
+}
+
+test "where bars of one length overlap, a click takes the later, whichever was entered first" {
+  (earlier, later) =
+    (confirmed(1, "FR", "2027-04-01", "2027-04-20"), confirmed(2, "FR", "2027-04-06", "2027-04-25"))
+  trips = each([earlier, later], [later, earlier])
+  tab = open_trips(trips, width: laptop_width)
+  take_in_hand(tab, earlier)
+  slide(tab, middle_of(tab, bar(later)), 0.0)
+  expect in_hand(tab) == "France: 6–25 Apr 2027 · 20 days" and saved_trips(tab) == trips
+}
+
+test "a drag leaves the bars in their order, and a trip that's being drawn lies on top" {
+  tab = open_trips([first_week, confirmed(2, "FR", "2027-05-01", "2027-05-10")])
+  expect said(tab, ".bar") == ["10", "5"]
+  drag(tab, "FR", "2027-04-11", "2027-04-21")
+  expect said(tab, ".bar") == ["10", "15"]
+  tab.pointer_up()
+  expect said(tab, ".bar") == ["15", "10"]
+  drag(tab, "FR", "2027-06-01", "2027-06-30")
+  expect said(tab, ".bar") == ["15", "10", "30"]
+  tab.pointer_up()
+  expect said(tab, ".bar") == ["30", "15", "10"]
 }
 
 // These lie inside each other, overlap, touch, nearly touch and share a day of travel. No two are

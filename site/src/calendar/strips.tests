@@ -1,6 +1,9 @@
 import test_tabs { BrowserTab, css, wait }
-import ../fixtures { ada, ada_over, open_with, point_at_date, said, strip }
-import ../rules/helpers { day }
+import ../fixtures {
+  ada, ada_over, balances, laptop_width, open_trips, open_with, point_at_date, said, strip,
+}
+import ../rules/helpers { confirmed, day, schengen }
+import ../rules/limits { Limit }
 
 with test_tabs
 
@@ -78,4 +81,13 @@ test "a reading gives its year, since the field may hold one that's off the cale
   tab = open_with([ada])
   tab.type("Allowance left on", "0028-03-01")
   expect readings(tab)[0] == "80 left on 1 Mar 2027"
+}
+
+test "a strip says which days of travel are free, and leaves them out" {
+  (counts_departure, note, left) =
+    each((true, "Arrival day is free", "86 left"), (false, "Travel days are free", "87 left"))
+  limit = Limit { ..schengen, counts_arrival: false, counts_departure }
+  trips = [confirmed(1, "FR", "2027-02-01", "2027-02-05")]
+  tab = open_trips(trips, under: [limit], width: laptop_width)
+  expect said(tab, ".limit small") == ["90 days in any 180", note] and balances(tab) == [left]
 }

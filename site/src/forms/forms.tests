@@ -1,5 +1,6 @@
 import test_tabs { css }
-import ../fixtures { ada, open_with }
+import ../fixtures { ada, laptop_width, open_trips, open_with, said }
+import ../steps { add_trip, type_permit }
 
 with test_tabs
 
@@ -21,4 +22,18 @@ test "no form is saved while a field shows something that would be left out" {
   tab.press("enter")
   expect tab.count(css(".editor .alert, .editor input:invalid")) > 0
   expect tab.value(field) == entry and tab.is_disabled("Undo")
+}
+
+test "a trip or a permit that ends after 2099 is refused, with the name of the field" {
+  tab = open_trips([], width: laptop_width)
+  add_trip(tab, "France", "2099-12-30", "2100-01-01")
+  expect said(tab, ".editor .alert") == ["The departure has to be from 1970 to 2099."]
+  tab.click("Cancel")
+
+  tab.click("Edit Schengen")
+  type_permit(tab, 1, "Italy", "2099-12-30", "2100-01-01")
+  tab.click("Save")
+  expect said(tab, ".editor .alert")
+    == ["The last day of the permit for Italy has to be from 1970 to 2099."]
+  expect tab.is_disabled("Undo")
 }

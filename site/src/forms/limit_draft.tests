@@ -5,6 +5,8 @@ test "a limit that's opened and saved is unchanged" {
     schengen,
     uk_tax,
     Limit { ..uk_tax, region: :anywhere, counts_arrival: false },
+    Limit { ..schengen, allowance: 179 },
+    Limit { ..uk_tax, allowance: 365 },
     Limit { ..gulf, allowance: 3652, leave_by: 0 },
     Limit {
       ..gulf,
@@ -35,8 +37,13 @@ test "each mistake has its own advice" {
     (Draft { ..rolling, countries: [] }, "Choose at least one country."),
     (Draft { ..rolling, allowance: none }, "Enter how many days are allowed."),
     (Draft { ..rolling, allowance: -3 }, "Enter how many days are allowed."),
+    (Draft { ..rolling, allowance: 3654, length: none }, "Enter how many days are allowed."),
+    (Draft { ..rolling, allowance: 3653, length: none }, "Enter a period of 1 to 3,653 days."),
     (Draft { ..rolling, length: 3654 }, "Enter a period of 1 to 3,653 days."),
     (Draft { ..draft_of(gulf), allowance: 3653 }, "Allow from 0 to 3,652 days a visit."),
+    (Draft { ..draft_of(gulf), allowance: 5000 }, "Allow from 0 to 3,652 days a visit."),
+    (Draft { ..draft_of(gulf), allowance: -3 }, "Enter how many days are allowed."),
+    (Draft { ..draft_of(gulf), allowance: none }, "Enter how many days are allowed."),
     (
       Draft { ..rolling, leave_by: Date.parse("2100-01-01") },
       "Leave by has to be from 1970 to 2099.",
@@ -65,6 +72,10 @@ test "each mistake has its own advice" {
     ),
     (
       Draft { ..rolling, allowance: 180 },
+      "Allow fewer days than the period has, or no trip could ever go over.",
+    ),
+    (
+      Draft { ..yearly, allowance: 366 },
       "Allow fewer days than the period has, or no trip could ever go over.",
     ),
   )

@@ -1,6 +1,7 @@
 import test_tabs { css, open_tab }
 import ../fixtures {
-  ada, ada_over, britain, drag, france, germany, in_hand, open_holding, open_with, said,
+  ada, ada_over, britain, drag, france, germany, in_hand, laptop_width, open_holding, open_trips,
+  open_with, said,
 }
 import ../rules/days { Stay }
 import ../rules/helpers { confirmed, day, tentative }
@@ -240,4 +241,41 @@ test "during a drag, the next room and the return keep clear of a tentative trip
   expect in_hand(tab) == "France: 20 Apr – 9 May 2027 · 20 days"
   expect said(tab, ".better .figure, .return .figure, .wanted b")
     == ["31 May – 19 Jun 2027", "1 Jun 2027", "31 May 2027"]
+}
+
+// Ninety days run out on July 30, so Italy and Germany are each over on five.
+const spring_in_france = confirmed(1, "FR", "2027-03-11", "2027-04-09")
+const summer_in_italy = confirmed(2, "IT", "2027-06-01", "2027-08-04")
+const august_in_germany = confirmed(3, "DE", "2027-08-10", "2027-08-14")
+
+// They're out of order, so that the page has to sort them.
+const two_spoiled = [spring_in_france, august_in_germany, summer_in_italy]
+
+test "a trip that pushes two over has the first named on the calendar, and both in the panel" {
+  tab = open_holding(two_spoiled, width: laptop_width)
+  expect said(tab, ".caption")[0] == "Italy, 1 Jun – 4 Aug 2027, and 1 more"
+  expect said(tab, ".pushed :is(b, small)") == [
+    "Italy, 1 Jun – 4 Aug 2027",
+    "Confirmed · Over Schengen on 5 days, from 31 Jul 2027",
+    "Germany, 10–14 Aug 2027",
+    "Confirmed · Over Schengen on 5 days, from 10 Aug 2027",
+  ]
+  expect said(tab, ".longest .figure") == ["20 days, to 30 Mar 2027"]
+}
+
+test "the trips that are over are listed by date, and a card only takes its trip in hand" {
+  tab = open_trips(two_spoiled, width: laptop_width)
+  expect said(tab, ".overview :is(h3, b)")
+    == ["2 trips are over a limit", "Italy, 1 Jun – 4 Aug 2027", "Germany, 10–14 Aug 2027"]
+  tab.click(css(".trip-card", showing: "Germany"))
+  expect in_hand(tab) == "Germany: 10–14 Aug 2027 · 5 days" and tab.is_disabled("Undo")
+}
+
+test "with no limits and no trips, the panel and the calendar say how to begin" {
+  tab = open_trips([], under: [], width: laptop_width)
+  expect said(tab, ".overview p") == ["There are no limits yet, so nothing is being checked."]
+  expect said(tab, ".calendar :is(.hint, .no-limits)") == [
+    "Add a country, and drag along its row",
+    "Add a limit, such as 90 days in any 180, and its strip will appear here.",
+  ]
 }
