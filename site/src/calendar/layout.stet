@@ -1,10 +1,10 @@
-// Which rows the calendar has, how their bars lie, and their colors.
+// Which rows the calendar has, their permits' lines, and their colors.
 import text_search
 import ../countries
 import ../rules/days { Stay }
 import ../rules/limits { Limit }
 import ../rules/roster { Traveler }
-import ../rules/trips { Country, Trip }
+import ../rules/trips { Country }
 import ./viewport { Viewport }
 
 const hues = 6
@@ -32,32 +32,6 @@ pub fn rows(traveler: Traveler, added: [Country]) -> List<Country> {
 
 fn few_countries(limit: Limit) -> List<Country> {
   if limit.region is :countries(members) and members.size <= small_group { members } else { [] }
-}
-
-// From the first to the last of a trip's days that no later bar in its row is drawn over.
-pub fn uncovered(trip: Trip, row: [Trip]) -> Stay? {
-  above = row[(try row.find(trip)) + 1..]
-  var arrive: Int = trip.stay.arrive, depart: Int = trip.stay.depart
-  while above.first_where(other => other.stay.has(arrive)) is some(other) {
-    arrive = other.stay.depart + 1
-  }
-
-  while above.first_where(other => other.stay.has(depart)) is some(other) {
-    depart = other.stay.arrive - 1
-  }
-
-  if arrive <= depart { Stay { arrive, depart } } else { none }
-}
-
-// How many free days lie before a trip's bar and after it, or none if no bar is on that side.
-pub fn room_around(trip: Trip, row: [Trip]) -> (Int?, Int?) {
-  (arrive, depart) = (trip.stay.arrive, trip.stay.depart)
-  earlier = row.filter(other => other.stay.arrive < arrive)
-  later = row.filter(other => other.stay.depart > depart)
-  (
-    earlier.map(other => max(arrive - other.stay.depart - 1, 0)).min(),
-    later.map(other => max(other.stay.arrive - depart - 1, 0)).min(),
-  )
 }
 
 pub data PermitLine { limit_name: Text, days: Stay }
