@@ -39,7 +39,7 @@ pub live trip: Trip? = @scene.trip()
 pub live pushed: List<Push> = @scene.pushed()
 pub live longest: Longest? = @scene.longest()
 pub live over_anyway: List<Trip> = @scene.over_anyway()
-pub live better_dates: Opening? = @scene.better_dates(desk.today)
+pub live next_room: Opening? = @scene.next_room(desk.today)
 pub live soonest_return: Return? = @scene.soonest_return(desk.today)
 
 // The trip in hand, unless it's being dragged. Its dates aren't saved then, so a change has to

@@ -55,7 +55,7 @@ test "a stay that's dragged into another trip's visit pushes that trip over" {
   for _ in ["in the drag", "after it"] {
     expect said(tab, ".dates") == ["1–20 Apr 2027 · 20 days"]
     expect said(tab, ".pushed small") == ["Confirmed · Over Gulf on 9 days, from 1 May 2027"]
-    expect said(tab, ".better .figure") == ["10–29 May 2027"]
+    expect said(tab, ".next-room .figure") == ["10–29 May 2027"]
     if said(tab, ".dragging").size > 0 { tab.pointer_up() }
   }
 }
@@ -81,7 +81,8 @@ test "a trip is over after Leave by, even on a free day, and no later stay is of
   expect said(tab, ".verdict li") == ["Over India visa on 5 days, from 1 Jul 2027"]
   expect said(tab, ".longest p")
     == ["11 days, to 30 Jun 2027", "One more day would be after India visa expires."]
-  expect said(tab, ".better p") == ["No room by 17 Dec 2028", "India visa expires on 30 Jun 2027."]
+  expect said(tab, ".next-room p")
+    == ["No room by 17 Dec 2028", "India visa expires on 30 Jun 2027."]
   expect said(tab, ".return :is(.figure, .expiry, button)")
     == ["No room by 2 Jan 2029", "India visa expires on 30 Jun 2027."]
   expect balances_on(tab, "2027-06-30") == ["79 left"]

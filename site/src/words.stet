@@ -114,8 +114,8 @@ pub table travel_days(counts_arrival: Bool, counts_departure: Bool) -> Str {
   false | false => "Only whole days count, so Monday to Friday is 3 days."
 }
 
-// The days of travel that a limit leaves out, if there are any.
-pub fn free_days(limit: Limit) -> Text? {
+// Says which days of travel a limit leaves out, if it leaves out any.
+pub fn free_travel_note(limit: Limit) -> Text? {
   match (limit.counts_arrival, limit.counts_departure) {
     (true, true) => none
     (true, false) => "Departure day is free"

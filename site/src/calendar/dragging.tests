@@ -190,5 +190,5 @@ test "a long trip can be drawn through ten years of travel" {
   }
 
   expect in_hand(tab) == "France: 20 Mar – 10 Aug 2027 · 144 days"
-  expect tab.has_text(css(".better"), "No room by")
+  expect tab.has_text(css(".next-room"), "No room by")
 }

@@ -64,7 +64,7 @@ view Label(ledger: Ledger) {
     >
       <span><b>{ledger.limit.name}</b><Icon name={icons.pencil}/></span>
       <small>{words.rule(ledger.limit)}</small>
-      if words.free_days(ledger.limit) is some(note) { <small>{note}</small> }
+      if words.free_travel_note(ledger.limit) is some(note) { <small>{note}</small> }
       if ledger.limit.leave_by is some(last) { <small>"Leave by {words.full_date(last)}"</small> }
     </button>
     <p class="reading" class.overspent={@has_expired or @left < 0}>

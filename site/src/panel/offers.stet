@@ -1,4 +1,4 @@
-// The longest stay and the earliest return, for the trip in hand.
+// The longest stay, the next room and the earliest return, for the trip in hand.
 import ../desk
 import ../hand { VisitLength }
 import ../rules/advice { Longest, Opening }
@@ -32,8 +32,8 @@ pub view LongestStay(trip: Trip, longest: Longest) {
   </section>
 }
 
-pub view BetterDates(trip: Trip, opening: Opening) {
-  <section class="better">
+pub view NextRoom(trip: Trip, opening: Opening) {
+  <section class="next-room">
     <h3>"Next room for the whole trip"</h3>
     match opening {
       :at(stay) => {

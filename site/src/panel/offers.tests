@@ -92,7 +92,7 @@ test "a drag shows the offers that it will leave, and each button saves the mode
   expect trips_after(tab, ".longest")
     == if longest is some(trip) and trip != held { some(others + [trip]) } else { none }
 
-  moved = trips_after(tab, ".better")
+  moved = trips_after(tab, ".next-room")
   if model.fits(limits, others, held) {
     expect moved is none
   } else {

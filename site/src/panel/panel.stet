@@ -8,7 +8,7 @@ import ../rules/trips { Trip }
 import ../tool { Tool }
 import ../words
 import ./findings { Pushed, Verdict }
-import ./offers { BetterDates, EarliestReturn, LongestStay }
+import ./offers { EarliestReturn, LongestStay, NextRoom }
 import ./overview { Overview }
 
 pub view Panel() {
@@ -48,7 +48,7 @@ view TripDetails(trip: Trip) {
   </section>
   <Pushed/>
   if hand.longest is some(longest) { <LongestStay trip={trip} longest={longest}/> }
-  if hand.better_dates is some(opening) { <BetterDates trip={trip} opening={opening}/> }
+  if hand.next_room is some(opening) { <NextRoom trip={trip} opening={opening}/> }
   if hand.soonest_return is some(soonest) and hand.wanted_return is some(wanted) {
     <EarliestReturn trip={trip} soonest={soonest} wanted={wanted}/>
   }

@@ -156,7 +156,7 @@ test "a trip that has been taken isn't offered other dates, or a return in the p
   tab = open_with([Traveler { ..ada, trips: [confirmed(5, "FR", "2026-01-01", "2026-04-10")] }])
   tab.click("Show France, 1 Jan – 10 Apr 2026")
   expect said(tab, ".verdict li") == ["Over Schengen on 10 days, from 1 Apr 2026"]
-  expect said(tab, ".return .figure") == ["1 Mar 2027"] and tab.count(css(".better")) == 0
+  expect said(tab, ".return .figure") == ["1 Mar 2027"] and tab.count(css(".next-room")) == 0
 }
 
 test "where a day trip is free, the earliest return is for a visit that counts" {
@@ -209,7 +209,7 @@ test "the next room and a return keep clear of a trip that no limit covers, but 
     confirmed(2, "FR", "2026-12-01", "2027-02-28"),
     tentative(3, "US", "2027-05-25", "2027-06-15"),
   ])
-  expect said(tab, ".better .figure") == ["15–24 Jun 2027"]
+  expect said(tab, ".next-room .figure") == ["15–24 Jun 2027"]
   expect said(tab, ".return .figure, .wanted b") == ["16 Jun 2027", "15 Jun 2027"]
   tab.click("Move it there")
   expect in_hand(tab) == "Italy: 15–24 Jun 2027 · 10 days"
@@ -239,7 +239,7 @@ test "during a drag, the next room and the return keep clear of a tentative trip
   tab = open_with([Traveler { ..ada, trips: [france, britain, japan] }])
   drag(tab, "FR", "2027-03-20", "2027-04-29")
   expect in_hand(tab) == "France: 20 Apr – 9 May 2027 · 20 days"
-  expect said(tab, ".better .figure, .return .figure, .wanted b")
+  expect said(tab, ".next-room .figure, .return .figure, .wanted b")
     == ["31 May – 19 Jun 2027", "1 Jun 2027", "31 May 2027"]
 }
 

@@ -97,8 +97,8 @@ pub fn first_opening(
 // A year after every trip has dropped out of every period. Waiting longer frees no more days.
 fn horizon(itinerary: Itinerary, from: Day) -> Day {
   last_departure = itinerary.trips.map(trip => trip.stay.depart).max() else from
-  longest_period = itinerary.limits.map(limit => limit.period.length()).max() else 1
-  nearest_day(max(from, last_departure) + longest_period + 366)
+  longest_wait = itinerary.limits.map(limit => limit.period.length()).max() else 1
+  nearest_day(max(from, last_departure) + longest_wait + 366)
 }
 
 // The first time that the traveler could be back in the trip's country, for this many days. The
@@ -153,8 +153,8 @@ pub fn shortest_visit(itinerary: Itinerary, trip: Trip) -> Int {
     if limit.covers(trip.country) { long_visits_are_noticed(limit, trip.on(stay)) }
   }
 
-  free_days = itinerary.limits
+  free_ends = itinerary.limits
     .filter(limit => limit.covers(trip.country))
     .map(limit => Int(not limit.counts_arrival) + Int(not limit.counts_departure))
-  1 + (free_days.max() else 0)
+  1 + (free_ends.max() else 0)
 }

@@ -14,12 +14,13 @@ pub type Ledger {
   pub readonly trips: List<Trip>,
   totals: Totals,
   visits: Visits,
-  free_days: Set<Int>,  // The days of travel that are left out, though they have no permit.
+  free_travel_days: Set<Int>,  // These are left out, though they have no permit.
 }
   claim every day: Int { @totals.before(day) == days_counted(@limit, @trips, 0, day) }
   claim every day: Day { @visits.start(day) == visit_start(@limit, @trips, day) }
   claim every day: Day {
-    @free_days.has(day) == (is_bound(@limit, @trips, day) and not is_counted(@limit, @trips, day))
+    @free_travel_days.has(day)
+      == (is_bound(@limit, @trips, day) and not is_counted(@limit, @trips, day))
   }
 
 pub fn Ledger.new(limit: Limit, trips: [Trip]) -> Ledger {
@@ -28,7 +29,7 @@ pub fn Ledger.new(limit: Limit, trips: [Trip]) -> Ledger {
   first = trips.map(trip => trip.stay.arrive).min() else 0
   last = trips.map(trip => trip.stay.depart).max() else 0
   prove first <= last
-  var totals = Totals(first), visits = Visits(first), free_days = Set<Int>()
+  var totals = Totals(first), visits = Visits(first), free_travel_days = Set<Int>()
   prove every until: Int {
     if until <= first { days_counted(limit, trips, 0, until) == 0 }
   }
@@ -44,14 +45,14 @@ pub fn Ledger.new(limit: Limit, trips: [Trip]) -> Ledger {
     }
 
     invariant every other: Day {
-      free_days.has(other)
+      free_travel_days.has(other)
         == (other < day and is_bound(limit, trips, other) and not is_counted(limit, trips, other))
     }
 
     presence = Presence(limit, trips, day)
     totals.add_day(presence.is_counted(limit))
     visits.add_day(day, presence.woke_there)
-    if presence.is_bound and not presence.is_counted(limit) { free_days.add(day) }
+    if presence.is_bound and not presence.is_counted(limit) { free_travel_days.add(day) }
   }
 
   // No day counts after the last departure, so the totals are right for all later dates too.
@@ -67,7 +68,7 @@ pub fn Ledger.new(limit: Limit, trips: [Trip]) -> Ledger {
     totals.before(until) == days_counted(limit, trips, 0, min(until, last + 1))
   }
 
-  Ledger { limit, trips, totals, visits, free_days }
+  Ledger { limit, trips, totals, visits, free_travel_days }
 }
 
 // How many days count from `from` up to `until`, which is left out.
@@ -87,7 +88,7 @@ pub fn Ledger.counts(self, day: Day) -> Bool {
 pub fn Ledger.is_bound(self, day: Day) -> Bool {
   claim result == is_bound(@limit, @trips, day)
 
-  @counts(day) or @free_days.has(day)
+  @counts(day) or @free_travel_days.has(day)
 }
 
 // The first day of the period that `day` is judged in.

@@ -256,10 +256,10 @@ pub proof fn excess_grows(limit: Limit, fewer: [Trip], more: [Trip], day: Day) {
 pub proof fn long_visits_are_noticed(limit: Limit, trip: Trip) {
   require limit.covers(trip.country)
 
-  spec free_days = Int(not limit.counts_arrival) + Int(not limit.counts_departure)
-  claim is_noticed(limit, trip) == (trip.stay.length() > free_days)
+  spec free_ends = Int(not limit.counts_arrival) + Int(not limit.counts_departure)
+  claim is_noticed(limit, trip) == (trip.stay.length() > free_ends)
 
-  if trip.stay.length() > free_days {
+  if trip.stay.length() > free_ends {
     first: Day = trip.stay.arrive + Int(not limit.counts_arrival)
     prove counts_without_permits(limit, [trip], first)
   }

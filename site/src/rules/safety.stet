@@ -33,8 +33,8 @@ pub proof fn ends_count_as_specified(limit: Limit, trip: Trip) {
     not (trip.stay.has(day) and limit.has_permit(trip.country, day))
   }
 
-  spec free_days = Int(not limit.counts_arrival) + Int(not limit.counts_departure)
-  claim days_counted(limit, [trip], 0, last_day + 1) == max(0, trip.stay.length() - free_days)
+  spec free_ends = Int(not limit.counts_arrival) + Int(not limit.counts_departure)
+  claim days_counted(limit, [trip], 0, last_day + 1) == max(0, trip.stay.length() - free_ends)
   claim if trip.stay.length() > 1 {
     is_counted(limit, [trip], trip.stay.arrive) == limit.counts_arrival
       and is_counted(limit, [trip], trip.stay.depart) == limit.counts_departure

@@ -102,7 +102,7 @@ pub fn Scene.over_anyway(self) -> List<Trip> {
 }
 
 // The next dates on which the whole trip would fit, if it doesn't and it hasn't yet begun.
-pub fn Scene.better_dates(self, today: Day) -> Opening? {
+pub fn Scene.next_room(self, today: Day) -> Opening? {
   claim terminates
   claim if @trip() is some(trip) and trip.stay.arrive >= today and not has_room(@traveler, trip) {
     result == first_opening(@others, trip, trip.stay.length(), trip.stay.arrive, :next_room)

@@ -33,8 +33,8 @@ test "other dates are offered for a trip that begins today, but not for one that
   scene = Scene(cleo).dragging(spring.on(stay("2027-03-01", "2027-03-31")))
 
   // Its 31 days cost only 30 if the last is the day of arrival in Italy.
-  expect scene.better_dates(day("2027-03-01")) == Opening.at(stay("2027-05-02", "2027-06-01"))
-  expect scene.better_dates(day("2027-03-02")) is none
+  expect scene.next_room(day("2027-03-01")) == Opening.at(stay("2027-05-02", "2027-06-01"))
+  expect scene.next_room(day("2027-03-02")) is none
 }
 
 // Whether an opening is the model's first from a day on, as far as the small world goes.
@@ -73,7 +73,7 @@ test "a dragged trip's return and next room are the model's earliest" (
     expect is_first(found.opening, limits, others + [trip], visit, after, :return_visit)
   }
 
-  room = scene.better_dates(0)
+  room = scene.next_room(0)
   expect (room is none) == model.fits(limits, others, trip)
   if room is some(opening) {
     expect is_first(opening, limits, others, trip, trip.stay.arrive, :next_room)
