@@ -45,6 +45,7 @@ pub live can_undo = @history.can_undo()
 pub live can_redo = @history.can_redo()
 pub live travelers = @saved.value.travelers
 
+// The open traveler, who's none only if there are no travelers.
 pub live traveler: Traveler? =
   @travelers.first_where(it => it.id == @open_id) else @travelers.first()
 

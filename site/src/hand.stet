@@ -25,16 +25,20 @@ pub var return_length: VisitLength? = none
 // The trip as it is in the middle of a drag, which hasn't been saved.
 pub var draft: Trip? = none
 
-pub live saved: Traveler = desk.traveler else Traveler { id: 0, name: "" }
+// With no travelers, the page draws no calendar, but a scene still has to be of someone. This one
+// has no trips, so nothing is in hand, and it's never shown or saved.
+const nobody = Traveler { id: 0, name: "" }
 
 // A drag leaves the first two of these as they are.
-live at_rest: Scene = Scene(@saved)
+live at_rest: Scene = Scene(desk.traveler else nobody)
 live holding: Scene = @at_rest.holding(@selected_id)
 live scene: Scene = @holding.dragging(@draft)
 
+// The open traveler's trips as they're saved, as they're drawn, and without the one in hand.
 pub live saved_itinerary: Itinerary = @at_rest.itinerary
 pub live itinerary: Itinerary = @scene.itinerary
 pub live others: Itinerary = @scene.others
+
 pub live trip: Trip? = @scene.trip()
 pub live pushed: List<Push> = @scene.pushed()
 pub live longest: Longest? = @scene.longest()
@@ -76,7 +80,7 @@ pub fn replace(seen: Trip?, changed: Trip) {
 
 // The same, for a change to the trip as the calendar has it.
 pub fn put(changed: Trip) {
-  replace(@saved.trip(changed.id), changed) catch _ {
+  replace(desk.traveler?.trip(changed.id), changed) catch _ {
     toasts.show("Another tab has changed that trip, so your change wasn't saved.")
   }
 }

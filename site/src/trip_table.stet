@@ -5,6 +5,7 @@ import time { Date }
 import extra/data_table { column }
 import ./calendar/scroll
 import ./countries
+import ./desk
 import ./hand
 import ./rules/days { date_of }
 import ./rules/itinerary { Itinerary }
@@ -53,7 +54,7 @@ fn row_of(itinerary: Itinerary, trip: Trip) -> Row {
 }
 
 pub view TripTable() {
-  live rows = hand.saved.trips.map(trip => row_of(hand.saved_itinerary, trip))
+  live rows = hand.saved_itinerary.trips.map(trip => row_of(hand.saved_itinerary, trip))
   live columns = [
     column("country", "Country"),
     column("arrive", "Dates", width: 220),
@@ -93,7 +94,7 @@ pub view TripTable() {
 }
 
 fn show(id: Int) {
-  trip = hand.saved.trip(id) else return
+  trip = desk.traveler?.trip(id) else return
   hand.select(id)
   scroll.bring_into_view(trip.stay.arrive)
   Window.focus("trip-{id}")

@@ -8,6 +8,7 @@
 // bars.css makes those three layers, and `gripped_by` asks the browser what's on top.
 import browser
 import ../commands
+import ../desk
 import ../hand
 import ../rules/days { Stay }
 import ../rules/trips { Country, Trip }
@@ -31,7 +32,7 @@ fn Stack.new(country: Country) -> Stack {
 // the saved dates, so that a drag doesn't reorder them. A trip that's still being drawn has none,
 // and goes on top.
 fn place_in_stack(trip: Trip) -> (Bool, Int, Int) {
-  saved = hand.saved.trip(trip.id)
+  saved = desk.traveler?.trip(trip.id)
   is_new = saved is none
   stay = saved?.stay else trip.stay
   (is_new, -stay.length(), stay.arrive)
@@ -70,7 +71,7 @@ pub fn gripped_by(event: PointerEvent) -> (Trip, Grip)? {
   aimed_at = browser.event_of(event.handle)?.target?.as<browser.Element>()
   part = try (pressed?.closest("[data-grip]") else aimed_at?.closest("[data-grip]"))
   id = try part.closest("[data-trip]")?.get_attribute("data-trip")?.to_int()
-  (try hand.saved.trip(id), try Grip.from_name(try part.get_attribute("data-grip")))
+  (try desk.traveler?.trip(id), try Grip.from_name(try part.get_attribute("data-grip")))
 }
 
 pub view Bars(country: Country) {

@@ -17,7 +17,7 @@ import ./viewport { Zoom }
 
 pub view Calendar() {
   var added: List<Country> = []
-  live countries = layout.rows(hand.saved, @added)
+  live countries = layout.rows(hand.saved_itinerary, @added)
 
   // The part of a day that the wheel has turned and the view hasn't yet moved.
   var leftover = 0.0

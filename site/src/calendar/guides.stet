@@ -10,7 +10,8 @@ import ./scroll
 import ./span { Span }
 
 pub view Guides() {
-  live hue = hand.trip.map(trip => layout.country_hue(hand.saved.limits, trip.country)) else 0
+  live hue =
+    hand.trip.map(trip => layout.country_hue(hand.saved_itinerary.limits, trip.country)) else 0
 
   <div class="guides" data-hue={@hue}>
     <Guide title="Pushes over">
@@ -19,7 +20,7 @@ pub view Guides() {
     <Guide title="Longest stay">
       if hand.trip is some(trip) and hand.longest is some(longest) {
         <Reach trip={trip} longest={longest}/>
-      } else if hand.saved.trips.is_empty() {
+      } else if hand.saved_itinerary.trips.is_empty() {
         <span class="hint">"Add a country, and drag along its row"</span>
       } else {
         <span class="hint">"Pick up a trip, or draw one in a row above"</span>

@@ -2,8 +2,8 @@
 import text_search
 import ../countries
 import ../rules/days { Stay }
+import ../rules/itinerary { Itinerary }
 import ../rules/limits { Limit }
-import ../rules/roster { Traveler }
 import ../rules/trips { Country }
 import ./viewport { Viewport }
 
@@ -13,18 +13,18 @@ const hues = 6
 const small_group = 3
 
 // The rows are grouped by limit, in the order of the strips, and then go by name.
-pub fn rows(traveler: Traveler, added: [Country]) -> List<Country> {
+pub fn rows(itinerary: Itinerary, added: [Country]) -> List<Country> {
   var found = List<Country>()
-  for country in traveler.trips.map(trip => trip.country)
-      + traveler.limits.flat_map(few_countries)
-      + traveler.limits.flat_map(limit => limit.permits.map(permit => permit.country))
+  for country in itinerary.trips.map(trip => trip.country)
+      + itinerary.limits.flat_map(few_countries)
+      + itinerary.limits.flat_map(limit => limit.permits.map(permit => permit.country))
       + added {
     if not found.has(country) { found.push(country) }
   }
 
   found.sorted_by(country => {
     (
-      main_limit(traveler.limits, country) else traveler.limits.size,
+      main_limit(itinerary.limits, country) else itinerary.limits.size,
       text_search.fold(countries.name_of(country)),
     )
   })

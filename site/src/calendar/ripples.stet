@@ -6,8 +6,9 @@ import ./scroll
 
 // The picture lies over the rows. Its units are a day across and a plain row down.
 pub view Ripples(countries: [Country]) {
-  live heights =
-    countries.map(country => layout.row_height(hand.saved.limits, country, scroll.viewport))
+  live heights = countries.map(
+    country => layout.row_height(hand.saved_itinerary.limits, country, scroll.viewport)
+  )
 
   fn middle_of_row(trip: Trip) -> F64 {
     @heights[..countries.find(trip.country) else 0].sum() + 0.5

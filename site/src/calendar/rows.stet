@@ -13,7 +13,7 @@ import ./span { Span }
 pub view Row(country: Country) {
   live is_bare = hand.itinerary.trips.all(trip => trip.country != country)
 
-  live permits = layout.permit_lines(hand.saved.limits, country, scroll.viewport)
+  live permits = layout.permit_lines(hand.saved_itinerary.limits, country, scroll.viewport)
 
   fn press(event: PointerEvent) {
     match bars.gripped_by(event) {

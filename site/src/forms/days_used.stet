@@ -3,6 +3,7 @@ import widgets/dialog { Dialog }
 import widgets/toasts
 import ../calendar/probe
 import ../copier { Copier }
+import ../desk
 import ../hand
 import ../rules/usage { Usage }
 import ../words
@@ -19,6 +20,7 @@ pub view DaysUsed(limit_id: Int) {
     editor.close()
   }
 
+  traveler = desk.traveler else return
   usage = @found else return
 
   <Dialog class="editor usage" aria-label="Days used" on.close={editor.close()}>
@@ -37,7 +39,7 @@ pub view DaysUsed(limit_id: Int) {
         <button
           class="primary"
           autofocus
-          on.click={copy_list(words.usage_email(hand.saved.name, usage))}
+          on.click={copy_list(words.usage_email(traveler.name, usage))}
         >
           "Copy"
         </button>

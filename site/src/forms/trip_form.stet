@@ -58,7 +58,7 @@ pub view TripForm(original: Trip?) {
     }
 
     hand.replace(copy @seen, trip) catch _ {
-      (@seen, @mistake) = (hand.saved.trip(trip.id), overtaken)
+      (@seen, @mistake) = (desk.traveler?.trip(trip.id), overtaken)
       return
     }
 

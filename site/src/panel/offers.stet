@@ -80,7 +80,7 @@ pub view EarliestReturn(trip: Trip, soonest: Return, wanted: Return) {
 
 // What may be the reason that a search found nothing.
 view Expiries(trip: Trip) {
-  for limit in hand.saved.limits {
+  for limit in hand.saved_itinerary.limits {
     if limit.covers(trip.country) and limit.leave_by is some(last) {
       <p class="why expiry">"{limit.name} expires on {words.full_date(last)}."</p>
     }

@@ -2,12 +2,15 @@
 import icons { Icon }
 import ../desk
 import ../hand
+import ../rules/roster { Traveler }
 import ../words
 import ./findings { TripCard }
 
 pub view Overview() {
-  <Standing/>
-  <NextTrip/>
+  traveler = desk.traveler else return
+
+  <Standing traveler={traveler}/>
+  <NextTrip traveler={traveler}/>
   <section>
     <h3>"On the calendar"</h3>
     <ul class="findings muted">
@@ -22,14 +25,14 @@ pub view Overview() {
   </section>
 }
 
-view Standing() {
+view Standing(traveler: Traveler) {
   live over = hand.itinerary.trips
     .filter(trip => not hand.itinerary.breaches(trip).is_empty())
     .sorted_by(trip => trip.stay.arrive)
 
   <section class="overview">
-    <h2>{hand.saved.name}</h2>
-    if hand.saved.limits.is_empty() {
+    <h2>{traveler.name}</h2>
+    if traveler.limits.is_empty() {
       <p class="why">"There are no limits yet, so nothing is being checked."</p>
     } else if @over.is_empty() {
       <ul class="findings">
@@ -48,9 +51,9 @@ view Standing() {
   </section>
 }
 
-view NextTrip() {
+view NextTrip(traveler: Traveler) {
   live next =
-    hand.saved.trips.filter(trip => trip.stay.depart >= desk.today).min_by(trip => trip.stay.arrive)
+    traveler.trips.filter(trip => trip.stay.depart >= desk.today).min_by(trip => trip.stay.arrive)
 
   if @next is some(trip) {
     days_to_go = trip.stay.arrive - desk.today

@@ -18,7 +18,7 @@ pub view Panel() {
 }
 
 view TripDetails(trip: Trip) {
-  <section class="summary" data-hue={layout.country_hue(hand.saved.limits, trip.country)}>
+  <section class="summary" data-hue={layout.country_hue(hand.saved_itinerary.limits, trip.country)}>
     <header>
       <span class="code">{trip.country}</span>
       <h2>{countries.name_of(trip.country)}</h2>
