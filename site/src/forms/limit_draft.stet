@@ -2,11 +2,12 @@
 import time { Date }
 import unicode
 import ../countries
-import ../rules/days { Day, date_of, day_of }
+import ../rules/days { date_of }
 import ../rules/limits {
   Allowance, Limit, Period, PeriodLength, Permit, Region, YearStart, longest_period,
 }
 import ../rules/trips { Country }
+import ./dates { read_day }
 import ./mistake { Mistake }
 
 pub type PeriodKind = rolling | yearly | each_visit
@@ -130,7 +131,7 @@ pub fn Draft.limit(self, id: Int) -> Limit {
     period,
     counts_arrival: @counts_arrival,
     counts_departure: @counts_departure,
-    leave_by: @last_day(),
+    leave_by: read_day(@leave_by, "Leave by"),
   }
 
   for typed in @permits {
@@ -159,23 +160,15 @@ fn PermitDraft.permit(self) -> Permit {
   country = countries.named(@country)
     else fail Mistake { advice: "Choose each permit's country from the list." }
   what = "the permit for {countries.name_of(country)}"
-  first = read_day(@first, "first day of {what}")
-  last = read_day(@last, "last day of {what}")
+  first = read_day(@first, "The first day of {what}")
+    else fail Mistake { advice: "Enter the first day of {what}." }
+  last = read_day(@last, "The last day of {what}")
+    else fail Mistake { advice: "Enter the last day of {what}." }
   if last < first {
     fail Mistake { advice: "The last day of {what} can't be before its first." }
   }
 
   Permit { country, first, last }
-}
-
-fn read_day(typed: Date?, what: Str) -> Day {
-  date = typed else fail Mistake { advice: "Enter the {what}." }
-  day_of(date) else fail Mistake { advice: "The {what} has to be from 1970 to 2099." }
-}
-
-fn Draft.last_day(self) -> Day? {
-  date = try @leave_by
-  day_of(date) else fail Mistake { advice: "Leave by has to be from 1970 to 2099." }
 }
 
 fn Draft.region(self) -> Region {

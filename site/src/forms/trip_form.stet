@@ -4,9 +4,10 @@ import unicode
 import ../countries
 import ../desk
 import ../hand
-import ../rules/days { Day, Stay, date_of, day_of }
+import ../rules/days { Stay, date_of }
 import ../rules/trips { Trip }
 import ./country_field { CountryField }
+import ./dates { read_day }
 import ./editor
 import ./frame { Frame }
 import ./mistake { Mistake, overtaken }
@@ -32,18 +33,16 @@ fn draft_of(trip: Trip) -> Draft {
 fn Draft.trip(self, id: Int) -> Trip {
   country = countries.named(@country)
     else fail Mistake { advice: "Choose a country from the list." }
-  (arrive, depart) = (read_day(@arrive, "arrival"), read_day(@depart, "departure"))
+  arrive = read_day(@arrive, "The arrival")
+    else fail Mistake { advice: "Enter the date of arrival." }
+  depart = read_day(@depart, "The departure")
+    else fail Mistake { advice: "Enter the date of departure." }
   if depart < arrive {
     fail Mistake { advice: "The departure can't be before the arrival." }
   }
 
   stay = Stay { arrive, depart }
   Trip { id, country, stay, is_confirmed: @is_confirmed, purpose: unicode.trim(@purpose) }
-}
-
-fn read_day(typed: Date?, what: Str) -> Day {
-  date = typed else fail Mistake { advice: "Enter the date of {what}." }
-  day_of(date) else fail Mistake { advice: "The {what} has to be from 1970 to 2099." }
 }
 
 pub view TripForm(original: Trip?) {
