@@ -110,18 +110,9 @@ pub fn Draft.limit(self, id: Int) -> Limit {
   name = unicode.trim(@name)
   if name.is_empty() { fail Mistake { advice: "Give the limit a name." } }
   region = @region()
-  if @kind == :each_visit and @allowance is some(days) and days >= longest_period {
-    fail Mistake { advice: "Allow from 0 to {(longest_period - 1).with_commas()} days a visit." }
-  }
-
-  allowance = Allowance.of(@allowance else -1)
-    else fail Mistake { advice: "Enter how many days are allowed." }
+  allowance = Allowance.of(@allowance else -1) else fail @wrong_allowance()
   period = @period()
-
-  // The two numbers have probably been swapped, and the limit would then pass every trip.
-  if period != :each_visit and allowance >= period.length() {
-    fail Mistake { advice: "Allow fewer days than the period has, or no trip could ever go over." }
-  }
+  if allowance > period.largest_allowance() { fail @wrong_allowance() }
 
   var limit = Limit {
     id,
@@ -179,6 +170,21 @@ fn Draft.region(self) -> Region {
 
   if @countries.is_empty() { fail Mistake { advice: "Choose at least one country." } }
   :countries(@countries)
+}
+
+// What to say when the days allowed are missing, or aren't a number that the period can take.
+fn Draft.wrong_allowance(self) -> Mistake {
+  advice: Text = match (@kind, @allowance) {
+    (:each_visit, some(days)) if days >= 0 =>
+      "Allow from 0 to {Period.each_visit.largest_allowance().with_commas()} days a visit."
+
+    // The two numbers have probably been swapped.
+    (_, some(days)) if Allowance.of(days) is not none =>
+      "Allow fewer days than the period has, or no trip could ever go over."
+    else => "Enter how many days are allowed."
+  }
+
+  Mistake { advice }
 }
 
 fn Draft.period(self) -> Period {

@@ -97,7 +97,7 @@ pub fn first_opening(
 // A year after every trip has dropped out of every period. Waiting longer frees no more days.
 fn horizon(itinerary: Itinerary, from: Day) -> Day {
   last_departure = itinerary.trips.map(trip => trip.stay.depart).max() else from
-  longest_wait = itinerary.limits.map(limit => limit.period.length()).max() else 1
+  longest_wait = itinerary.limits.map(limit => limit.period.search_length()).max() else 1
   nearest_day(max(from, last_departure) + longest_wait + 366)
 }
 

@@ -84,7 +84,7 @@ pub fn Limit.can_be_broken(self) -> Bool {
     })
 
   if @region is :countries(countries) and countries.is_empty() { return false }
-  @allowance < if @period == :each_visit { longest_period } else { @period.length() }
+  @allowance <= @period.largest_allowance()
 }
 
 // Whether the limit may be saved.
@@ -113,9 +113,19 @@ pub fn Period.start(self, day: Day) -> Int? {
   }
 }
 
-// The most days that one period can have. A visit has no such length, and a search takes it as a
-// year.
-pub fn Period.length(self) -> PeriodLength {
+// The most days that a limit may allow. That's one fewer than its period can have, so that a trip
+// could still go over. A visit can be of any length, so it's held to the longest period.
+pub fn Period.largest_allowance(self) -> Allowance {
+  match self {
+    :rolling(length) => length - 1
+    :yearly(_) => 365
+    :each_visit => longest_period - 1
+  }
+}
+
+// How long a search waits for a trip's days to come back. A visit's are back as soon as it ends,
+// but it's given a year.
+pub fn Period.search_length(self) -> PeriodLength {
   match self {
     :rolling(length) => length
     :yearly(_) | :each_visit => 366
