@@ -1,7 +1,7 @@
 import test_tabs { BrowserTab, css, role }
 import ./fixtures { ada, drag, open_with }
 import ./rules/helpers { day }
-import ./rules/obstacles { pushes }
+import ./rules/pushing { pushes }
 import ./steps { type_trip }
 
 test "on any day of the year, the example's only trouble is that Spain spoils Italy" {

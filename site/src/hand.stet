@@ -8,7 +8,7 @@ import ./rules/booking { Refusal }
 import ./rules/days { Day, Stay, last_day }
 import ./rules/itinerary { Itinerary }
 import ./rules/limits { longest_period }
-import ./rules/obstacles { Push }
+import ./rules/pushing { Push }
 import ./rules/roster { Traveler }
 import ./rules/scene { Return, Scene }
 import ./rules/trips { Trip }

@@ -4,7 +4,7 @@ import ../calendar/scroll
 import ../countries
 import ../hand
 import ../rules/itinerary { days_under_permit }
-import ../rules/obstacles { Push }
+import ../rules/pushing { Push }
 import ../rules/trips { Trip }
 import ../words
 

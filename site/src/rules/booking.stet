@@ -3,8 +3,8 @@
 // about to be saved to.
 import ./days { Day, Stay }
 import ./meaning { fits, is_clear, is_same_past, is_within }
-import ./obstacles { first_obstacle, runs_into_any }
-import ./offers { leaving_sooner_fits }
+import ./obstacles { first_obstacle }
+import ./offers { leaving_sooner_fits, runs_into_any }
 import ./roster { Traveler }
 import ./safety { fewer_trips_do_no_harm, no_confirmed_trip_is_spoiled }
 import ./trips { Country, Trip }

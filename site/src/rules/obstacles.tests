@@ -1,6 +1,7 @@
 import random
 import ./helpers { confirmed, day, gulf, permit, schengen, tentative, uk_tax }
 import ./model { SmallLimit, SmallTrip }
+import ./pushing { Push, pushes }
 
 // Sixty days, which leave thirty for the months before.
 const summer = confirmed(1, "IT", "2027-06-01", "2027-07-30")

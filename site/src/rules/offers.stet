@@ -1,12 +1,12 @@
-// The searches for the longest stay and the earliest arrival.
+// The searches for the longest stay, and for the earliest arrival that's clear of other trips.
 import ./days { Day, Stay, last_day }
 import ./itinerary { Itinerary }
 import ./limits { Limit }
 import ./meaning {
-  counts_add_up, days_counted, draws_on, excess, excess_grows, fits, is_counted, is_open, joins,
-  period_start, periods_grow, respects, sleeps_there, takes,
+  counts_add_up, days_counted, draws_on, excess, excess_grows, fits, is_clear, is_counted, is_open,
+  joins, period_start, periods_grow, respects, sleeps_there, takes,
 }
-import ./obstacles { first_obstacle, runs_into_any }
+import ./obstacles { first_obstacle }
 import ./trips { Goal, Trip }
 
 // The last day on which `trip` could end, keeping its arrival. It's none if even a day trip doesn't
@@ -86,6 +86,17 @@ pub fn earliest_arrival(itinerary: Itinerary, trip: Trip, from: Day, to: Day, go
   }
 
   none
+}
+
+// Tentative trips are no obstacle to the longest stay, but a return or a next room avoids them too.
+pub fn runs_into_any(trips: [Trip], stay: Stay, goal: Goal) -> Bool {
+  claim result == not is_clear(trips, stay, goal)
+
+  if goal == :return_visit and stay.length() == 1 {
+    trips.any(other => other.stay.has(stay.arrive))
+  } else {
+    trips.any(other => other.stay.clashes_with(stay))
+  }
 }
 
 pub proof fn leaving_sooner_fits(limits: [Limit], trips: [Trip], shorter: Trip, longer: Trip) {

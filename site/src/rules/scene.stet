@@ -7,7 +7,8 @@ import ./booking { has_room, has_room_to_add, only_place_and_dates_matter }
 import ./days { Day, last_day }
 import ./itinerary { Itinerary }
 import ./meaning { is_clear, is_within }
-import ./obstacles { Push, first_obstacle, pushes }
+import ./obstacles { first_obstacle }
+import ./pushing { Push, pushes }
 import ./roster { Traveler }
 import ./trips { Trip }
 
