@@ -35,8 +35,8 @@ pub fn day_counted_against(trial: Trial, other: Trip) -> Day? {
   none
 }
 
-// Whether the trip has a part in what's used of the period that ends on `day`, by taking a day of it
-// or by holding its visit together.
+// Whether the trip has a part in what's used of the period that ends on `day`, by taking a day of
+// it or by holding its visit together.
 fn draws_on(trial: Trial, day: Day) -> Bool {
   claim result == meaning.draws_on(trial.ledger.limit, trial.ledger.trips, trial.trip, day)
 

@@ -41,6 +41,17 @@ pub spec fn is_harmless(before: Traveler, after: Traveler, booked: Trip) -> Bool
   }
 }
 
+// What every offer's button promises when it saves: that trip and no other change, no harm, and the
+// same past. The buttons differ only in which trip that is, and in when they go ahead.
+spec fn is_booked(before: Traveler, after: Traveler, trip: Trip, today: Day) -> Bool {
+  if before.is_sound() {
+    after.is_sound()
+      and after.is_with(before, trip)
+      and is_harmless(before, after, trip)
+      and is_same_past(before.trips, after.trips, today)
+  }
+}
+
 // Gives a trip other dates, for Shorten and Extend, which may run into a tentative trip.
 pub fn reschedule(edit traveler: Traveler, id: Int, stay: Stay, today: Day) {
   spec before = old traveler
@@ -49,11 +60,8 @@ pub fn reschedule(edit traveler: Traveler, id: Int, stay: Stay, today: Day) {
       and trip.stay.can_become(stay, today)
       and has_room(before, trip.on(stay)))
   claim if fails { identical(traveler, before) }
-  claim if before.is_sound() { is_same_past(before.trips, traveler.trips, today) }
-  claim if succeeds and before.is_sound() and before.trip(id) is some(trip) {
-    traveler.is_sound()
-      and traveler.is_with(before, trip.on(stay))
-      and is_harmless(before, traveler, trip.on(stay))
+  claim if succeeds and before.trip(id) is some(trip) {
+    is_booked(before, traveler, trip.on(stay), today)
   }
 
   trip = copy (traveler.trip(id) else fail Refusal.no_room)
@@ -69,11 +77,8 @@ pub fn move_trip(edit traveler: Traveler, id: Int, stay: Stay, today: Day) {
       and has_room(before, trip.on(stay))
       and is_clear(before.other_trips(id), stay, :next_room))
   claim if fails { identical(traveler, before) }
-  claim if before.is_sound() { is_same_past(before.trips, traveler.trips, today) }
-  claim if succeeds and before.is_sound() and before.trip(id) is some(trip) {
-    traveler.is_sound()
-      and traveler.is_with(before, trip.on(stay))
-      and is_harmless(before, traveler, trip.on(stay))
+  claim if succeeds and before.trip(id) is some(trip) {
+    is_booked(before, traveler, trip.on(stay), today)
   }
 
   others = traveler.trips.filter(other => other.id != id)
@@ -90,11 +95,7 @@ pub fn pencil_in(edit traveler: Traveler, id: Int, country: Country, stay: Stay,
       and stay.arrive >= today
       and fits(before.limits, before.trips, trip)
       and is_clear(before.trips, stay, :return_visit))
-  claim if fails { identical(traveler, before) }
-  claim if before.is_sound() { is_same_past(before.trips, traveler.trips, today) }
-  claim if succeeds and before.is_sound() {
-    traveler.is_sound() and traveler.is_with(before, trip) and is_harmless(before, traveler, trip)
-  }
+  claim if fails { identical(traveler, before) } else { is_booked(before, traveler, trip, today) }
 
   if traveler.trip(id) is not none { fail Refusal.no_room }
   if runs_into_any(traveler.trips, stay, :return_visit) { fail Refusal.no_room }
@@ -104,11 +105,7 @@ pub fn pencil_in(edit traveler: Traveler, id: Int, country: Country, stay: Stay,
 fn book(edit traveler: Traveler, trip: Trip, today: Day) {
   spec before = old traveler
   claim succeeds == (is_in_time(before, trip, today) and has_room(before, trip))
-  claim if fails { identical(traveler, before) }
-  claim if before.is_sound() { is_same_past(before.trips, traveler.trips, today) }
-  claim if succeeds and before.is_sound() {
-    traveler.is_sound() and traveler.is_with(before, trip) and is_harmless(before, traveler, trip)
-  }
+  claim if fails { identical(traveler, before) } else { is_booked(before, traveler, trip, today) }
 
   if not is_in_time(traveler, trip, today) { fail Refusal.too_late }
   if first_obstacle(traveler.itinerary_without(trip.id), trip) is not none { fail Refusal.no_room }

@@ -157,6 +157,13 @@ pub spec fn fits(limits: [Limit], trips: [Trip], trip: Trip) -> Bool {
   }) and every limit in limits { respects(limit, trips, trip) }
 }
 
+// Whether `kept` is what's left of `trips` once some, all or none of the tentative ones are called
+// off.
+pub spec fn is_after_calling_off(kept: [Trip], trips: [Trip]) -> Bool {
+  (every trip in kept { trips.has(trip) })
+    and every trip in trips { kept.has(trip) or not trip.is_confirmed }
+}
+
 // Whether a stay shares only days of travel with the trips, where one ends as the other begins. A
 // one-day return may not even do that.
 pub spec fn is_clear(trips: [Trip], stay: Stay, goal: Goal) -> Bool {

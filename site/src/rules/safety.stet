@@ -2,9 +2,9 @@
 import ./days { Day, last_day }
 import ./limits { Limit, periods_move_forward }
 import ./meaning {
-  counts_add_up, draws_on, joins, sleeps_there, takes, days_counted, days_used, excess,
-  excess_grows, fits, is_counted, is_over, is_overspent, is_pushed, is_within,
-  more_trips_count_more, period_start, periods_grow, pushes_over, spares,
+  counts_add_up, days_counted, days_used, draws_on, excess, excess_grows, fits,
+  is_after_calling_off, is_counted, is_over, is_overspent, is_pushed, is_within, joins,
+  more_trips_count_more, period_start, periods_grow, pushes_over, sleeps_there, spares, takes,
 }
 import ./trips { Trip }
 
@@ -93,8 +93,7 @@ pub proof fn no_confirmed_trip_is_spoiled(limits: [Limit], trips: [Trip], trip: 
 // Nor does such a stay spoil a confirmed trip later on, whichever tentative trips are called off.
 pub proof fn no_change_of_plan_spoils_it(limits: [Limit], trips: [Trip], kept: [Trip], trip: Trip) {
   require fits(limits, trips, trip)
-  require every other in kept { trips.has(other) }
-  require every other in trips { kept.has(other) or not other.is_confirmed }
+  require is_after_calling_off(kept, trips)
   claim every limit in limits {
     every other in kept {
       not (other.is_confirmed and is_pushed(limit, kept, trip, other))
@@ -121,8 +120,7 @@ proof fn stays_spared(
   day: Day,
 ) {
   require spares(limit, trips, trip, other, day)
-  require every one in kept { trips.has(one) }
-  require every one in trips { kept.has(one) or not one.is_confirmed }
+  require is_after_calling_off(kept, trips)
   claim not pushes_over(limit, kept, trip, other, day)
 
   // A day that's over with fewer trips is over with all of them.
@@ -134,8 +132,7 @@ proof fn stays_spared(
 // A stay that doesn't draw on a period adds nothing to it, whichever tentative trips are kept.
 proof fn adds_nothing(limit: Limit, trips: [Trip], kept: [Trip], trip: Trip, day: Day) {
   require not draws_on(limit, trips, trip, day)
-  require every one in kept { trips.has(one) }
-  require every one in trips { kept.has(one) or not one.is_confirmed }
+  require is_after_calling_off(kept, trips)
   claim days_used(limit, kept + [trip], day) == days_used(limit, kept, day)
   claim is_counted(limit, kept + [trip], day) == is_counted(limit, kept, day)
 
@@ -177,8 +174,7 @@ proof fn adds_nothing(limit: Limit, trips: [Trip], kept: [Trip], trip: Trip, day
 
 proof fn takes_nothing(limit: Limit, trips: [Trip], kept: [Trip], trip: Trip, day: Day) {
   require not takes(limit, trips, trip, day)
-  require every one in kept { trips.has(one) }
-  require every one in trips { kept.has(one) or not one.is_confirmed }
+  require is_after_calling_off(kept, trips)
   claim is_counted(limit, kept + [trip], day) == is_counted(limit, kept, day)
 
   confirmed = trips.filter(one => one.is_confirmed)

@@ -3,8 +3,8 @@ import ./days { Day }
 import ./limits { Limit, Permit }
 import ./meaning {
   counts_add_up, counts_without_permits, days_counted, days_used, draws_on, excess, fits,
-  is_counted, is_over, is_pushed, is_there, period_start, pushes_over, respects, sleeps_there,
-  visit_start, more_trips_count_more, is_overspent,
+  is_after_calling_off, is_counted, is_over, is_overspent, is_pushed, is_there,
+  more_trips_count_more, period_start, pushes_over, respects, sleeps_there, visit_start,
 }
 import ./safety { fewer_trips_do_no_harm, no_change_of_plan_spoils_it }
 import ./trips { Trip }
@@ -39,8 +39,7 @@ pub proof fn no_offer_makes_a_visit_too_long(
   day: Day,
 ) {
   require fits(limits, trips, trip) and limits.has(limit) and limit.period == :each_visit
-  require every other in kept { trips.has(other) }
-  require every other in trips { kept.has(other) or not other.is_confirmed }
+  require is_after_calling_off(kept, trips)
   require judged == trip or (kept.has(judged) and judged.is_confirmed)
   require limit.binds(judged, day) and is_counted(limit, kept + [trip], day)
   require first <= day and every night in first..day { sleeps_there(limit, kept + [trip], night) }
@@ -86,8 +85,9 @@ pub proof fn a_permit_frees_its_own_days(limit: Limit, trips: [Trip], day: Day) 
   }
 }
 
-// These are the definitions as they were before a limit could have any of the terms.
-pub proof fn plain_limits_are_unchanged(
+// A visa's terms never touch a limit that has none: one that's rolling or yearly, with no Leave by
+// and no permits. There, only the days in its countries and the allowance matter.
+pub proof fn without_terms_only_the_count_matters(
   limit: Limit,
   trips: [Trip],
   trip: Trip,
